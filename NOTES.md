@@ -1,0 +1,20 @@
+# Notes
+
+## Open questions
+SPEC.md leaves these open. Each says what was decided.
+- **What does a distance count?** The difference between two positions, so neighbors are 1 apart, and
+  a distance of 3 puts two other items between equal keys. The end doesn't wrap around to the start.
+- **Which keys are "too common"?** Those that can't fit in the list together with the keys that are
+  at least as common. So keys that tie are named together, even if each would fit alone.
+- **What is "evenly"?** Every opening part of the list holds each key's fair share, rounded up or
+  down. That comes before the widest distance, since the two can pull different ways.
+
+## Rules that must always hold
+1. I get back exactly the items that I passed in, and those that share a key are still in order.
+2. No two items that share a key are closer than I asked.
+3. If any order meets my distance, I get one.
+4. If none does, I'm told which keys are too common, and the widest distance that works. It does
+   work, and nothing wider would.
+5. I never get more blanks than are needed.
+6. When I spread a list, no key is ever a whole item ahead of its fair share, or behind it.
+7. The same input always gives me the same order.
