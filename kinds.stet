@@ -1,0 +1,18 @@
+// Sorts items into kinds. Items are of one kind if they have the same key.
+//
+// The other modules know a kind only by its number, and an item by its index in the caller's list.
+
+// The indexes of one kind's items, in rising order.
+pub type Kind = List<Size>
+
+// Returns the kinds in the order in which they first appear.
+pub fn group<T, K: Key + Copy>(items: [T], key: pure fn(T) -> K) -> List<Kind> {
+  var kinds = List<Kind>(), numbers = Map<K, Size>()
+  for index, item in items {
+    number = numbers.get_or_insert(key(item), kinds.size)
+    if number == kinds.size { kinds.push([]) }
+    kinds[number].push(index)
+  }
+
+  kinds
+}

@@ -1,0 +1,46 @@
+// Slow and obvious answers, written from SPEC.md's words. Nothing here calls the package.
+
+// `id` tells the songs of one band apart.
+pub data Song { band: Int, id: Int }
+
+pub fn band_of(song: Song) -> Int { song.band }
+
+pub fn songs_by(bands: [Int]) -> List<Song> {
+  List.filled_by(bands.size, id => Song { band: bands[id], id })
+}
+
+// Returns every list of up to `longest` songs, apart from those that only rename the bands.
+pub fn every_playlist(longest: Int) -> List<List<Song>> {
+  var found: List<List<Int>> = [[]], at = 0
+  while at < found.size and found[at].size < longest {
+    bands = copy found[at]
+    for band in 0..=Set.of(bands).size { found.push(bands + [band]) }
+    at += 1
+  }
+
+  found.map(bands => songs_by(bands))
+}
+
+// Tries the orders one by one, earliest songs first, and returns the first that meets the distance
+// and has this many blanks.
+pub fn search(songs: [Song], distance: Int, blanks: Int = 0) -> List<Song?>? {
+  var order = List<Song?>()
+  if complete(edit order, songs, distance, blanks) { order } else { none }
+}
+
+fn complete(edit order: List<Song?>, left: [Song], distance: Int, blanks: Int) -> Bool {
+  if left.is_empty() and blanks == 0 { return true }
+  for at, song in left {
+    if left[..at].any(earlier => earlier.band == song.band) { continue }
+    if order.last_items(max(distance - 1, 0)).any(near => near?.band == song.band) { continue }
+    order.push(song)
+    if complete(edit order, left[..at] + left[at + 1..], distance, blanks) { return true }
+    _ = order.pop()
+  }
+
+  if blanks == 0 { return false }
+  order.push(none)
+  if complete(edit order, left, distance, blanks - 1) { return true }
+  _ = order.pop()
+  false
+}
