@@ -5,11 +5,46 @@
 
 pub module
 
-import ./counting { peak_of }
-import ./kinds { group }
+import ./counting { peak_of, too_common }
+import ./kinds { Kind, group }
+
+pub data KeyCount<K: Owned> { key: K, count: Size }
+
+// No order of the items meets `distance`.
+pub data TooCommon<K: Owned> {
+  // The keys that can't fit together with those that are at least as common, commonest first.
+  keys: List<KeyCount<K>>,
+  distance: Int,
+  // The widest distance that works.
+  widest: Int,
+}
+
+pub TooCommon<K: Shown> is Shown {
+  fn text(self) -> Text {
+    names = @keys.map(each => "{each.key} ({each.count} items)").join(", ")
+    "too common to keep {@distance} apart: {names}. The widest distance that works is {@widest}"
+  }
+}
+
+// Fails if no order of the items meets the distance. It only counts keys, and builds no order.
+pub fn check<T, K: Key + Copy + Owned>(items: [T], key: pure fn(T) -> K, distance: Int)
+    fails TooCommon<K> {
+  check_kinds(items, key, group(items, key), distance)
+}
 
 // Returns the widest distance that any order of the items meets. It's none if no key repeats, since
 // every distance works then.
 pub fn widest_distance<T, K: Key + Copy>(items: [T], key: pure fn(T) -> K) -> Int? {
   peak_of(group(items, key)).widest_in(items.size)
+}
+
+fn check_kinds<T, K: Owned>(items: [T], key: pure fn(T) -> K, kinds: [Kind], distance: Int)
+    fails TooCommon<K> {
+  widest = peak_of(kinds).widest_in(items.size) else return
+  if distance <= widest { return }
+  keys = too_common(kinds, items.size, distance).map(number => {
+    KeyCount { key: key(items[kinds[number][0]]), count: kinds[number].size }
+  })
+
+  fail TooCommon { keys, distance, widest }
 }

@@ -20,3 +20,23 @@ pub fn Peak.widest_in(self, length: Size) -> Int? {
   if @count <= 1 { return none }
   (length - @kinds) / (@count - 1)
 }
+
+// Returns the numbers of the kinds that can't fit in a list of this length together with those that
+// are at least as common. The commonest come first.
+pub fn too_common(kinds: [Kind], length: Size, distance: Int) -> List<Size> {
+  var numbers: List<Size> = List.filled_by(kinds.size, number => number)
+  numbers.sort_by_int(number => -kinds[number].size)
+
+  // Each pass takes all the kinds of one count. Once those fit, so do the rarer ones.
+  var named = 0
+  while named < numbers.size {
+    count = kinds[numbers[named]].size
+    as_common = numbers.partition_point(number => kinds[number].size >= count)
+    widest = Peak { count, kinds: as_common }.widest_in(length) else break
+    if distance <= widest { break }
+    named = as_common
+  }
+
+  numbers.truncate(named)
+  numbers
+}
