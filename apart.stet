@@ -6,7 +6,8 @@
 pub module
 
 import ./counting { peak_of, too_common }
-import ./kinds { Kind, group }
+import ./kinds { Kind, deal, group }
+import ./spacing { space_out }
 
 pub data KeyCount<K: Owned> { key: K, count: Size }
 
@@ -24,6 +25,21 @@ pub TooCommon<K: Shown> is Shown {
     names = @keys.map(each => "{each.key} ({each.count} items)").join(", ")
     "too common to keep {@distance} apart: {names}. The widest distance that works is {@widest}"
   }
+}
+
+// Returns the items in an order that keeps equal keys at least `distance` apart, or fails if there
+// is none. Items that share a key keep their order.
+//
+// Each place gets the earliest item that can go there without making the rest impossible, so a list
+// that already meets the distance comes back unchanged.
+pub fn arrange<T: Copy, K: Key + Copy + Owned>(
+  items: [T],
+  key: pure fn(T) -> K,
+  distance: Int,
+) -> List<T> fails TooCommon<K> {
+  kinds = group(items, key)
+  check_kinds(items, key, kinds, distance)
+  deal(items, kinds, space_out(kinds, max(distance, 1), items.size))
 }
 
 // Fails if no order of the items meets the distance. It only counts keys, and builds no order.

@@ -16,3 +16,14 @@ pub fn group<T, K: Key + Copy>(items: [T], key: pure fn(T) -> K) -> List<Kind> {
 
   kinds
 }
+
+// Gives each turn the next item of its kind.
+pub fn deal<T: Copy>(items: [T], kinds: [Kind], turns: [Size]) -> List<T> {
+  var dealt = List<T>(), used = List.filled(kinds.size, 0)
+  for number in turns {
+    dealt.push(items[kinds[number][used[number]]])
+    used[number] += 1
+  }
+
+  dealt
+}

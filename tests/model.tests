@@ -44,3 +44,28 @@ fn complete(edit order: List<Song?>, left: [Song], distance: Int, blanks: Int) -
   _ = order.pop()
   false
 }
+
+// A few bands, each with a run of songs. Runs make common bands, which random songs seldom do.
+pub type Band = Int where 0 <= it < 12
+pub type RunLength = Int where 1 <= it <= 12
+pub type Runs = List<(Band, RunLength)> where it.size <= 30
+
+pub fn songs_in(runs: Runs) -> List<Song> {
+  songs_by(runs.flat_map(((band, length)) => List.filled(length, Int(band))))
+}
+
+// Says whether the order has exactly these songs, with each band's still in order.
+pub fn keeps_songs(order: [Song], songs: [Song]) -> Bool {
+  order.group_by(band_of) == songs.group_by(band_of)
+}
+
+pub fn is_apart(order: [Song?], distance: Int) -> Bool {
+  for at, place in order {
+    song = place else continue
+    if order[..at].last_items(max(distance - 1, 0)).any(near => near?.band == song.band) {
+      return false
+    }
+  }
+
+  true
+}
