@@ -6,7 +6,7 @@
 pub module
 
 import ./counting { peak_of, too_common }
-import ./kinds { Kind, deal, group }
+import ./kinds { Kind, deal, group, without_blanks }
 import ./spacing { space_out }
 
 pub data KeyCount<K: Owned> { key: K, count: Size }
@@ -27,6 +27,18 @@ pub TooCommon<K: Shown> is Shown {
   }
 }
 
+// The most items that a List can hold.
+const longest_list = 1 << 48
+
+// The items and the blanks that `distance` needs are more than a List can hold.
+pub data TooLong { distance: Int }
+
+pub TooLong is Shown {
+  fn text(self) -> Text {
+    "keeping equal keys {@distance} apart takes more blanks than a list holds"
+  }
+}
+
 // Returns the items in an order that keeps equal keys at least `distance` apart, or fails if there
 // is none. Items that share a key keep their order.
 //
@@ -39,7 +51,7 @@ pub fn arrange<T: Copy, K: Key + Copy + Owned>(
 ) -> List<T> fails TooCommon<K> {
   kinds = group(items, key)
   check_kinds(items, key, kinds, distance)
-  deal(items, kinds, space_out(kinds, max(distance, 1), items.size))
+  without_blanks(deal(items, kinds, space_out(kinds, max(distance, 1), items.size)))
 }
 
 // Fails if no order of the items meets the distance. It only counts keys, and builds no order.
@@ -52,6 +64,28 @@ pub fn check<T, K: Key + Copy + Owned>(items: [T], key: pure fn(T) -> K, distanc
 // every distance works then.
 pub fn widest_distance<T, K: Key + Copy>(items: [T], key: pure fn(T) -> K) -> Int? {
   peak_of(group(items, key)).widest_in(items.size)
+}
+
+// Like `arrange`, but meets any distance by adding as few blanks as it can. A blank is none.
+//
+// The result grows with the distance. If that comes from outside, ask `blanks_needed` first.
+pub fn pad<T: Copy, K: Key + Copy>(items: [T], key: pure fn(T) -> K, distance: Int) -> List<T?>
+    fails TooLong {
+  kinds = group(items, key)
+  turns = space_out(kinds, max(distance, 1), padded_length(kinds, items.size, distance))
+  deal(items, kinds, turns)
+}
+
+// Returns how many blanks `pad` would add. It only counts keys, and builds no order.
+pub fn blanks_needed<T, K: Key + Copy>(items: [T], key: pure fn(T) -> K, distance: Int) -> Size
+    fails TooLong {
+  padded_length(group(items, key), items.size, distance) - items.size
+}
+
+fn padded_length(kinds: [Kind], item_count: Size, distance: Int) -> Size fails TooLong {
+  length = max(peak_of(kinds).length_at(distance), item_count)
+  if length > longest_list { fail TooLong { distance } }
+  Size(length)
 }
 
 fn check_kinds<T, K: Owned>(items: [T], key: pure fn(T) -> K, kinds: [Kind], distance: Int)

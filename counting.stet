@@ -21,6 +21,12 @@ pub fn Peak.widest_in(self, length: Size) -> Int? {
   (length - @kinds) / (@count - 1)
 }
 
+// Returns the length of the shortest list in which these kinds are `distance` apart.
+pub fn Peak.length_at(self, distance: Int) -> i128 {
+  if @count <= 1 { return @kinds }
+  i128(@count - 1) * distance + @kinds
+}
+
 // Returns the numbers of the kinds that can't fit in a list of this length together with those that
 // are at least as common. The commonest come first.
 pub fn too_common(kinds: [Kind], length: Size, distance: Int) -> List<Size> {

@@ -17,13 +17,24 @@ pub fn group<T, K: Key + Copy>(items: [T], key: pure fn(T) -> K) -> List<Kind> {
   kinds
 }
 
-// Gives each turn the next item of its kind.
-pub fn deal<T: Copy>(items: [T], kinds: [Kind], turns: [Size]) -> List<T> {
-  var dealt = List<T>(), used = List.filled(kinds.size, 0)
-  for number in turns {
-    dealt.push(items[kinds[number][used[number]]])
-    used[number] += 1
+// Gives each turn the next item of its kind. A turn that's none stays a blank.
+pub fn deal<T: Copy>(items: [T], kinds: [Kind], turns: [Size?]) -> List<T?> {
+  var dealt = List<T?>(), used = List.filled(kinds.size, 0)
+  for turn in turns {
+    if turn is some(number) {
+      dealt.push(some(items[kinds[number][used[number]]]))
+      used[number] += 1
+    } else {
+      dealt.push(none)
+    }
   }
 
   dealt
+}
+
+// Unwraps a list that has no blanks.
+pub fn without_blanks<T>(take places: List<T?>) -> List<T> {
+  var items = List<T>()
+  for place in take places { items.push(place else panic("no blank was planned")) }
+  items
 }

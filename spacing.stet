@@ -24,8 +24,9 @@ fn Ready.remove(edit self, number: Size) {
   @by_need.remove(number)
 }
 
-// Returns the number of the kind for each place. The counts have to allow the distance.
-pub fn space_out(kinds: [Kind], distance: Int, length: Size) -> List<Size> {
+// Returns the number of the kind for each place, or none for a blank. The counts have to allow the
+// distance in a list of this length.
+pub fn space_out(kinds: [Kind], distance: Int, length: Size) -> List<Size?> {
   require distance >= 1
 
   var left = kinds.map(kind => kind.size)
@@ -36,23 +37,23 @@ pub fn space_out(kinds: [Kind], distance: Int, length: Size) -> List<Size> {
     ready.add(number, kind, kind.size)
   }
 
-  var turns = List<Size>()
+  var turns = List<Size?>()
   for position in 0..length {
-    if position >= distance {
-      rested = turns[position - distance]
-      if left[rested] > 0 { ready.add(rested, kinds[rested], left[rested]) }
+    if position >= distance and turns[position - distance] is some(rested) and left[rested] > 0 {
+      ready.add(rested, kinds[rested], left[rested])
     }
 
     rounds = (length - position - 1) / distance + 1
     places_in_round = (length - position - 1) % distance + 1
     is_tight = kinds_by_left.get(rounds) == places_in_round
     turn = if is_tight { ready.by_need.first() } else { ready.by_index.first() }
-    number = turn else panic("the counts allow the distance, so some kind is ready")
+    turns.push(turn)
+
+    number = turn else continue
     ready.remove(number)
     kinds_by_left[left[number]] -= 1
     left[number] -= 1
     kinds_by_left[left[number]] += 1
-    turns.push(number)
   }
 
   turns

@@ -1,0 +1,61 @@
+import apart { TooLong }
+import ./model { Runs, band_of, every_playlist, is_apart, keeps_songs, search, songs_in }
+
+fn padded(letters: Str, distance: Int) -> Text {
+  apart
+    .pad(letters.char_list(), letter => letter, distance)
+    .map(place => "{place else '_'}")
+    .join("")
+}
+
+fn blanks(letters: Str, distance: Int) -> Int {
+  apart.blanks_needed(letters.char_list(), letter => letter, distance)
+}
+
+test padded {
+  "", 3                  => ""
+  "abc", Int.max_value() => "abc"
+  "aa", 4                => "a___a"
+  "aab", 2               => "aba"
+  "aaabb", 3             => "ab_ab_a"
+  "bbaac", 4             => "bac_ba"
+  "aaa", 0               => "aaa"
+  "aaa", Int.min_value() => "aaa"
+}
+
+test "blanks are counted up to the size of the longest list, and refused beyond it" {
+  expect blanks("aa", (1 << 48) - 1) == (1 << 48) - 2
+  expect blanks("aa", 1 << 48) fails TooLong { distance: 0x1_0000_0000_0000 }
+  expect blanks("aaaa", Int.max_value()) fails TooLong { .. }
+  expect padded("aaaa", Int.max_value()) fails TooLong { .. }
+  expect "{TooLong { distance: 9 }}"
+    == "keeping equal keys 9 apart takes more blanks than a list holds"
+}
+
+test "an item that is itself none isn't taken for a blank" {
+  items: List<Int?> = [none, none, 1]
+  expect apart.arrange(items, item => item, 2) == [none, 1, none]
+  expect apart.pad(items, item => item, 3).map(place => place is none)
+    == [false, false, true, false]
+}
+
+test "every short list gets the first order that a search finds with the fewest blanks" {
+  for songs in every_playlist(6) {
+    for distance in 1..=4 {
+      var fewest = 0
+      while search(songs, distance, fewest) is none { fewest += 1 }
+      expect apart.blanks_needed(songs, band_of, distance) == fewest
+      expect search(songs, distance, fewest) == apart.pad(songs, band_of, distance)
+    }
+  }
+}
+
+test "a long list is padded to any distance" (runs: Runs) {
+  songs = songs_in(runs)
+  for distance in 1..=15 {
+    order = apart.pad(songs, band_of, distance)
+    expect keeps_songs(order.filter_map(place => place), songs)
+    expect is_apart(order, distance)
+    expect order.size == songs.size + apart.blanks_needed(songs, band_of, distance)
+  }
+}
