@@ -8,6 +8,7 @@ pub module
 import ./counting { peak_of, too_common }
 import ./kinds { Kind, deal, group, without_blanks }
 import ./spacing { space_out }
+import ./spreading { spread_out }
 
 pub data KeyCount<K: Owned> { key: K, count: Size }
 
@@ -64,6 +65,14 @@ pub fn check<T, K: Key + Copy + Owned>(items: [T], key: pure fn(T) -> K, distanc
 // every distance works then.
 pub fn widest_distance<T, K: Key + Copy>(items: [T], key: pure fn(T) -> K) -> Int? {
   peak_of(group(items, key)).widest_in(items.size)
+}
+
+// Returns the items with each key spread evenly over the whole list. Wherever the result is cut,
+// the part before the cut holds each key's fair share, rounded up or down. Items that share a key
+// keep their order.
+pub fn spread<T: Copy, K: Key + Copy>(items: [T], key: pure fn(T) -> K) -> List<T> {
+  kinds = group(items, key)
+  without_blanks(deal(items, kinds, spread_out(kinds, items.size)))
 }
 
 // Like `arrange`, but meets any distance by adding as few blanks as it can. A blank is none.

@@ -17,6 +17,12 @@ pub fn Queue.first(self) -> Size? {
   kind
 }
 
+// Like `first`, but returns none if the lowest score is over the limit.
+pub fn Queue.first_up_to(self, limit: Score) -> Size? {
+  (score, kind) = try try @nodes.get(1)
+  if score <= limit { kind } else { none }
+}
+
 // Adds a kind, or changes its score.
 pub fn Queue.put(edit self, kind: Size, score: Score) { @set_leaf(kind, (score, kind)) }
 

@@ -21,5 +21,7 @@ test "a queue agrees with a search of every score" (last_kind: Kind, steps: List
 
     lowest = scores.filter_map(score => score).min()
     expect queue.first() == scores.find_where(score => score is not none and score == lowest)
+    expect queue.first_up_to(1)
+      == if lowest is some(score) and score <= 1 { queue.first() } else { none }
   }
 }

@@ -69,3 +69,36 @@ pub fn is_apart(order: [Song?], distance: Int) -> Bool {
 
   true
 }
+
+// Returns a list for every way to share out up to `longest` songs among bands.
+pub fn every_mix(longest: Int) -> List<List<Song>> {
+  var found: List<List<Int>> = [[]], at = 0
+  while at < found.size {
+    counts = copy found[at]
+    for count in 1..=min(longest - counts.sum(), counts.last() else longest) {
+      found.push(counts + [count])
+    }
+
+    at += 1
+  }
+
+  found.map(counts => {
+    var bands = List<Int>()
+    for band, count in counts { bands.grow_by(count, band) }
+    songs_by(bands)
+  })
+}
+
+// Says whether each opening part of the order has each band's share, rounded up or down.
+pub fn is_even(order: [Song]) -> Bool {
+  for band, songs in order.group_by(band_of) {
+    var so_far = 0
+    for at, song in order {
+      if song.band == band { so_far += 1 }
+      share = (at + 1) * songs.size
+      if not (share / order.size <= so_far <= share.ceil_div(order.size)) { return false }
+    }
+  }
+
+  true
+}

@@ -1,0 +1,33 @@
+import apart
+import ./model { Runs, Song, band_of, every_mix, is_even, keeps_songs, songs_in }
+
+fn spread(letters: Str) -> Text {
+  apart
+    .spread(letters.char_list(), letter => letter.lower_ascii())
+    .map(letter => "{letter}")
+    .join("")
+}
+
+test spread {
+  ""          => ""
+  "cab"       => "cab"
+  "aAa"       => "aAa"
+  "aAbBcC"    => "abcABC"
+  "bbccaaaa"  => "abacabac"
+  "aaabcdefg" => "abcadeafg"
+}
+
+fn expect_spread(songs: [Song]) {
+  order = apart.spread(songs, band_of)
+  expect keeps_songs(order, songs)
+  expect is_even(order)
+}
+
+test "every mix of up to 22 songs is spread evenly" {
+  for songs in every_mix(22) {
+    expect_spread(songs)
+    expect_spread(songs.reversed())
+  }
+}
+
+test "a long list is spread evenly" (runs: Runs) { expect_spread(songs_in(runs)) }
