@@ -16,5 +16,6 @@ SPEC.md leaves these open. Each says what was decided.
 4. If none does, I'm told which keys are too common, and the widest distance that works. It does
    work, and nothing wider would.
 5. I never get more blanks than are needed.
-6. When I spread a list, no key is ever a whole item ahead of its fair share, or behind it.
+6. When I spread a list, no key is ever a whole item ahead of its fair share, or behind it. Equal
+   keys touch only if they have to.
 7. The same input always gives me the same order.

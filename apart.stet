@@ -70,6 +70,9 @@ pub fn widest_distance<T, K: Key + Copy>(items: [T], key: pure fn(T) -> K) -> In
 // Returns the items with each key spread evenly over the whole list. Wherever the result is cut,
 // the part before the cut holds each key's fair share, rounded up or down. Items that share a key
 // keep their order.
+//
+// Equal keys touch only if every order makes them, and then their longest run is as short as it can
+// be.
 pub fn spread<T: Copy, K: Key + Copy>(items: [T], key: pure fn(T) -> K) -> List<T> {
   kinds = group(items, key)
   without_blanks(deal(items, kinds, spread_out(kinds, items.size)))

@@ -4,6 +4,10 @@
 // the kind whose stretch has begun and ends soonest, which gets every item into its own stretch.
 // Sorting the items by their ideal positions wouldn't do, as it puts all the rare kinds in the
 // middle, and pushes the common ones out to the ends.
+//
+// Neighboring stretches touch, so a kind also sits out the place after each of its turns. That
+// never makes it late if it has at most half of the items. A kind that has more can't sit out, so
+// it takes fixed places instead, in runs that are as short as they can be.
 
 import ./kinds { Kind }
 import ./queue { Queue }
@@ -12,10 +16,18 @@ import ./queue { Queue }
 pub fn spread_out(kinds: [Kind], length: Size) -> List<Size?> {
   var placed = List.filled(kinds.size, 0)
   var waiting = Queue<Int>.new(kinds.size), ready = Queue<(Int, Int)>.new(kinds.size)
-  for number, _ in kinds { waiting.put(number, 0) }
+  majority = kinds.find_where(kind => 2 * kind.size > length)
+  for number, _ in kinds {
+    if number != majority { waiting.put(number, 0) }
+  }
 
   var turns = List<Size?>()
   for position in 0..length {
+    if majority is some(number) and not is_break(position, length - kinds[number].size, length) {
+      turns.push(number)
+      continue
+    }
+
     while waiting.first_up_to(position) is some(number) {
       count = kinds[number].size
       waiting.remove(number)
@@ -30,11 +42,21 @@ pub fn spread_out(kinds: [Kind], length: Size) -> List<Size?> {
     placed[number] += 1
     count = kinds[number].size
     if placed[number] < count {
-      waiting.put(number, stretch_start(placed[number], count, length))
+      waiting.put(number, max(stretch_start(placed[number], count, length), position + 2))
     }
   }
 
   turns
+}
+
+// Says whether a place is one of the `breaks` that cut the majority into nearly equal runs. Imagine
+// one more break just past the end, so that every run ends with one, and share those out evenly.
+fn is_break(position: Size, breaks: Int, length: Size) -> Bool {
+  breaks_before(position + 1, breaks, length) > breaks_before(position, breaks, length)
+}
+
+fn breaks_before(position: Int, breaks: Int, length: Size) -> Int {
+  (breaks + 1).mul_div(position, length + 1, :floor) else panic("the place is inside the list")
 }
 
 // A place that two stretches share belongs to both.

@@ -14,6 +14,9 @@ test spread {
   "aAa"       => "aAa"
   "aAbBcC"    => "abcABC"
   "bbccaaaa"  => "abacabac"
+  "aab"       => "aba"
+  "aaaab"     => "aabaa"
+  "bcaaaaaa"  => "aabaacaa"
   "aaabcdefg" => "abcadeafg"
 }
 
@@ -21,6 +24,12 @@ fn expect_spread(songs: [Song]) {
   order = apart.spread(songs, band_of)
   expect keeps_songs(order, songs)
   expect is_even(order)
+
+  // The other songs can cut a band's into one more run than there are of them.
+  for run in order.chunks_by(band_of) {
+    count = songs.count(song => song.band == run[0].band)
+    expect run.size <= count.ceil_div(songs.size - count + 1)
+  }
 }
 
 test "every mix of up to 22 songs is spread evenly" {
