@@ -19,3 +19,7 @@ SPEC.md leaves these open. Each says what was decided.
 6. When I spread a list, no key is ever a whole item ahead of its fair share, or behind it. Equal
    keys touch only if they have to.
 7. The same input always gives me the same order.
+
+## Other rules
+- `spread` also tries moving its order out to the widest distance, and keeps that if it's still even.
+- When keys tie, `spread` and a refusal's list take them in the order in which they first appear.

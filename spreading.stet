@@ -9,11 +9,46 @@
 // never makes it late if it has at most half of the items. A kind that has more can't sit out, so
 // it takes fixed places instead, in runs that are as short as they can be.
 
+import ./counting { peak_of }
 import ./kinds { Kind }
 import ./queue { Queue }
+import ./spacing { space_out }
 
 // Returns the number of the kind for each place, with no blanks. `length` counts all the items.
 pub fn spread_out(kinds: [Kind], length: Size) -> List<Size?> {
+  even = fill_stretches(kinds, length)
+
+  // Items go early in their stretches, as in ababacd. Moving them out to the widest distance gives
+  // abcabda, which reaches the end of the list too. But it can push an item out of its stretch.
+  widest = peak_of(kinds).widest_in(length) else return even
+  if widest <= 2 { return even }
+  wider = space_out(positions_in(even, kinds.size), widest, length)
+  if stays_in_stretches(wider, kinds) { wider } else { even }
+}
+
+fn positions_in(turns: [Size?], kind_count: Size) -> List<Kind> {
+  var positions = List.filled(kind_count, List<Size>())
+  for position, turn in turns {
+    if turn is some(number) { positions[number].push(position) }
+  }
+
+  positions
+}
+
+fn stays_in_stretches(turns: [Size?], kinds: [Kind]) -> Bool {
+  var placed = List.filled(kinds.size, 0)
+  for position, turn in turns {
+    number = turn else return false
+    count = kinds[number].size
+    if position < stretch_start(placed[number], count, turns.size) { return false }
+    if position >= stretch_end(placed[number], count, turns.size) { return false }
+    placed[number] += 1
+  }
+
+  true
+}
+
+fn fill_stretches(kinds: [Kind], length: Size) -> List<Size?> {
   var placed = List.filled(kinds.size, 0)
   var waiting = Queue<Int>.new(kinds.size), ready = Queue<(Int, Int)>.new(kinds.size)
   majority = kinds.find_where(kind => 2 * kind.size > length)

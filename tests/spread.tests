@@ -9,15 +9,18 @@ fn spread(letters: Str) -> Text {
 }
 
 test spread {
-  ""          => ""
-  "cab"       => "cab"
-  "aAa"       => "aAa"
-  "aAbBcC"    => "abcABC"
-  "bbccaaaa"  => "abacabac"
-  "aab"       => "aba"
-  "aaaab"     => "aabaa"
-  "bcaaaaaa"  => "aabaacaa"
-  "aaabcdefg" => "abcadeafg"
+  ""              => ""
+  "cab"           => "cab"
+  "aAa"           => "aAa"
+  "aAbBcC"        => "abcABC"
+  "bbccaaaa"      => "abacabac"
+  "aab"           => "aba"
+  "aaaab"         => "aabaa"
+  "bcaaaaaa"      => "aabaacaa"
+  "aaabbcd"       => "abcabda"
+  "aaabcdefg"     => "abcdaefga"
+  // At the widest distance, which is 3, a b would miss its stretch.
+  "aaaaabbbbccde" => "ababcabacbade"
 }
 
 fn expect_spread(songs: [Song]) {
