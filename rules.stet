@@ -1,0 +1,20 @@
+// The words in which the package's claims are stated. They speak only of the caller's items and
+// keys, and call none of the package's code.
+
+pub spec fn with_key<T, K: Key>(items: [T], key: pure fn(T) -> K, wanted: K) -> [T] {
+  items.filter(item => key(item) == wanted)
+}
+
+// `order` has exactly these items, and those that share a key are still in order.
+pub spec fn keeps_items<T, K: Key>(order: [T], items: [T], key: pure fn(T) -> K) -> Bool {
+  every wanted: K {
+    identical(with_key(order, key, wanted), with_key(items, key, wanted))
+  }
+}
+
+// The items of a list that may have blanks.
+pub spec fn items_in<T>(places: [T?]) -> [T] {
+  last = places.last() else return []
+  before = items_in(places[..places.size - 1])
+  if last is some(item) { before + [item] } else { before }
+}
