@@ -4,12 +4,22 @@
 // several kinds have that many, their last items need one place each from there on. Nothing else
 // limits the distance.
 
-import ./kinds { Kind }
+import ./kinds { Kind, total }
 
 // The commonest kinds: how many items each has, and how many such kinds there are.
 pub data Peak { count: Size, kinds: Size }
 
+// The counts allow the distance in a list of this length.
+pub spec fn has_room(kinds: [Kind], distance: Int, length: Int) -> Bool {
+  peak = peak_of(kinds)
+  total(kinds) <= length and (peak.count == 0 or (peak.count - 1) * distance + peak.kinds <= length)
+}
+
 pub fn peak_of(kinds: [Kind]) -> Peak {
+  claim every kind in kinds { kind.size <= result.count }
+  claim result.kinds == kinds.count(kind => kind.size == result.count)
+  claim if kinds.is_empty() { result.count == 0 } else { result.kinds >= 1 }
+
   count = kinds.map(kind => kind.size).max() else 0
   Peak { count, kinds: kinds.count(kind => kind.size == count) }
 }

@@ -6,8 +6,11 @@
 // has waited long enough can go next, and the rest will still fit. Otherwise a due kind has to.
 // Within that rule the earliest item goes first, so the caller's order changes only where it must.
 
-import ./counting { peak_of }
-import ./kinds { Kind }
+part proofs/spacing
+
+import ./counting { Peak, has_room, peak_of }
+import ./kinds { Kind, is_plan, total, turns_of }
+import ./proofs/pigeonhole { few_fit }
 import ./queue { Queue }
 
 // The kinds that have an item left, and have waited long enough to go next.
@@ -24,29 +27,84 @@ fn Ready.remove(edit self, number: Size) {
   @by_need.remove(number)
 }
 
+pub spec fn is_spaced(turns: [Size?], distance: Int) -> Bool {
+  every later in 0..turns.size {
+    every earlier in 0..later {
+      if turns[later] is not none and turns[later] == turns[earlier] { later - earlier >= distance }
+    }
+  }
+}
+
 // Returns the number of the kind for each place, or none for a blank. The counts have to allow the
 // distance in a list of this length.
 pub fn space_out(kinds: [Kind], distance: Int, length: Size) -> List<Size?> {
   require distance >= 1
+  spec is_possible = has_room(kinds, distance, length)
+
+  claim result.size == length
+  claim if is_possible { is_plan(result, kinds) and is_spaced(result, distance) }
+  claim if is_possible and total(kinds) == length {
+    every turn in result { turn is not none }
+  }
 
   var left = kinds.map(kind => kind.size)
   var kinds_by_left = List.filled(peak_of(kinds).count + 1, 0)
   var ready = Ready { by_index: Queue.new(kinds.size), by_need: Queue.new(kinds.size) }
   for number, kind in kinds {
+    invariant is_tally(kinds_by_left, left[..number])
+      and every count in left { count < kinds_by_left.size }
+    invariant ready.is_for(kinds.size)
+    invariant every other in 0..kinds.size {
+      ready.holds(other, if other < number { left[other] } else { 0 })
+    }
+
     kinds_by_left[kind.size] += 1
     ready.add(number, kind, kind.size)
   }
 
   var turns = List<Size?>()
+  proof if is_possible { starts_on_track(kinds, left, distance, length) }
   for position in 0..length {
+    invariant turns.size == position and left.size == kinds.size and ready.is_for(kinds.size)
+    invariant is_tally(kinds_by_left, left)
+      and every count in left { 0 <= count < kinds_by_left.size }
+    invariant every turn in turns {
+      if turn is some(number) { number < kinds.size }
+    }
+
+    invariant every number, kind in kinds { turns_of(turns, number) + left[number] == kind.size }
+    invariant is_spaced(turns, distance)
+    invariant every number in 0..kinds.size {
+      ready.holds(
+        number,
+        if free_from(turns, number, distance) < max(position, 1) { left[number] } else { 0 },
+      )
+    }
+
+    invariant if is_possible { is_on_track(left, turns, distance, length) }
+    invariant if is_possible and total(kinds) == length {
+      left.sum() == length - position and every turn in turns { turn is not none }
+    }
+
     if position >= distance and turns[position - distance] is some(rested) and left[rested] > 0 {
       ready.add(rested, kinds[rested], left[rested])
+    }
+
+    prove every number in 0..kinds.size {
+      ready.holds(
+        number,
+        if free_from(turns, number, distance) <= position { left[number] } else { 0 },
+      )
     }
 
     rounds = (length - position - 1) / distance + 1
     places_in_round = (length - position - 1) % distance + 1
     is_tight = kinds_by_left.get(rounds) == places_in_round
+    prove is_tight == (left.count_of(rounds) == places_in_round)
     turn = if is_tight { ready.by_need.first() } else { ready.by_index.first() }
+    prove is_good_turn(turn, left, turns, distance, is_tight)
+    proof if is_possible { stays_on_track(turn, left, turns, distance, length) }
+    proof turn_moves_one(turns, turn, distance)
     turns.push(turn)
 
     number = turn else continue
