@@ -5,8 +5,9 @@
 
 pub module
 
-import ./counting { peak_of, too_common }
-import ./kinds { Kind, deal, group, without_blanks }
+import ./counting { has_room, peak_of, too_common }
+import ./kinds { Kind, deal, dealing_keeps_items, group, is_grouping, without_blanks }
+import ./rules { is_apart, is_padded_apart, items_in, keeps_items }
 import ./spacing { space_out }
 import ./spreading { spread_out }
 
@@ -50,9 +51,13 @@ pub fn arrange<T: Copy, K: Key + Copy + Owned>(
   key: pure fn(T) -> K,
   distance: Int,
 ) -> List<T> fails TooCommon<K> {
+  claim if succeeds {
+    keeps_items(result, items, key) and is_apart(result, key, distance)
+  }
+
   kinds = group(items, key)
   check_kinds(items, key, kinds, distance)
-  without_blanks(deal(items, kinds, space_out(kinds, max(distance, 1), items.size)))
+  without_blanks(place(items, key, kinds, distance, items.size))
 }
 
 // Fails if no order of the items meets the distance. It only counts keys, and builds no order.
@@ -83,15 +88,40 @@ pub fn spread<T: Copy, K: Key + Copy>(items: [T], key: pure fn(T) -> K) -> List<
 // The result grows with the distance. If that comes from outside, ask `blanks_needed` first.
 pub fn pad<T: Copy, K: Key + Copy>(items: [T], key: pure fn(T) -> K, distance: Int) -> List<T?>
     fails TooLong {
+  claim if succeeds {
+    keeps_items(items_in(result), items, key) and is_padded_apart(result, key, distance)
+  }
+
   kinds = group(items, key)
-  turns = space_out(kinds, max(distance, 1), padded_length(kinds, items.size, distance))
-  deal(items, kinds, turns)
+  place(items, key, kinds, distance, padded_length(kinds, items.size, distance))
 }
 
 // Returns how many blanks `pad` would add. It only counts keys, and builds no order.
 pub fn blanks_needed<T, K: Key + Copy>(items: [T], key: pure fn(T) -> K, distance: Int) -> Size
     fails TooLong {
   padded_length(group(items, key), items.size, distance) - items.size
+}
+
+// Puts the items in a list of this length, with blanks in the places that are left over.
+fn place<T: Copy, K: Key>(
+  items: [T],
+  key: pure fn(T) -> K,
+  kinds: [Kind],
+  distance: Int,
+  length: Size,
+) -> List<T?> {
+  from items
+  proved require is_grouping(kinds, items, key), has_room(kinds, max(distance, 1), length)
+  claim result.size == length
+  claim keeps_items(items_in(result), items, key) and is_padded_apart(result, key, distance)
+  claim if length == items.size {
+    every each in result { each is not none }
+  }
+
+  turns = space_out(kinds, max(distance, 1), length)
+  places = deal(items, kinds, turns)
+  proof dealing_keeps_items(places, items, key, kinds, turns)
+  places
 }
 
 fn padded_length(kinds: [Kind], item_count: Size, distance: Int) -> Size fails TooLong {

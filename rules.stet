@@ -18,3 +18,23 @@ pub spec fn items_in<T>(places: [T?]) -> [T] {
   before = items_in(places[..places.size - 1])
   if last is some(item) { before + [item] } else { before }
 }
+
+// Any two items that share a key are at least `distance` apart.
+pub spec fn is_apart<T, K: Key>(order: [T], key: pure fn(T) -> K, distance: Int) -> Bool {
+  every later in 0..order.size {
+    every earlier in 0..later {
+      if key(order[earlier]) == key(order[later]) { later - earlier >= distance }
+    }
+  }
+}
+
+// The same for a list that may have blanks.
+pub spec fn is_padded_apart<T, K: Key>(places: [T?], key: pure fn(T) -> K, distance: Int) -> Bool {
+  every later in 0..places.size {
+    every earlier in 0..later {
+      if places[earlier] is some(a) and places[later] is some(b) and key(a) == key(b) {
+        later - earlier >= distance
+      }
+    }
+  }
+}

@@ -59,3 +59,10 @@ test "a long list is padded to any distance" (runs: Runs) {
     expect order.size == songs.size + apart.blanks_needed(songs, band_of, distance)
   }
 }
+
+test "items can be borrowed" {
+  words = "ant ape bee".words().list()
+  expect apart.arrange(words, word => word[0], 2) == ["ant", "bee", "ape"]
+  expect apart.spread(words, word => word[0]) == ["ant", "bee", "ape"]
+  expect apart.pad(words, word => word[0], 3) == ["ant", "bee", none, "ape"]
+}
