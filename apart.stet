@@ -5,9 +5,9 @@
 
 pub module
 
-import ./counting { has_room, peak_of, too_common }
+import ./counting { has_room, peak_of, possible_has_room, room_at_one, room_is_needed, too_common }
 import ./kinds { Kind, deal, dealing_keeps_items, group, is_grouping, without_blanks }
-import ./rules { is_apart, is_padded_apart, items_in, keeps_items }
+import ./rules { is_apart, is_padded_apart, is_possible, items_in, keeps_items, needs_length }
 import ./spacing { space_out }
 import ./spreading { spread_out }
 
@@ -55,6 +55,10 @@ pub fn arrange<T: Copy, K: Key + Copy + Owned>(
     keeps_items(result, items, key) and is_apart(result, key, distance)
   }
 
+  claim if fails { not is_possible(items, key, distance) }
+  claim fails == (widest_distance(items, key) is some(widest) and distance > widest)
+  claim if fails TooCommon { widest, .. } { widest_distance(items, key) == widest }
+
   kinds = group(items, key)
   check_kinds(items, key, kinds, distance)
   without_blanks(place(items, key, kinds, distance, items.size))
@@ -63,6 +67,10 @@ pub fn arrange<T: Copy, K: Key + Copy + Owned>(
 // Fails if no order of the items meets the distance. It only counts keys, and builds no order.
 pub fn check<T, K: Key + Copy + Owned>(items: [T], key: pure fn(T) -> K, distance: Int)
     fails TooCommon<K> {
+  claim if fails { not is_possible(items, key, distance) }
+  claim fails == (widest_distance(items, key) is some(widest) and distance > widest)
+  claim if fails TooCommon { widest, .. } { widest_distance(items, key) == widest }
+
   check_kinds(items, key, group(items, key), distance)
 }
 
@@ -92,14 +100,23 @@ pub fn pad<T: Copy, K: Key + Copy>(items: [T], key: pure fn(T) -> K, distance: I
     keeps_items(items_in(result), items, key) and is_padded_apart(result, key, distance)
   }
 
+  claim if succeeds {
+    needs_length(items, key, distance, result.size)
+      and result.size == items.size + blanks_needed(items, key, distance)
+  } else {
+    needs_length(items, key, distance, longest_list + 1)
+  }
+
   kinds = group(items, key)
-  place(items, key, kinds, distance, padded_length(kinds, items.size, distance))
+  place(items, key, kinds, distance, padded_length(items, key, kinds, distance))
 }
 
 // Returns how many blanks `pad` would add. It only counts keys, and builds no order.
 pub fn blanks_needed<T, K: Key + Copy>(items: [T], key: pure fn(T) -> K, distance: Int) -> Size
     fails TooLong {
-  padded_length(group(items, key), items.size, distance) - items.size
+  claim if succeeds { needs_length(items, key, distance, items.size + result) }
+
+  padded_length(items, key, group(items, key), distance) - items.size
 }
 
 // Puts the items in a list of this length, with blanks in the places that are left over.
@@ -124,16 +141,32 @@ fn place<T: Copy, K: Key>(
   places
 }
 
-fn padded_length(kinds: [Kind], item_count: Size, distance: Int) -> Size fails TooLong {
-  length = max(peak_of(kinds).length_at(distance), item_count)
+fn padded_length<T, K: Key>(items: [T], key: pure fn(T) -> K, kinds: [Kind], distance: Int) -> Size
+    fails TooLong {
+  proved require is_grouping(kinds, items, key)
+
+  proof room_at_one(kinds)
+  length = max(peak_of(kinds).length_at(distance), items.size)
+  proof room_is_needed(items, key, kinds, distance, length)
   if length > longest_list { fail TooLong { distance } }
   Size(length)
 }
 
-fn check_kinds<T, K: Owned>(items: [T], key: pure fn(T) -> K, kinds: [Kind], distance: Int)
+fn check_kinds<T, K: Key + Owned>(items: [T], key: pure fn(T) -> K, kinds: [Kind], distance: Int)
     fails TooCommon<K> {
+  proved require is_grouping(kinds, items, key)
+  claim fails == (peak_of(kinds).widest_in(items.size) is some(widest) and distance > widest)
+  claim if fails TooCommon { widest, .. } { peak_of(kinds).widest_in(items.size) == widest }
+  claim if fails {
+    not is_possible(items, key, distance)
+  } else {
+    has_room(kinds, max(distance, 1), items.size)
+  }
+
+  proof room_at_one(kinds)
   widest = peak_of(kinds).widest_in(items.size) else return
   if distance <= widest { return }
+  proof possible_has_room(items, key, kinds, distance)
   keys = too_common(kinds, items.size, distance).map(number => {
     KeyCount { key: key(items[kinds[number][0]]), count: kinds[number].size }
   })

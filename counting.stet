@@ -4,7 +4,11 @@
 // several kinds have that many, their last items need one place each from there on. Nothing else
 // limits the distance.
 
-import ./kinds { Kind, total }
+part proofs/counting
+
+import ./kinds { Kind, is_grouping, key_of, total }
+import ./proofs/pigeonhole { few_fit }
+import ./rules { is_apart, is_padded_apart, is_possible, items_in, needs_length, with_key }
 
 // The commonest kinds: how many items each has, and how many such kinds there are.
 pub data Peak { count: Size, kinds: Size }

@@ -14,6 +14,8 @@ pub spec fn keeps_items<T, K: Key>(order: [T], items: [T], key: pure fn(T) -> K)
 
 // The items of a list that may have blanks.
 pub spec fn items_in<T>(places: [T?]) -> [T] {
+  claim result.size <= places.size
+
   last = places.last() else return []
   before = items_in(places[..places.size - 1])
   if last is some(item) { before + [item] } else { before }
@@ -35,6 +37,27 @@ pub spec fn is_padded_apart<T, K: Key>(places: [T?], key: pure fn(T) -> K, dista
       if places[earlier] is some(a) and places[later] is some(b) and key(a) == key(b) {
         later - earlier >= distance
       }
+    }
+  }
+}
+
+// Some order of the items meets the distance, even if it changes the order within a key.
+pub spec fn is_possible<T, K: Key>(items: [T], key: pure fn(T) -> K, distance: Int) -> Bool {
+  any order: List<T> {
+    is_permutation(order, items) and is_apart(order, key, distance)
+  }
+}
+
+// No way of ordering and padding the items meets the distance in fewer places than `length`.
+pub spec fn needs_length<T, K: Key>(
+  items: [T],
+  key: pure fn(T) -> K,
+  distance: Int,
+  length: Int,
+) -> Bool {
+  every places: List<T?> {
+    if is_permutation(items_in(places), items) and is_padded_apart(places, key, distance) {
+      places.size >= length
     }
   }
 }
