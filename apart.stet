@@ -58,6 +58,8 @@ pub fn arrange<T: Copy, K: Key + Copy + Owned>(
   claim if fails { not is_possible(items, key, distance) }
   claim fails == (widest_distance(items, key) is some(widest) and distance > widest)
   claim if fails TooCommon { widest, .. } { widest_distance(items, key) == widest }
+  claim never panics
+  claim terminates
 
   kinds = group(items, key)
   check_kinds(items, key, kinds, distance)
@@ -70,6 +72,8 @@ pub fn check<T, K: Key + Copy + Owned>(items: [T], key: pure fn(T) -> K, distanc
   claim if fails { not is_possible(items, key, distance) }
   claim fails == (widest_distance(items, key) is some(widest) and distance > widest)
   claim if fails TooCommon { widest, .. } { widest_distance(items, key) == widest }
+  claim never panics
+  claim terminates
 
   check_kinds(items, key, group(items, key), distance)
 }
@@ -77,6 +81,9 @@ pub fn check<T, K: Key + Copy + Owned>(items: [T], key: pure fn(T) -> K, distanc
 // Returns the widest distance that any order of the items meets. It's none if no key repeats, since
 // every distance works then.
 pub fn widest_distance<T, K: Key + Copy>(items: [T], key: pure fn(T) -> K) -> Int? {
+  claim never panics
+  claim terminates
+
   peak_of(group(items, key)).widest_in(items.size)
 }
 
@@ -107,6 +114,9 @@ pub fn pad<T: Copy, K: Key + Copy>(items: [T], key: pure fn(T) -> K, distance: I
     needs_length(items, key, distance, longest_list + 1)
   }
 
+  claim never panics
+  claim terminates
+
   kinds = group(items, key)
   place(items, key, kinds, distance, padded_length(items, key, kinds, distance))
 }
@@ -115,6 +125,8 @@ pub fn pad<T: Copy, K: Key + Copy>(items: [T], key: pure fn(T) -> K, distance: I
 pub fn blanks_needed<T, K: Key + Copy>(items: [T], key: pure fn(T) -> K, distance: Int) -> Size
     fails TooLong {
   claim if succeeds { needs_length(items, key, distance, items.size + result) }
+  claim never panics
+  claim terminates
 
   padded_length(items, key, group(items, key), distance) - items.size
 }
