@@ -9,13 +9,35 @@
 // never makes it late if it has at most half of the items. A kind that has more can't sit out, so
 // it takes fixed places instead, in runs that are as short as they can be.
 
+part proofs/spreading
+
 import ./counting { peak_of }
-import ./kinds { Kind }
+import ./kinds { Kind, are_in, is_plan, total, turns_of }
 import ./queue { Queue }
-import ./spacing { space_out }
+import ./spacing { each_within_sum, free_from, is_spaced, space_out, turn_moves_one }
+
+// There are no blanks, and each turn is in its own stretch.
+pub spec fn is_in_stretches(turns: [Size?], kinds: [Kind], length: Int) -> Bool {
+  every at, turn in turns {
+    turn is some(number)
+      and number < kinds.size
+      and is_in_stretch(at, turns_of(turns[..at], number), kinds[number].size, length)
+  }
+}
+
+pub spec fn is_in_stretch(position: Int, stretch: Int, count: Int, length: Int) -> Bool {
+  stretch * length < (position + 1) * count and position * count < (stretch + 1) * length
+}
+
+// No kind has so many items that two of them have to touch.
+pub spec fn can_alternate(kinds: [Kind], length: Int) -> Bool {
+  every kind in kinds { 2 * kind.size <= length + 1 }
+}
 
 // Returns the number of the kind for each place, with no blanks. `length` counts all the items.
 pub fn spread_out(kinds: [Kind], length: Size) -> List<Size?> {
+  proved require are_in(kinds, length), total(kinds) == length
+
   even = fill_stretches(kinds, length)
 
   // Items go early in their stretches, as in ababacd. Moving them out to the widest distance gives
@@ -49,29 +71,68 @@ fn stays_in_stretches(turns: [Size?], kinds: [Kind]) -> Bool {
 }
 
 fn fill_stretches(kinds: [Kind], length: Size) -> List<Size?> {
+  proved require are_in(kinds, length), total(kinds) == length
+  claim result.size == length
+  claim is_plan(result, kinds) and is_in_stretches(result, kinds, length)
+  claim if can_alternate(kinds, length) { is_spaced(result, 2) }
+
   var placed = List.filled(kinds.size, 0)
   var waiting = Queue<Int>.new(kinds.size), ready = Queue<(Int, Int)>.new(kinds.size)
   majority = kinds.find_where(kind => 2 * kind.size > length)
+  spec shares = shares_of(kinds, majority)
+  proof shares_are_small(kinds, majority, length)
   for number, _ in kinds {
+    invariant waiting.kind_count() == kinds.size
+    invariant every other in 0..kinds.size {
+      waiting.score(other) == if other < number and shares[other] > 0 { some(0) } else { none }
+    }
+
     if number != majority { waiting.put(number, 0) }
   }
 
   var turns = List<Size?>()
+  proof starts_on_time(shares, placed, length)
   for position in 0..length {
+    invariant turns.size == position and is_on_time(shares, placed, turns, length)
+    invariant is_queued(waiting, ready, shares, placed, turns, length)
+    invariant is_in_stretches(turns, kinds, length)
+    invariant if majority is some(number) { turns_of(turns, number) == position - placed.sum() }
+    invariant if can_alternate(kinds, length) { is_spaced(turns, 2) }
+    invariant if majority is some(number) and can_alternate(kinds, length) {
+      2 * shares.sum() + 1 == length and free_from(turns, number, 2) <= position + position % 2
+    }
+
+    proof breaks_step(position, shares.sum(), length)
     if majority is some(number) and not is_break(position, length - kinds[number].size, length) {
+      proof majority_takes_turn(shares, placed, turns, length, number)
+      proof turn_moves_one(turns, number, 2)
       turns.push(number)
       continue
     }
 
     while waiting.first_up_to(position) is some(number) {
+      invariant is_queued(waiting, ready, shares, placed, turns, length)
+      decreases still_waiting(waiting, kinds.size)
+
+      spec before = waiting
       count = kinds[number].size
       waiting.remove(number)
 
       // The commoner kind wins a tie, since a delay upsets its short gaps more.
       ready.put(number, (stretch_end(placed[number], count, length), -count))
+      proof one_less_waiting(before, waiting, number, kinds.size)
     }
 
+    prove breaks_up_to(position + 1, shares.sum(), length)
+      == breaks_up_to(position, shares.sum(), length) + 1
+    prove every other in 0..kinds.size {
+      is_open(shares, placed, turns, length, other) == (ready.score(other) is not none)
+    }
+
+    proof some_kind_is_open(shares, placed, turns, length)
     number = ready.first() else panic("some kind is behind its share, so its stretch has begun")
+    proof soonest_takes_turn(shares, placed, turns, length, number)
+    proof turn_moves_one(turns, number, 2)
     turns.push(number)
     ready.remove(number)
     placed[number] += 1
@@ -81,6 +142,7 @@ fn fill_stretches(kinds: [Kind], length: Size) -> List<Size?> {
     }
   }
 
+  proof ends_on_time(shares, placed, turns, length)
   turns
 }
 
@@ -91,14 +153,20 @@ fn is_break(position: Size, breaks: Int, length: Size) -> Bool {
 }
 
 fn breaks_before(position: Int, breaks: Int, length: Size) -> Int {
+  claim result == breaks_up_to(position, breaks, length)
+
   (breaks + 1).mul_div(position, length + 1, :floor) else panic("the place is inside the list")
 }
 
 // A place that two stretches share belongs to both.
 fn stretch_start(stretch: Int, count: Size, length: Size) -> Int {
+  claim result == start_of(stretch, count, length)
+
   length.mul_div(stretch, count, :floor) else panic("a stretch is inside the list")
 }
 
 fn stretch_end(stretch: Int, count: Size, length: Size) -> Int {
+  claim result == end_of(stretch, count, length)
+
   length.mul_div(stretch + 1, count, :ceiling) else panic("a stretch is inside the list")
 }

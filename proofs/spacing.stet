@@ -20,7 +20,7 @@ spec fn is_tally(kinds_by_left: [Int], left: [Int]) -> Bool {
 }
 
 // The first position that's far enough from all of a kind's turns.
-spec fn free_from(turns: [Size?], number: Int, distance: Int) -> Int {
+pub spec fn free_from(turns: [Size?], number: Int, distance: Int) -> Int {
   require distance >= 1
   claim result == 0
     or (distance <= result < turns.size + distance
@@ -35,7 +35,7 @@ spec fn free_from(turns: [Size?], number: Int, distance: Int) -> Int {
   free_from(turns[..turns.size - 1], number, distance)
 }
 
-proof fn turn_moves_one(turns: [Size?], turn: Size?, distance: Int) {
+pub proof fn turn_moves_one(turns: [Size?], turn: Size?, distance: Int) {
   require distance >= 1
   claim every number: Int {
     free_from(turns + [turn], number, distance)
@@ -133,7 +133,7 @@ proof fn starts_on_track(kinds: [Kind], left: [Int], distance: Int, length: Int)
   }
 }
 
-proof fn each_within_sum(left: [Int]) {
+pub proof fn each_within_sum(left: [Int]) {
   require every count in left { count >= 0 }
   claim left.sum() >= 0 and every count in left { count <= left.sum() }
 }
