@@ -7,9 +7,11 @@ pub module
 
 import ./counting { has_room, peak_of, possible_has_room, room_at_one, room_is_needed, too_common }
 import ./kinds { Kind, deal, dealing_keeps_items, group, is_grouping, without_blanks }
-import ./rules { is_apart, is_padded_apart, is_possible, items_in, keeps_items, needs_length }
+import ./rules {
+  is_apart, is_even, is_padded_apart, is_possible, items_in, keeps_items, needs_length,
+}
 import ./spacing { space_out }
-import ./spreading { spread_out }
+import ./spreading { spread_out, stretches_are_even }
 
 pub data KeyCount<K: Owned> { key: K, count: Size }
 
@@ -94,8 +96,20 @@ pub fn widest_distance<T, K: Key + Copy>(items: [T], key: pure fn(T) -> K) -> In
 // Equal keys touch only if every order makes them, and then their longest run is as short as it can
 // be.
 pub fn spread<T: Copy, K: Key + Copy>(items: [T], key: pure fn(T) -> K) -> List<T> {
+  claim keeps_items(result, items, key) and is_even(result, key)
+  claim if is_possible(items, key, 2) { is_apart(result, key, 2) }
+  claim never panics
+  claim terminates
+
   kinds = group(items, key)
-  without_blanks(deal(items, kinds, spread_out(kinds, items.size)))
+  turns = spread_out(kinds, items.size)
+  places = deal(items, kinds, turns)
+  proof dealing_keeps_items(places, items, key, kinds, turns)
+  proof possible_has_room(items, key, kinds, 2)
+  spec dealt = places
+  order = without_blanks(places)
+  proof stretches_are_even(order, dealt, items, key, kinds, turns)
+  order
 }
 
 // Like `arrange`, but meets any distance by adding as few blanks as it can. A blank is none.

@@ -96,7 +96,9 @@ pub fn group<T, K: Key + Copy>(items: [T], key: pure fn(T) -> K) -> List<Kind> {
 
 // Gives each turn the next item of its kind. A turn that's none stays a blank.
 pub fn deal<T: Copy>(items: [T], kinds: [Kind], turns: [Size?]) -> List<T?> {
+  proved require are_in(kinds, items.size), is_plan(turns, kinds)
   claim is_dealt(result, items, kinds, turns)
+  claim never panics
 
   var dealt = List<T?>(), used = List.filled(kinds.size, 0)
   for at, turn in turns {
@@ -117,7 +119,9 @@ pub fn deal<T: Copy>(items: [T], kinds: [Kind], turns: [Size?]) -> List<T?> {
 
 // Unwraps a list that has no blanks.
 pub fn without_blanks<T>(take places: List<T?>) -> List<T> {
+  proved require every place in places { place is not none }
   claim identical(result, items_in(old places))
+  claim never panics
   claim result.size == old places.size
   claim every at, item in result { identical((old places)[at], some(item)) }
 

@@ -61,3 +61,22 @@ pub spec fn needs_length<T, K: Key>(
     }
   }
 }
+
+// Wherever the order is cut, the part before the cut is less than one item off each key's share.
+pub spec fn is_even<T, K: Key>(order: [T], key: pure fn(T) -> K) -> Bool {
+  every wanted: K {
+    every cut in 1..=order.size {
+      is_fair_share(
+        with_key(order[..cut], key, wanted).size,
+        cut,
+        with_key(order, key, wanted).size,
+        order.size,
+      )
+    }
+  }
+}
+
+// `so_far` is `count * cut / length`, rounded up or down.
+pub spec fn is_fair_share(so_far: Int, cut: Int, count: Int, length: Int) -> Bool {
+  (so_far - 1) * length < count * cut < (so_far + 1) * length
+}

@@ -39,13 +39,14 @@ pub spec fn is_spaced(turns: [Size?], distance: Int) -> Bool {
 // distance in a list of this length.
 pub fn space_out(kinds: [Kind], distance: Int, length: Size) -> List<Size?> {
   require distance >= 1
-  spec is_possible = has_room(kinds, distance, length)
-
+  proved require has_room(kinds, distance, length), every kind in kinds { kind.size > 0 }
   claim result.size == length
-  claim if is_possible { is_plan(result, kinds) and is_spaced(result, distance) }
-  claim if is_possible and total(kinds) == length {
+  claim is_plan(result, kinds) and is_spaced(result, distance)
+  claim if total(kinds) == length {
     every turn in result { turn is not none }
   }
+
+  claim never panics
 
   var left = kinds.map(kind => kind.size)
   var kinds_by_left = List.filled(peak_of(kinds).count + 1, 0)
@@ -63,7 +64,7 @@ pub fn space_out(kinds: [Kind], distance: Int, length: Size) -> List<Size?> {
   }
 
   var turns = List<Size?>()
-  proof if is_possible { starts_on_track(kinds, left, distance, length) }
+  proof starts_on_track(kinds, left, distance, length)
   for position in 0..length {
     invariant turns.size == position and left.size == kinds.size and ready.is_for(kinds.size)
     invariant is_tally(kinds_by_left, left)
@@ -81,8 +82,8 @@ pub fn space_out(kinds: [Kind], distance: Int, length: Size) -> List<Size?> {
       )
     }
 
-    invariant if is_possible { is_on_track(left, turns, distance, length) }
-    invariant if is_possible and total(kinds) == length {
+    invariant is_on_track(left, turns, distance, length)
+    invariant if total(kinds) == length {
       left.sum() == length - position and every turn in turns { turn is not none }
     }
 
@@ -103,7 +104,7 @@ pub fn space_out(kinds: [Kind], distance: Int, length: Size) -> List<Size?> {
     prove is_tight == (left.count_of(rounds) == places_in_round)
     turn = if is_tight { ready.by_need.first() } else { ready.by_index.first() }
     prove is_good_turn(turn, left, turns, distance, is_tight)
-    proof if is_possible { stays_on_track(turn, left, turns, distance, length) }
+    proof stays_on_track(turn, left, turns, distance, length)
     proof turn_moves_one(turns, turn, distance)
     turns.push(turn)
 

@@ -11,9 +11,12 @@
 
 part proofs/spreading
 
-import ./counting { peak_of }
-import ./kinds { Kind, are_in, is_plan, total, turns_of }
+import ./counting { has_room, peak_of }
+import ./kinds {
+  Kind, are_in, dealt_so_far, is_dealt, is_grouping, is_plan, none_dealt, total, turns_of,
+}
 import ./queue { Queue }
+import ./rules { is_even, is_fair_share, items_in, with_key }
 import ./spacing { each_within_sum, free_from, is_spaced, space_out, turn_moves_one }
 
 // There are no blanks, and each turn is in its own stretch.
@@ -37,6 +40,10 @@ pub spec fn can_alternate(kinds: [Kind], length: Int) -> Bool {
 // Returns the number of the kind for each place, with no blanks. `length` counts all the items.
 pub fn spread_out(kinds: [Kind], length: Size) -> List<Size?> {
   proved require are_in(kinds, length), total(kinds) == length
+  claim result.size == length
+  claim is_plan(result, kinds) and is_in_stretches(result, kinds, length)
+  claim if can_alternate(kinds, length) { is_spaced(result, 2) }
+  claim never panics
 
   even = fill_stretches(kinds, length)
 
@@ -44,13 +51,26 @@ pub fn spread_out(kinds: [Kind], length: Size) -> List<Size?> {
   // abcabda, which reaches the end of the list too. But it can push an item out of its stretch.
   widest = peak_of(kinds).widest_in(length) else return even
   if widest <= 2 { return even }
-  wider = space_out(positions_in(even, kinds.size), widest, length)
+  positions = positions_in(even, kinds.size)
+  proof same_counts_have_room(kinds, positions, widest, length)
+  wider = space_out(positions, widest, length)
   if stays_in_stretches(wider, kinds) { wider } else { even }
 }
 
 fn positions_in(turns: [Size?], kind_count: Size) -> List<Kind> {
+  proved require every turn in turns {
+    if turn is some(number) { number < kind_count }
+  }
+
+  claim never panics
+  claim result.size == kind_count
+  claim every number, kind in result { kind.size == turns_of(turns, number) }
+
   var positions = List.filled(kind_count, List<Size>())
   for position, turn in turns {
+    invariant positions.size == kind_count
+    invariant every number, kind in positions { kind.size == turns_of(turns[..position], number) }
+
     if turn is some(number) { positions[number].push(position) }
   }
 
@@ -58,9 +78,17 @@ fn positions_in(turns: [Size?], kind_count: Size) -> List<Kind> {
 }
 
 fn stays_in_stretches(turns: [Size?], kinds: [Kind]) -> Bool {
+  proved require is_plan(turns, kinds)
+  claim if result { is_in_stretches(turns, kinds, turns.size) }
+  claim never panics
+
   var placed = List.filled(kinds.size, 0)
   for position, turn in turns {
+    invariant placed.size == kinds.size and is_in_stretches(turns[..position], kinds, turns.size)
+    invariant every number, count in placed { count == turns_of(turns[..position], number) }
+
     number = turn else return false
+    prove placed[number] < turns_of(turns, number)
     count = kinds[number].size
     if position < stretch_start(placed[number], count, turns.size) { return false }
     if position >= stretch_end(placed[number], count, turns.size) { return false }
@@ -75,6 +103,7 @@ fn fill_stretches(kinds: [Kind], length: Size) -> List<Size?> {
   claim result.size == length
   claim is_plan(result, kinds) and is_in_stretches(result, kinds, length)
   claim if can_alternate(kinds, length) { is_spaced(result, 2) }
+  claim never panics
 
   var placed = List.filled(kinds.size, 0)
   var waiting = Queue<Int>.new(kinds.size), ready = Queue<(Int, Int)>.new(kinds.size)
@@ -114,6 +143,7 @@ fn fill_stretches(kinds: [Kind], length: Size) -> List<Size?> {
       invariant is_queued(waiting, ready, shares, placed, turns, length)
       decreases still_waiting(waiting, kinds.size)
 
+      prove 0 <= placed[number] < shares[number] and shares[number] == kinds[number].size
       spec before = waiting
       count = kinds[number].size
       waiting.remove(number)
@@ -130,7 +160,9 @@ fn fill_stretches(kinds: [Kind], length: Size) -> List<Size?> {
     }
 
     proof some_kind_is_open(shares, placed, turns, length)
+    prove ready.first() is some(first) and is_open(shares, placed, turns, length, first)
     number = ready.first() else panic("some kind is behind its share, so its stretch has begun")
+    prove 0 <= placed[number] < kinds[number].size
     proof soonest_takes_turn(shares, placed, turns, length, number)
     proof turn_moves_one(turns, number, 2)
     turns.push(number)
@@ -148,25 +180,33 @@ fn fill_stretches(kinds: [Kind], length: Size) -> List<Size?> {
 
 // Says whether a place is one of the `breaks` that cut the majority into nearly equal runs. Imagine
 // one more break just past the end, so that every run ends with one, and share those out evenly.
-fn is_break(position: Size, breaks: Int, length: Size) -> Bool {
+fn is_break(position: Size, breaks: Size, length: Size) -> Bool {
+  proved require position < length
+
   breaks_before(position + 1, breaks, length) > breaks_before(position, breaks, length)
 }
 
-fn breaks_before(position: Int, breaks: Int, length: Size) -> Int {
+fn breaks_before(position: Int, breaks: Size, length: Size) -> Int {
+  proved require 0 <= position <= length
   claim result == breaks_up_to(position, breaks, length)
+  claim never panics
 
   (breaks + 1).mul_div(position, length + 1, :floor) else panic("the place is inside the list")
 }
 
 // A place that two stretches share belongs to both.
 fn stretch_start(stretch: Int, count: Size, length: Size) -> Int {
+  proved require 0 <= stretch < count
   claim result == start_of(stretch, count, length)
+  claim never panics
 
   length.mul_div(stretch, count, :floor) else panic("a stretch is inside the list")
 }
 
 fn stretch_end(stretch: Int, count: Size, length: Size) -> Int {
+  proved require 0 <= stretch < count
   claim result == end_of(stretch, count, length)
+  claim never panics
 
   length.mul_div(stretch + 1, count, :ceiling) else panic("a stretch is inside the list")
 }

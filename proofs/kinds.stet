@@ -70,7 +70,7 @@ proof fn place_follows_turn<T, K: Key>(
   }
 }
 
-proof fn dealt_so_far<T, K: Key>(
+pub proof fn dealt_so_far<T, K: Key>(
   places: [T?],
   items: [T],
   key: pure fn(T) -> K,
@@ -99,7 +99,7 @@ proof fn dealt_so_far<T, K: Key>(
   }
 }
 
-proof fn none_dealt<T, K: Key>(
+pub proof fn none_dealt<T, K: Key>(
   places: [T?],
   items: [T],
   key: pure fn(T) -> K,

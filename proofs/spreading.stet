@@ -447,3 +447,90 @@ proof fn ends_on_time(shares: [Int], placed: [Int], turns: [Size?], length: Int)
     prove owed_by(share, placed[number], length, length) == 0
   }
 }
+
+// The rest carries that over from kinds and stretches to the caller's items and their shares.
+
+proof fn same_counts_have_room(kinds: [Kind], copies: [Kind], distance: Int, length: Int) {
+  require has_room(kinds, distance, length), copies.size == kinds.size
+  require every number, kind in kinds { copies[number].size == kind.size }
+  claim has_room(copies, distance, length) and total(copies) == total(kinds)
+
+  prove peak_of(copies).count == peak_of(kinds).count
+  prove peak_of(copies).kinds == peak_of(kinds).kinds
+}
+
+proof fn not_ahead(turns: [Size?], kinds: [Kind], number: Int, cut: Int) {
+  require is_in_stretches(turns, kinds, turns.size), 0 <= number < kinds.size
+  require 0 <= cut <= turns.size, turns.size > 0
+  decreases cut
+  claim (turns_of(turns[..cut], number) - 1) * turns.size < kinds[number].size * cut
+
+  if cut > 0 {
+    not_ahead(turns, kinds, number, cut - 1)
+    cases turns[cut - 1] is some(taken) and taken == number
+  }
+}
+
+proof fn not_behind(turns: [Size?], kinds: [Kind], number: Int, cut: Int) {
+  require is_in_stretches(turns, kinds, turns.size), is_plan(turns, kinds), 0 <= number < kinds.size
+  require 0 <= cut <= turns.size, turns.size > 0
+  decreases turns.size - cut
+  claim kinds[number].size * cut < (turns_of(turns[..cut], number) + 1) * turns.size
+
+  if cut < turns.size {
+    not_behind(turns, kinds, number, cut + 1)
+    cases turns[cut] is some(taken) and taken == number
+  }
+}
+
+proof fn opening_is_same<T>(order: [T], places: [T?], cut: Int) {
+  require order.size == places.size, 0 <= cut <= order.size
+  require every at, item in order { identical(places[at], some(item)) }
+  decreases cut
+  claim identical(items_in(places[..cut]), order[..cut])
+
+  if cut > 0 { opening_is_same(order, places, cut - 1) }
+}
+
+pub proof fn stretches_are_even<T, K: Key>(
+  order: [T],
+  places: [T?],
+  items: [T],
+  key: pure fn(T) -> K,
+  kinds: [Kind],
+  turns: [Size?],
+) {
+  require is_grouping(kinds, items, key),
+    is_plan(turns, kinds),
+    is_dealt(places, items, kinds, turns)
+  require is_in_stretches(turns, kinds, turns.size), order.size == places.size
+  require every at, item in order { identical(places[at], some(item)) }
+  claim is_even(order, key)
+
+  opening_is_same(order, places, order.size)
+  prove every wanted: K {
+    every cut in 1..=order.size {
+      is_fair_share(
+        with_key(order[..cut], key, wanted).size,
+        cut,
+        with_key(order, key, wanted).size,
+        order.size,
+      )
+    }
+  } by {
+    opening_is_same(order, places, cut)
+    if kinds.find_where(
+      kind => kind.size > 0 and kind[0] < items.size and key(items[kind[0]]) == wanted
+    ) is some(number) {
+      dealt_so_far(places, items, key, kinds, turns, number, cut)
+      dealt_so_far(places, items, key, kinds, turns, number, turns.size)
+      prove with_key(order[..cut], key, wanted).size == turns_of(turns[..cut], number)
+      prove with_key(order, key, wanted).size == kinds[number].size
+      not_ahead(turns, kinds, number, cut)
+      not_behind(turns, kinds, number, cut)
+    } else {
+      none_dealt(places, items, key, kinds, turns, wanted, cut)
+      none_dealt(places, items, key, kinds, turns, wanted, turns.size)
+    }
+  }
+}
