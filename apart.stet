@@ -189,7 +189,6 @@ fn check_kinds<T, K: Key + Owned>(items: [T], key: pure fn(T) -> K, kinds: [Kind
     has_room(kinds, max(distance, 1), items.size)
   }
 
-  proof room_at_one(kinds)
   widest = peak_of(kinds).widest_in(items.size) else return
   if distance <= widest { return }
   proof possible_has_room(items, key, kinds, distance)

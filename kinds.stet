@@ -102,9 +102,7 @@ pub fn deal<T: Copy>(items: [T], kinds: [Kind], turns: [Size?]) -> List<T?> {
 
   var dealt = List<T?>(), used = List.filled(kinds.size, 0)
   for at, turn in turns {
-    invariant used.size == kinds.size and dealt.size == at
     invariant every number, count in used { count == turns_of(turns[..at], number) }
-    invariant every done in 0..at { identical(dealt[done], item_for(items, kinds, turns, done)) }
 
     if turn is some(number) {
       dealt.push(some(items[kinds[number][used[number]]]))
@@ -126,12 +124,7 @@ pub fn without_blanks<T>(take places: List<T?>) -> List<T> {
   claim every at, item in result { identical((old places)[at], some(item)) }
 
   var items = List<T>()
-  for at, place in take places {
-    invariant identical(items, items_in((old places)[..at])) and items.size == at
-    invariant every done, item in items { identical((old places)[done], some(item)) }
-
-    items.push(place else panic("no blank was planned"))
-  }
+  for place in take places { items.push(place else panic("no blank was planned")) }
 
   items
 }

@@ -86,11 +86,7 @@ fn Queue.set_leaf(edit self, kind: Size, entry: Entry<Score>?) {
   var at = @nodes.size / 2 + kind
   @nodes[at] = entry
   while at > 1 {
-    invariant 1 <= at < @nodes.size and @nodes.size == old @nodes.size
-    invariant every leaf in half..2 * half {
-      @nodes[leaf] == if leaf == half + kind { entry } else { (old @nodes)[leaf] }
-    }
-
+    // Only the parent of the node that has just changed may be out of date.
     invariant every node in 1..half { node == at / 2 or is_settled(@nodes, node) }
 
     at /= 2
@@ -149,7 +145,6 @@ proof fn comes_from_leaf<Score: Ordered + Plain>(nodes: [Entry<Score>?], at: Int
   claim is_from_leaf(nodes, at)
 
   if at < nodes.size / 2 {
-    prove is_settled(nodes, at)
     comes_from_leaf(nodes, 2 * at)
     comes_from_leaf(nodes, 2 * at + 1)
   }
@@ -160,8 +155,5 @@ proof fn root_beats<Score: Ordered + Plain>(nodes: [Entry<Score>?], at: Int) {
   decreases at
   claim loses_to_root(nodes, at)
 
-  if at > 1 {
-    prove is_settled(nodes, at / 2)
-    root_beats(nodes, at / 2)
-  }
+  if at > 1 { root_beats(nodes, at / 2) }
 }

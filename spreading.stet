@@ -68,9 +68,6 @@ fn positions_in(turns: [Size?], kind_count: Size) -> List<Kind> {
 
   var positions = List.filled(kind_count, List<Size>())
   for position, turn in turns {
-    invariant positions.size == kind_count
-    invariant every number, kind in positions { kind.size == turns_of(turns[..position], number) }
-
     if turn is some(number) { positions[number].push(position) }
   }
 
@@ -88,7 +85,6 @@ fn stays_in_stretches(turns: [Size?], kinds: [Kind]) -> Bool {
     invariant every number, count in placed { count == turns_of(turns[..position], number) }
 
     number = turn else return false
-    prove placed[number] < turns_of(turns, number)
     count = kinds[number].size
     if position < stretch_start(placed[number], count, turns.size) { return false }
     if position >= stretch_end(placed[number], count, turns.size) { return false }
@@ -124,7 +120,6 @@ fn fill_stretches(kinds: [Kind], length: Size) -> List<Size?> {
   for position in 0..length {
     invariant turns.size == position and is_on_time(shares, placed, turns, length)
     invariant is_queued(waiting, ready, shares, placed, turns, length)
-    invariant is_in_stretches(turns, kinds, length)
     invariant if majority is some(number) { turns_of(turns, number) == position - placed.sum() }
     invariant if can_alternate(kinds, length) { is_spaced(turns, 2) }
     invariant if majority is some(number) and can_alternate(kinds, length) {

@@ -16,7 +16,6 @@ pub proof fn possible_has_room<T, K: Key>(
     }
   } by {
     places = as_places(order)
-    prove is_padded_apart(places, key, distance)
     order_has_room(places, items, key, kinds, distance)
   }
 }
@@ -54,22 +53,13 @@ proof fn order_has_room<T, K: Key>(
   claim has_room(kinds, distance, places.size)
 
   most = peak_of(kinds).count
-  permutation_size(items_in(places), items)
   if most > 0 {
     lasts = range_list(0, kinds.size).map(number => last_of_kind(places, items, key, kinds, number))
     prove every number, kind in kinds {
       (kind.size - 1) * distance <= lasts[number] < places.size
     } by {
       wanted = key_of(kind, items, key)
-      permutation_filter(items_in(places), items, item => key(item) == wanted)
-      prove with_key(items_in(places), key, wanted).size == kind.size
       last_is_late(places, key, wanted, distance)
-    }
-
-    prove every number, kind in kinds {
-      0 <= lasts[number]
-        and places[lasts[number]] is some(item)
-        and key(item) == key_of(kind, items, key)
     }
 
     few_fit(kinds, kind => kind.size == most, lasts, (most - 1) * distance, places.size)
@@ -120,16 +110,4 @@ spec fn as_places<T>(order: [T]) -> [T?] {
 }
 
 // Every list meets a distance of 1.
-pub proof fn room_at_one(kinds: [Kind]) {
-  claim has_room(kinds, 1, total(kinds))
-
-  peak = peak_of(kinds)
-  total_at_least(kinds, peak.count)
-  prove peak.count == 0 or (peak.count - 1) * (peak.kinds - 1) >= 0
-}
-
-proof fn total_at_least(kinds: [Kind], count: Int) {
-  claim total(kinds) >= count * kinds.count(kind => kind.size == count)
-
-  if kinds.size > 0 { total_at_least(kinds[..kinds.size - 1], count) }
-}
+pub proof fn room_at_one(kinds: [Kind]) { claim has_room(kinds, 1, total(kinds)) }

@@ -11,9 +11,7 @@ pub proof fn dealing_keeps_items<T, K: Key>(
   require is_grouping(kinds, items, key),
     is_plan(turns, kinds),
     is_dealt(places, items, kinds, turns)
-  claim every at in 0..turns.size { follows_turn(places[at], items, key, kinds, turns[at]) } by {
-    place_follows_turn(places, items, key, kinds, turns, at)
-  }
+  claim every at in 0..turns.size { follows_turn(places[at], items, key, kinds, turns[at]) }
 
   claim keeps_items(items_in(places), items, key)
 
@@ -62,11 +60,6 @@ proof fn place_follows_turn<T, K: Key>(
       places[at],
       with_key(items, key, key_of(kinds[number], items, key)).get(turns_of(turns[..at], number)),
     )
-  }
-
-  if turns[at] is some(number) {
-    prove turns_of(turns[..at], number) < turns_of(turns, number)
-    prove lists(kinds[number], items, with_key(items, key, key_of(kinds[number], items, key)))
   }
 }
 
@@ -117,6 +110,5 @@ pub proof fn none_dealt<T, K: Key>(
 
   if end > 0 {
     none_dealt(places, items, key, kinds, turns, wanted, end - 1)
-    place_follows_turn(places, items, key, kinds, turns, end - 1)
   }
 }

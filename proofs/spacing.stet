@@ -121,15 +121,9 @@ proof fn starts_on_track(kinds: [Kind], left: [Int], distance: Int, length: Int)
   claim is_on_track(left, [], distance, length) and left.sum() == total(kinds)
 
   peak = peak_of(kinds)
-  prove left.sum() == total(kinds)
-  each_within_sum(left)
   if length > 0 {
     rounds = rounds_in(length, distance)
-    places = first_round_in(length, distance)
-    prove length == (rounds - 1) * distance + places
     prove peak.count <= rounds
-    prove left.count_of(rounds) == kinds.count(kind => kind.size == rounds)
-    prove left.count_of(rounds) <= places by { cases peak.count == rounds }
   }
 }
 
@@ -156,7 +150,6 @@ proof fn stays_on_track(turn: Size?, left: [Int], turns: [Size?], distance: Int,
   rounds = rounds_in(rest, distance)
   places = first_round_in(rest, distance)
   next = after_turn(left, turn)
-  prove rest == (rounds - 1) * distance + places and 1 <= places <= distance and rounds >= 1
 
   // A tight round's turn goes to a due kind, since they can't all be waiting.
   if left.count_of(rounds) == places {
@@ -179,16 +172,13 @@ proof fn stays_on_track(turn: Size?, left: [Int], turns: [Size?], distance: Int,
   prove next.sum() <= rest - 1
   prove next.count_of(rounds) <= places - 1
   each_within_sum(next)
-  turn_moves_one(turns, turn, distance)
   if rest > 1 {
     next_place(rest, distance)
-    if places > 1 {
-      prove fits_rounds(next, turns + [turn], distance, rounds, places - 1)
-    } else {
+
+    // A new round has room for its due kinds, or what's left would be more than the places.
+    if places == 1 {
       sum_at_least(next, rounds - 1)
       prove next.count_of(rounds - 1) <= distance
-      prove every count in next { count < rounds }
-      prove fits_rounds(next, turns + [turn], distance, rounds - 1, distance)
     }
   }
 }

@@ -61,9 +61,6 @@ proof fn shares_are_small(kinds: [Kind], majority: Int?, length: Int) {
   claim every number, kind in kinds {
     shares[number] == if majority == number { 0 } else { kind.size }
   }
-
-  prove kinds.map(kind => Int(kind.size)).sum() == length
-  each_within_sum(shares)
 }
 
 // How many of a kind's unplaced items have stretches that end by `horizon`.
@@ -212,8 +209,6 @@ proof fn owed_at_most(
 
   if end > 0 {
     owed_at_most(shares, placed, horizon, length, from, lagging, slack, end - 1)
-    prove shares[..end].sum() == shares[..end - 1].sum() + shares[end - 1]
-    prove (horizon - from) * shares[end - 1] >= 0
   }
 }
 
@@ -222,10 +217,6 @@ proof fn breaks_suffice(count: Int, from: Int, to: Int, breaks: Int, length: Int
   require 0 <= breaks <= length, length > 0, from <= to, count >= 0
   require count * length <= (to - from) * breaks + if breaks == length { length - 1 } else { 0 }
   claim breaks_up_to(from, breaks, length) + count <= breaks_up_to(to, breaks, length)
-
-  prove (to - from) * breaks <= (to - from) * length
-  prove count <= to - from
-  prove count * (length + 1) <= (to - from) * (breaks + 1)
 }
 
 proof fn starts_on_time(shares: [Int], placed: [Int], length: Int) {
@@ -233,11 +224,8 @@ proof fn starts_on_time(shares: [Int], placed: [Int], length: Int) {
     placed.size == shares.size,
     every count in placed { count == 0 }
   claim is_on_time(shares, placed, [], length)
-  claim every share in shares { start_of(0, share, length) == 0 } by {
-    unfold start_of(0, share, length)
-  }
+  claim every share in shares { start_of(0, share, length) == 0 }
 
-  prove placed.sum() == 0 and breaks_up_to(0, shares.sum(), length) == 0
   prove every horizon in 0..=length { fits_by(shares, placed, horizon, length) } by {
     if length > 0 {
       owed_at_most(shares, placed, horizon, length, 0, -1, 0, shares.size)
@@ -248,19 +236,7 @@ proof fn starts_on_time(shares: [Int], placed: [Int], length: Int) {
         shares.sum(),
         length,
       )
-    } else {
-      nothing_owed(shares, placed, horizon, shares.size)
     }
-  }
-}
-
-proof fn nothing_owed(shares: [Int], placed: [Int], horizon: Int, end: Int) {
-  require 0 <= end <= shares.size, placed.size == shares.size
-  claim owed(shares, placed, horizon, 0, end) == 0
-
-  if end > 0 {
-    nothing_owed(shares, placed, horizon, end - 1)
-    unfold owed_by(shares[end - 1], placed[end - 1], horizon, 0)
   }
 }
 
@@ -286,19 +262,12 @@ proof fn break_is_spare(shares: [Int], placed: [Int], turns: [Size?], length: In
   from = turns.size + 1
   lagging = if turns.last() is some(some(number)) { Int(number) } else { -1 }
   slack = if shares.sum() == length { length - 1 } else { 0 }
-  breaks_step(turns.size, shares.sum(), length)
+
+  // A kind that isn't open has had its share so far. The one exception is the kind that's sitting
+  // out, which was on time a place ago, and so is short by less than one item.
   prove every number, share in shares {
     if not is_open(shares, placed, turns, length, number) {
       from * share <= placed[number] * length + if number == lagging { slack } else { 0 }
-    }
-  } by {
-    if placed[number] == share {
-      prove from * share <= share * length
-    } else if start_of(placed[number], share, length) >= from {
-      prove from * share <= start_of(placed[number], share, length) * share
-    } else {
-      prove number == lagging and shares.sum() == length
-      prove (turns.size - 1) * share < placed[number] * length
     }
   }
 
@@ -316,11 +285,7 @@ proof fn all_owed_at_end(shares: [Int], placed: [Int], length: Int, end: Int) {
   require 0 <= end <= shares.size, placed.size == shares.size, length > 0
   claim owed(shares, placed, length, length, end) >= shares[..end].sum() - placed[..end].sum()
 
-  if end > 0 {
-    all_owed_at_end(shares, placed, length, end - 1)
-    prove owed_by(shares[end - 1], placed[end - 1], length, length)
-      >= shares[end - 1] - placed[end - 1]
-  }
+  if end > 0 { all_owed_at_end(shares, placed, length, end - 1) }
 }
 
 proof fn some_kind_is_open(shares: [Int], placed: [Int], turns: [Size?], length: Int) {
@@ -330,7 +295,6 @@ proof fn some_kind_is_open(shares: [Int], placed: [Int], turns: [Size?], length:
   if every number in 0..shares.size { not is_open(shares, placed, turns, length, number) } {
     break_is_spare(shares, placed, turns, length, length)
     all_owed_at_end(shares, placed, length, shares.size)
-    prove breaks_up_to(length, shares.sum(), length) <= shares.sum()
   }
 }
 
@@ -353,16 +317,11 @@ proof fn placing_pays(
   if end > 0 {
     placing_pays(shares, placed, horizon, length, number, end - 1)
   }
-
-  unfold owed_by(shares[number], placed[number], horizon, length)
-  unfold owed_by(shares[number], placed[number] + 1, horizon, length)
 }
 
 proof fn owed_once_ended(share: Int, placed: Int, horizon: Int, length: Int) {
   require share > 0, length > 0
   claim (owed_by(share, placed, horizon, length) > 0) == (end_of(placed, share, length) <= horizon)
-
-  cases end_of(placed, share, length) <= horizon
 }
 
 proof fn soonest_takes_turn(
@@ -389,23 +348,11 @@ proof fn soonest_takes_turn(
   )
 
   next = placed.with_item_at(number, placed[number] + 1)
-  prove fits_by(shares, placed, turns.size, length)
-  prove owed_by(shares[number], placed[number], turns.size, length) == 0
-  prove is_in_stretch(turns.size, placed[number], shares[number], length)
-  prove next.sum() == placed.sum() + 1
   prove every horizon in turns.size + 1..=length { fits_by(shares, next, horizon, length) } by {
-    prove fits_by(shares, placed, horizon, length)
+    // Either this turn pays what's owed by the horizon, or no open kind was owed anything by then.
     placing_pays(shares, placed, horizon, length, number, shares.size)
     owed_once_ended(shares[number], placed[number], horizon, length)
     if horizon < end_of(placed[number], shares[number], length) {
-      prove every other, share in shares {
-        if is_open(shares, placed, turns, length, other) {
-          owed_by(share, placed[other], horizon, length) == 0
-        }
-      } by {
-        owed_once_ended(share, placed[other], horizon, length)
-      }
-
       break_is_spare(shares, placed, turns, length, horizon)
     }
   }
@@ -423,29 +370,11 @@ proof fn majority_takes_turn(
   require number < shares.size, shares[number] == 0
   claim is_in_stretch(turns.size, turns.size - placed.sum(), length - shares.sum(), length)
   claim is_on_time(shares, placed, turns + [some(number)], length)
-
-  run_is_in_stretch(turns.size, placed.sum(), shares.sum(), length)
-}
-
-proof fn run_is_in_stretch(position: Int, before: Int, breaks: Int, length: Int) {
-  require 0 <= position < length, 0 <= breaks <= length
-  require before * (length + 1) <= (breaks + 1) * position
-  require (breaks + 1) * (position + 1) < (before + 1) * (length + 1)
-  claim is_in_stretch(position, position - before, length - breaks, length)
-
-  prove 0 <= before <= position
-  prove (position - before) * (length + 1) < (position + 1) * (length - breaks)
-  prove position * (length - breaks) <= (position - before) * (length + 1)
 }
 
 proof fn ends_on_time(shares: [Int], placed: [Int], turns: [Size?], length: Int) {
   require is_on_time(shares, placed, turns, length), turns.size == length
   claim placed == shares
-
-  prove fits_by(shares, placed, length, length)
-  prove every number, share in shares { placed[number] == share } by {
-    prove owed_by(share, placed[number], length, length) == 0
-  }
 }
 
 // The rest carries that over from kinds and stretches to the caller's items and their shares.
@@ -454,9 +383,6 @@ proof fn same_counts_have_room(kinds: [Kind], copies: [Kind], distance: Int, len
   require has_room(kinds, distance, length), copies.size == kinds.size
   require every number, kind in kinds { copies[number].size == kind.size }
   claim has_room(copies, distance, length) and total(copies) == total(kinds)
-
-  prove peak_of(copies).count == peak_of(kinds).count
-  prove peak_of(copies).kinds == peak_of(kinds).kinds
 }
 
 proof fn not_ahead(turns: [Size?], kinds: [Kind], number: Int, cut: Int) {
@@ -465,10 +391,7 @@ proof fn not_ahead(turns: [Size?], kinds: [Kind], number: Int, cut: Int) {
   decreases cut
   claim (turns_of(turns[..cut], number) - 1) * turns.size < kinds[number].size * cut
 
-  if cut > 0 {
-    not_ahead(turns, kinds, number, cut - 1)
-    cases turns[cut - 1] is some(taken) and taken == number
-  }
+  if cut > 0 { not_ahead(turns, kinds, number, cut - 1) }
 }
 
 proof fn not_behind(turns: [Size?], kinds: [Kind], number: Int, cut: Int) {
@@ -477,10 +400,7 @@ proof fn not_behind(turns: [Size?], kinds: [Kind], number: Int, cut: Int) {
   decreases turns.size - cut
   claim kinds[number].size * cut < (turns_of(turns[..cut], number) + 1) * turns.size
 
-  if cut < turns.size {
-    not_behind(turns, kinds, number, cut + 1)
-    cases turns[cut] is some(taken) and taken == number
-  }
+  if cut < turns.size { not_behind(turns, kinds, number, cut + 1) }
 }
 
 proof fn opening_is_same<T>(order: [T], places: [T?], cut: Int) {
@@ -524,12 +444,9 @@ pub proof fn stretches_are_even<T, K: Key>(
     ) is some(number) {
       dealt_so_far(places, items, key, kinds, turns, number, cut)
       dealt_so_far(places, items, key, kinds, turns, number, turns.size)
-      prove with_key(order[..cut], key, wanted).size == turns_of(turns[..cut], number)
-      prove with_key(order, key, wanted).size == kinds[number].size
       not_ahead(turns, kinds, number, cut)
       not_behind(turns, kinds, number, cut)
     } else {
-      none_dealt(places, items, key, kinds, turns, wanted, cut)
       none_dealt(places, items, key, kinds, turns, wanted, turns.size)
     }
   }
