@@ -1,2 +1,80 @@
 # apart
-Reorders a list so that items that share a key stay a chosen distance apart.
+A Stet package that reorders a list so that items with the same key stay apart: no three songs by
+one band in a row, and no quiz that clumps its questions by topic. It uses no randomness, and items
+that share a key keep their order.
+
+Add it with `stet add PATH/TO/apart local/apart`, and then:
+
+```stet
+import local/apart
+
+data Song { band: Text, title: Text }
+
+fn main() {
+  songs = [
+    Song { band: "Abba", title: "Waterloo" },
+    Song { band: "Abba", title: "SOS" },
+    Song { band: "Blur", title: "Tender" },
+  ]
+
+  // If the distance is impossible, say why, and settle for the widest that works.
+  order = apart.arrange(songs, song => song.band, 3) catch e {
+    Console.print("{e}")
+    apart.arrange(songs, song => song.band, e.widest)
+  }
+
+  Console.print(order.map(song => song.title).join(", "))
+}
+```
+```text
+too common to keep 3 apart: Abba (2 items). The widest distance that works is 2
+Waterloo, Tender, SOS
+```
+
+demo/main.stet is a longer example, which `stet run demo/main.stet` builds and runs.
+
+## Calls
+A distance is the difference between two positions. Neighbors are 1 apart, so 2 keeps equal keys
+from touching, and 1 or less asks for nothing. In the examples, each letter is an item and its own
+key.
+
+| Call | What it returns | Example |
+|-|-|-|
+| `arrange(items, key, distance)` | An order that meets the distance, or it fails with `TooCommon` | `aabbcc` at 3 is `abcabc` |
+| `check(items, key, distance)` | Nothing. It fails just as `arrange` would, from the counts alone | `aaab` at 2 fails |
+| `widest_distance(items, key)` | The widest distance that works, or none if no key repeats | `aabcde` gives 5 |
+| `spread(items, key)` | An order with each key spread over the whole list | `aaabbcd` is `abcabda` |
+| `pad(items, key, distance)` | An order with the fewest blanks, each of which is `none` | `aaabb` at 3 is `ab_ab_a` |
+| `blanks_needed(items, key, distance)` | How many blanks `pad` would add | `aaabb` at 3 gives 2 |
+
+- A key can be a number, a Text, a tuple or a record. `arrange` and `check` put keys in their
+  failure, so give them a borrowed key as a copy, as in `line => Text(line.cut(':').0)`.
+- `TooCommon` has the `keys` that are too common, each with its `count`, commonest first. It also
+  has the `distance` that you asked for, and the `widest` that works.
+- `arrange` and `pad` give each place the earliest item that can go there. So a list that already
+  meets the distance is unchanged, and a ranked or shuffled one changes only where it must.
+- `pad` uses memory for every blank, so if the distance comes from outside, ask `blanks_needed`
+  first. Both fail with `TooLong` if the list would have more than 2^48 places.
+- An order of n places with k keys takes O(n log k) time. A million items take under a second.
+
+## What's proved
+- `arrange`, `pad` and `spread` return exactly your items, and those that share a key keep their
+  order.
+- `arrange` and `pad` meet the distance.
+- `arrange` and `check` fail only if no order at all meets the distance. They succeed at every
+  distance up to `widest_distance`, and at none beyond it, and a failure reports that distance.
+- No order meets the distance with fewer blanks than `pad` adds, and `blanks_needed` is that number.
+- Wherever you cut the result of `spread`, the part before the cut has each key's fair share, rounded
+  up or down. Equal keys don't touch if any order keeps them from touching.
+- Every call finishes without a panic, unless it runs out of memory.
+
+The proofs are checked for items and keys that are Ints, and for the records and keys in demo/ and
+test/. Other types run the same generic code. rules.stet defines the words that the claims use.
+
+## What's only tested
+- Which keys a failure names, with their counts, and its message.
+- That each place gets the earliest item that can go there.
+- That when equal keys have to touch, `spread` makes their longest run as short as it can be.
+
+The tests compare the package with a plain search of the orders of every list of up to six or seven
+items, and spread every mix of up to 22. They also try generated lists, and lists of a million.
