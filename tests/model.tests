@@ -82,11 +82,13 @@ pub fn every_mix(longest: Int) -> List<List<Song>> {
     at += 1
   }
 
-  found.map(counts => {
-    var bands = List<Int>()
-    for band, count in counts { bands.grow_by(count, band) }
-    songs_by(bands)
-  })
+  found.map(counts => songs_with_counts(counts))
+}
+
+pub fn songs_with_counts(counts: [Int]) -> List<Song> {
+  var bands = List<Int>()
+  for band, count in counts { bands.grow_by(count, band) }
+  songs_by(bands)
 }
 
 // Says whether each opening part of the order has each band's share, rounded up or down.

@@ -1,5 +1,8 @@
 import apart
-import ./model { Runs, Song, band_of, every_mix, is_even, keeps_songs, songs_in }
+import ./model {
+  Runs, Song, band_of, every_mix, every_playlist, is_apart, is_even, keeps_songs, search, songs_in,
+  songs_with_counts,
+}
 
 fn spread(letters: Str) -> Text {
   apart
@@ -33,6 +36,27 @@ fn expect_spread(songs: [Song]) {
     count = songs.count(song => song.band == run[0].band)
     expect run.size <= count.ceil_div(songs.size - count + 1)
   }
+
+  expect_ties_in_order(order, songs)
+
+  // An order that's even after it's moved out to the widest distance must have been there already.
+  if apart.widest_distance(songs, band_of) is some(widest) {
+    wider = apart.arrange(order, band_of, widest)
+    expect order == wider or not is_even(wider)
+  }
+}
+
+// Bands with the same number of songs take turns, in the order in which they first appear.
+fn expect_ties_in_order(order: [Song], songs: [Song]) {
+  for count, tied in songs.group_by(band_of).values().group_by(group => group.size) {
+    bands = tied.map(group => group[0].band)
+    expect order.map(band_of).filter(band => bands.has(band)) == List.filled(count, bands).join([])
+  }
+}
+
+fn reaches_widest(songs: [Song]) -> Bool {
+  order = apart.spread(songs, band_of).map(song => some(song))
+  is_apart(order, apart.widest_distance(songs, band_of) else songs.size)
 }
 
 test "every mix of up to 22 songs is spread evenly" {
@@ -43,3 +67,20 @@ test "every mix of up to 22 songs is spread evenly" {
 }
 
 test "a long list is spread evenly" (runs: Runs) { expect_spread(songs_in(runs)) }
+
+test "every short list is spread evenly, and as widely as a search can keep it apart" {
+  for songs in every_playlist(7) {
+    expect_spread(songs)
+    order = apart.spread(songs, band_of).map(song => some(song))
+    for distance in 1..=7 {
+      expect is_apart(order, distance) == (search(songs, distance) is not none)
+    }
+  }
+}
+
+// No shorter mix has a song that would come too late before any comes too early.
+test "the widest distance is given up if it would make a song late" {
+  songs = songs_with_counts([5, 5, 5, 3, 3, 3, 3])
+  expect_spread(songs)
+  expect not reaches_widest(songs)
+}
