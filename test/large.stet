@@ -1,5 +1,5 @@
 // Runs each call on a million items, in mixes that strain different parts, and checks the results.
-import apart
+import apart { KeyCount }
 
 const size = 1_000_000
 
@@ -35,6 +35,14 @@ fn confirm_even(order: [Item]) {
   }
 }
 
+fn confirm_short_runs(order: [Item]) {
+  groups = order.group_by(key_of)
+  for run in order.chunks_by(key_of) {
+    count = groups[run[0].key].size
+    confirm(run.size <= count.ceil_div(size - count + 1), "a run is too long")
+  }
+}
+
 fn try_mix(name: Str, key_at: fn(Int) -> Int) {
   items = List.filled_by(size, id => Item { key: key_at(id), id })
   widest = apart.widest_distance(items, key_of) else size
@@ -54,12 +62,19 @@ fn try_mix(name: Str, key_at: fn(Int) -> Int) {
   confirm_order(padded, items, widest + 1)
   confirm_order(spread.map(item => some(item)), items, min(widest, 2))
   confirm_even(spread)
+  confirm_short_runs(spread)
+
+  backward = arranged.reversed()
+  confirm(apart.arrange(backward, key_of, widest) == backward, "a good order was changed")
 
   // Every key that repeats is too common for this distance.
-  repeated = items.group_by(key_of).count((_, group) => group.size > 1)
-  var named = 0
-  apart.check(items, key_of, size) catch e { named = e.keys.size }
-  confirm(named == repeated, "the wrong keys are named")
+  repeated = items.group_by(key_of).filter_map((key, group) => {
+    if group.size > 1 { KeyCount { key, count: group.size } } else { none }
+  })
+
+  var named = List<KeyCount<Int>>()
+  apart.check(items, key_of, size) catch e { named = e.keys }
+  confirm(named == repeated.sorted_by(each => -each.count), "the wrong keys are named")
 }
 
 fn main() {

@@ -1,5 +1,5 @@
 import apart { KeyCount }
-import ./model { Song, band_of, every_playlist, search, songs_by }
+import ./model { Runs, Song, band_of, every_mix, every_playlist, search, songs_by, songs_in }
 
 fn verdict(letters: Str, distance: Int) -> Text {
   apart.check(letters.char_list(), letter => letter, distance) catch e {
@@ -35,16 +35,23 @@ test "a refusal reads as a sentence" {
   expect false
 }
 
-// Says by a search whether a band could fit if no band had more songs than it, and the songs over
-// that limit were by bands of their own.
-fn could_fit(songs: [Song], band: Int, distance: Int) -> Bool {
-  limit = songs.count(song => song.band == band)
+// Returns the songs as they'd be if no band had more than `limit`, and the songs over that limit
+// were by bands of their own.
+fn limited_to(songs: [Song], limit: Int) -> List<Song> {
   bands = songs.map(song => {
     is_kept = songs[..song.id].count(earlier => earlier.band == song.band) < limit
     if is_kept { song.band } else { -1 - song.id }
   })
 
-  search(songs_by(bands), distance) is not none
+  songs_by(bands)
+}
+
+// A band is at fault if the songs still wouldn't fit when no band had more than it has.
+fn bands_at_fault(songs: [Song], fits: fn([Song]) -> Bool) -> List<KeyCount<Int>> {
+  songs.group_by(band_of)
+    .map((band, group) => KeyCount { key: band, count: group.size })
+    .filter(each => not fits(limited_to(songs, each.count)))
+    .sorted_by(each => -each.count)
 }
 
 test "only an impossible distance is refused, and the bands that are named are those at fault" {
@@ -54,15 +61,38 @@ test "only an impossible distance is refused, and the bands that are named are t
         expect search(songs, distance) is none
         expect e.distance == distance
         expect search(songs, e.widest) is not none and search(songs, e.widest + 1) is none
-
-        at_fault = Set.of(songs.map(band_of))
-          .filter(band => not could_fit(songs, band, distance))
-          .map(band => KeyCount { key: band, count: songs.count(song => song.band == band) })
-        expect e.keys == at_fault.sorted_by(each => -each.count)
+        expect e.keys == bands_at_fault(songs, limited => search(limited, distance) is not none)
         continue
       }
 
       expect search(songs, distance) is not none
     }
+  }
+}
+
+// A search is too slow for these lists. `widest_distance` stands in for it, as it's proved exact.
+fn expect_faults_named(songs: [Song], distance: Int) {
+  at_fault = bands_at_fault(songs, limited => {
+    distance <= (apart.widest_distance(limited, band_of) else distance)
+  })
+
+  var checked = List<KeyCount<Int>>(), arranged = List<KeyCount<Int>>()
+  apart.check(songs, band_of, distance) catch e { checked = e.keys }
+  _ = apart.arrange(songs, band_of, distance) catch e { arranged = e.keys }
+  expect checked == at_fault and arranged == at_fault
+}
+
+test "the bands at fault are named for every mix of up to 14 songs" {
+  for songs in every_mix(14) {
+    for distance in 1..=songs.size {
+      expect_faults_named(songs_by(songs.map(band_of).reversed()), distance)
+    }
+  }
+}
+
+test "the bands at fault are named for a long list" (runs: Runs) {
+  songs = songs_in(runs)
+  for distance in [2, 3, 5, 8, 13, 40, songs.size, Int.max_value()] {
+    expect_faults_named(songs, distance)
   }
 }

@@ -60,6 +60,18 @@ test "a long list is padded to any distance" (runs: Runs) {
   }
 }
 
+test "a long list that already meets the distance isn't padded or moved" (runs: Runs) {
+  songs = songs_in(runs)
+  widest = apart.widest_distance(songs, band_of) else songs.size
+
+  // Reversing an order keeps its distances, but gives one that the package didn't choose.
+  order = apart.arrange(songs, band_of, widest).reversed()
+  for distance in 0..=widest {
+    expect apart.pad(order, band_of, distance) == order.map(song => some(song))
+    expect apart.arrange(order, band_of, distance) == order
+  }
+}
+
 test "items can be borrowed" {
   words = "ant ape bee".words().list()
   expect apart.arrange(words, word => word[0], 2) == ["ant", "bee", "ape"]
