@@ -5,10 +5,16 @@
 
 pub module
 
-import ./counting { has_room, peak_of, possible_has_room, room_at_one, room_is_needed, too_common }
-import ./kinds { Kind, deal, dealing_keeps_items, group, is_grouping, without_blanks }
+import ./counting {
+  has_room, is_crowded, is_ranked, peak_of, possible_has_room, room_at_one, room_is_needed,
+  too_common,
+}
+import ./kinds {
+  Kind, are_in_order, key_of, deal, dealing_keeps_items, group, is_grouping, without_blanks,
+}
 import ./rules {
-  is_apart, is_even, is_padded_apart, is_possible, items_in, keeps_items, needs_length,
+  appears_first, with_key, is_apart, is_even, is_padded_apart, is_possible, items_in, keeps_items,
+  needs_length,
 }
 import ./spacing { space_out }
 import ./spreading { spread_out, stretches_are_even }
@@ -29,6 +35,24 @@ pub TooCommon<K: Shown> is Shown {
     names = @keys.map(each => "{each.key} ({each.count} items)").join(", ")
     "too common to keep {@distance} apart: {names}. The widest distance that works is {@widest}"
   }
+}
+
+// There's at least one key, and each has its true count. The commonest come first, and those that
+// tie are in the order in which they first appear, so none is there twice.
+spec fn is_true_tally<T, K: Key + Owned>(
+  keys: [KeyCount<K>],
+  items: [T],
+  key: pure fn(T) -> K,
+) -> Bool {
+  keys.size > 0
+    and every each in keys { each.count == with_key(items, key, each.key).size }
+    and every later in 0..keys.size {
+      every earlier in 0..later {
+        keys[earlier].count > keys[later].count
+          or (keys[earlier].count == keys[later].count
+            and appears_first(items, key, keys[earlier].key, keys[later].key))
+      }
+    }
 }
 
 // The most items that a List can hold.
@@ -60,6 +84,10 @@ pub fn arrange<T: Copy, K: Key + Copy + Owned>(
   claim if fails { not is_possible(items, key, distance) }
   claim fails == (widest_distance(items, key) is some(widest) and distance > widest)
   claim if fails TooCommon { widest, .. } { widest_distance(items, key) == widest }
+  claim if fails TooCommon { keys, distance: asked, .. } {
+    asked == distance and is_true_tally(keys, items, key)
+  }
+
   claim never panics
   claim terminates
 
@@ -74,6 +102,10 @@ pub fn check<T, K: Key + Copy + Owned>(items: [T], key: pure fn(T) -> K, distanc
   claim if fails { not is_possible(items, key, distance) }
   claim fails == (widest_distance(items, key) is some(widest) and distance > widest)
   claim if fails TooCommon { widest, .. } { widest_distance(items, key) == widest }
+  claim if fails TooCommon { keys, distance: asked, .. } {
+    asked == distance and is_true_tally(keys, items, key)
+  }
+
   claim never panics
   claim terminates
 
@@ -180,9 +212,13 @@ fn padded_length<T, K: Key>(items: [T], key: pure fn(T) -> K, kinds: [Kind], dis
 
 fn check_kinds<T, K: Key + Owned>(items: [T], key: pure fn(T) -> K, kinds: [Kind], distance: Int)
     fails TooCommon<K> {
-  proved require is_grouping(kinds, items, key)
+  proved require is_grouping(kinds, items, key), are_in_order(kinds)
   claim fails == (peak_of(kinds).widest_in(items.size) is some(widest) and distance > widest)
   claim if fails TooCommon { widest, .. } { peak_of(kinds).widest_in(items.size) == widest }
+  claim if fails TooCommon { keys, distance: asked, .. } {
+    asked == distance and is_true_tally(keys, items, key)
+  }
+
   claim if fails {
     not is_possible(items, key, distance)
   } else {

@@ -19,6 +19,26 @@ pub spec fn has_room(kinds: [Kind], distance: Int, length: Int) -> Bool {
   total(kinds) <= length and (peak.count == 0 or (peak.count - 1) * distance + peak.kinds <= length)
 }
 
+// The kinds that have `count` items or more can't all get that many into a list of this length.
+pub spec fn is_crowded(kinds: [Kind], count: Int, distance: Int, length: Int) -> Bool {
+  count >= 2 and (count - 1) * distance + count_as_common(kinds, count) > length
+}
+
+pub spec fn count_as_common(kinds: [Kind], count: Int) -> Int {
+  kinds.count(kind => kind.size >= count)
+}
+
+// The commoner kinds come first, and the lower number wins a tie.
+pub spec fn is_ranked(numbers: [Size], kinds: [Kind]) -> Bool {
+  every number in numbers { number < kinds.size } and every later in 0..numbers.size {
+    every earlier in 0..later {
+      kinds[numbers[earlier]].size > kinds[numbers[later]].size
+        or (kinds[numbers[earlier]].size == kinds[numbers[later]].size
+          and numbers[earlier] < numbers[later])
+    }
+  }
+}
+
 pub fn peak_of(kinds: [Kind]) -> Peak {
   claim every kind in kinds { kind.size <= result.count }
   claim result.kinds == kinds.count(kind => kind.size == result.count)
@@ -44,19 +64,46 @@ pub fn Peak.length_at(self, distance: Int) -> i128 {
 // Returns the numbers of the kinds that can't fit in a list of this length together with those that
 // are at least as common. The commonest come first.
 pub fn too_common(kinds: [Kind], length: Size, distance: Int) -> List<Size> {
-  var numbers: List<Size> = List.filled_by(kinds.size, number => number)
-  numbers.sort_by_int(number => -kinds[number].size)
+  proved require total(kinds) <= length
+  claim is_ranked(result, kinds)
+  claim every number, kind in kinds {
+    result.has(number) == is_crowded(kinds, kind.size, distance, length)
+  }
+
+  var numbers = commonest_first(kinds)
 
   // Each pass takes all the kinds of one count. Once those fit, so do the rarer ones.
   var named = 0
   while named < numbers.size {
+    invariant 0 <= named <= numbers.size
+    invariant every at in 0..named { is_crowded(kinds, kinds[numbers[at]].size, distance, length) }
+
     count = kinds[numbers[named]].size
     as_common = numbers.partition_point(number => kinds[number].size >= count)
+    prove as_common == numbers.count(number => number < kinds.size and kinds[number].size >= count)
+    proof rarer_kinds_fit(kinds, count, distance, length)
     widest = Peak { count, kinds: as_common }.widest_in(length) else break
     if distance <= widest { break }
     named = as_common
   }
 
+  prove every at in named..numbers.size {
+    not is_crowded(kinds, kinds[numbers[at]].size, distance, length)
+  }
+
   numbers.truncate(named)
+  numbers
+}
+
+fn commonest_first(kinds: [Kind]) -> List<Size> {
+  claim is_ranked(result, kinds) and result.size == kinds.size
+  claim every number in 0..kinds.size { result.has(number) }
+  claim every count: Size {
+    result.count(number => number < kinds.size and kinds[number].size >= count)
+      == count_as_common(kinds, count)
+  }
+
+  var numbers: List<Size> = List.filled_by(kinds.size, number => number)
+  numbers.sort_by_int(number => -kinds[number].size)
   numbers
 }

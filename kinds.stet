@@ -4,7 +4,7 @@
 
 part proofs/kinds
 
-import ./rules { items_in, keeps_items, with_key }
+import ./rules { indexes_of, items_in, keeps_items, with_key }
 
 // The indexes of one kind's items, in rising order.
 pub type Kind = List<Size>
@@ -22,7 +22,7 @@ pub spec fn is_grouping<T, K: Key>(kinds: [Kind], items: [T], key: pure fn(T) ->
   are_in(kinds, items.size)
     and total(kinds) == items.size
     and every kind in kinds {
-      lists(kind, items, with_key(items, key, key_of(kind, items, key)))
+      lists(kind, indexes_of(items, key, key_of(kind, items, key)))
     }
     and every a in 0..kinds.size {
       every b in 0..a { key_of(kinds[a], items, key) != key_of(kinds[b], items, key) }
@@ -38,9 +38,15 @@ pub spec fn are_in(kinds: [Kind], item_count: Int) -> Bool {
   }
 }
 
-spec fn lists<T>(kind: Kind, items: [T], members: [T]) -> Bool {
-  kind.size == members.size
-    and every at, index in kind { index < items.size and identical(items[index], members[at]) }
+spec fn lists(kind: Kind, indexes: [Int]) -> Bool {
+  kind.size == indexes.size and every at, index in kind { index == indexes[at] }
+}
+
+// The kinds are numbered in the order in which they first appear.
+pub spec fn are_in_order(kinds: [Kind]) -> Bool {
+  every kind in kinds { kind.size > 0 } and every later in 0..kinds.size {
+    every earlier in 0..later { kinds[earlier][0] < kinds[later][0] }
+  }
 }
 
 pub spec fn turns_of(turns: [Size?], number: Int) -> Int {
@@ -68,19 +74,19 @@ pub spec fn item_for<T>(items: [T], kinds: [Kind], turns: [Size?], at: Int) -> T
 
 // Returns the kinds in the order in which they first appear.
 pub fn group<T, K: Key + Copy>(items: [T], key: pure fn(T) -> K) -> List<Kind> {
-  claim is_grouping(result, items, key)
+  claim is_grouping(result, items, key) and are_in_order(result)
 
   var kinds = List<Kind>(), numbers = Map<K, Size>()
   for index, item in items {
-    invariant are_in(kinds, index) and total(kinds) == index
+    invariant are_in(kinds, index) and total(kinds) == index and are_in_order(kinds)
     invariant every at, kind in kinds { numbers.get(key_of(kind, items, key)) == at }
     invariant every wanted: K {
       if numbers.get(wanted) is some(at) {
         at < kinds.size
           and key_of(kinds[at], items, key) == wanted
-          and lists(kinds[at], items, with_key(items[..index], key, wanted))
+          and lists(kinds[at], indexes_of(items[..index], key, wanted))
       } else {
-        with_key(items[..index], key, wanted).size == 0
+        indexes_of(items[..index], key, wanted).size == 0
       }
     }
 

@@ -5,6 +5,25 @@ pub spec fn with_key<T, K: Key>(items: [T], key: pure fn(T) -> K, wanted: K) -> 
   items.filter(item => key(item) == wanted)
 }
 
+// Where the items with this key are, in rising order.
+pub spec fn indexes_of<T, K: Key>(items: [T], key: pure fn(T) -> K, wanted: K) -> [Int] {
+  claim result.size == with_key(items, key, wanted).size
+  claim every at, index in result {
+    0 <= index < items.size and identical(items[index], with_key(items, key, wanted)[at])
+  }
+
+  last = items.last() else return []
+  before = indexes_of(items[..items.size - 1], key, wanted)
+  if key(last) == wanted { before + [items.size - 1] } else { before }
+}
+
+// Both keys are there, and `a` is met first.
+pub spec fn appears_first<T, K: Key>(items: [T], key: pure fn(T) -> K, a: K, b: K) -> Bool {
+  indexes_of(items, key, a).first() is some(first_a)
+    and indexes_of(items, key, b).first() is some(first_b)
+    and first_a < first_b
+}
+
 // `order` has exactly these items, and those that share a key are still in order.
 pub spec fn keeps_items<T, K: Key>(order: [T], items: [T], key: pure fn(T) -> K) -> Bool {
   every wanted: K {

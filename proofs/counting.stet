@@ -111,3 +111,19 @@ spec fn as_places<T>(order: [T]) -> [T?] {
 
 // Every list meets a distance of 1.
 pub proof fn room_at_one(kinds: [Kind]) { claim has_room(kinds, 1, total(kinds)) }
+
+// If the kinds of one count fit, so do the rarer ones.
+proof fn rarer_kinds_fit(kinds: [Kind], count: Int, distance: Int, length: Int) {
+  require total(kinds) <= length
+  claim every rarer in 0..count {
+    if is_crowded(kinds, rarer, distance, length) { is_crowded(kinds, count, distance, length) }
+  } by {
+    common_kinds_add_up(kinds, rarer)
+  }
+}
+
+proof fn common_kinds_add_up(kinds: [Kind], count: Int) {
+  claim count * count_as_common(kinds, count) <= total(kinds)
+
+  if kinds.size > 0 { common_kinds_add_up(kinds[..kinds.size - 1], count) }
+}
