@@ -4,8 +4,9 @@
 SPEC.md leaves these open. Each says what was decided.
 - **What does a distance count?** The difference between two positions, so neighbors are 1 apart, and
   a distance of 3 puts two other items between equal keys. The end doesn't wrap around to the start.
-- **Which keys are "too common"?** Those that can't fit in the list together with the keys that are
-  at least as common. So keys that tie are named together, even if each would fit alone.
+- **Which keys are "too common"?** A key with n items is, if the list has no room for n items of
+  every key that has n or more. So keys that tie are named together, even if each would fit alone,
+  and a key isn't named just because a commoner one doesn't fit.
 - **What is "evenly"?** Every opening part of the list holds each key's fair share, rounded up or
   down. That comes before the widest distance, since the two can pull different ways.
 

@@ -63,6 +63,8 @@ key.
 - `arrange` and `pad` meet the distance.
 - `arrange` and `check` fail only if no order at all meets the distance. They succeed at every
   distance up to `widest_distance`, and at none beyond it, and a failure reports that distance.
+- A failure names at least one key. It names every key that's too common and no other, once each,
+  with its true count. The commonest come first, and ties are in order of first appearance.
 - No order meets the distance with fewer blanks than `pad` adds, and `blanks_needed` is that number.
 - Wherever you cut the result of `spread`, the part before the cut has each key's fair share, rounded
   up or down. Equal keys don't touch if any order keeps them from touching.
@@ -72,7 +74,7 @@ The proofs are checked for items and keys that are Ints, and for the records and
 test/. Other types run the same generic code. rules.stet defines the words that the claims use.
 
 ## What's only tested
-- Which keys a failure names, with their counts, and its message.
+- The messages of the failures.
 - That each place gets the earliest item that can go there.
 - That when equal keys have to touch, `spread` makes their longest run as short as it can be.
 

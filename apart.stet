@@ -6,15 +6,15 @@
 pub module
 
 import ./counting {
-  has_room, is_crowded, is_ranked, peak_of, possible_has_room, room_at_one, room_is_needed,
-  too_common,
+  crowded_has_no_room, has_room, is_crowded, is_ranked, peak_of, possible_has_room, room_at_one,
+  room_is_needed, too_common,
 }
 import ./kinds {
   Kind, are_in_order, key_of, deal, dealing_keeps_items, group, is_grouping, without_blanks,
 }
 import ./rules {
-  appears_first, with_key, is_apart, is_even, is_padded_apart, is_possible, items_in, keeps_items,
-  needs_length,
+  appears_first, has_room_for, indexes_of, with_key, is_apart, is_even, is_padded_apart,
+  is_possible, items_in, keeps_items, needs_length,
 }
 import ./spacing { space_out }
 import ./spreading { spread_out, stretches_are_even }
@@ -55,6 +55,22 @@ spec fn is_true_tally<T, K: Key + Owned>(
     }
 }
 
+// These are all the keys that can't fit, and no others.
+spec fn are_at_fault<T, K: Key + Owned>(
+  keys: [KeyCount<K>],
+  items: [T],
+  key: pure fn(T) -> K,
+  distance: Int,
+) -> Bool {
+  every each in keys {
+    each.count >= 2 and not has_room_for(items, key, distance, each.count)
+  }
+    and every item in items {
+      keys.any(each => each.key == key(item))
+        or has_room_for(items, key, distance, with_key(items, key, key(item)).size)
+    }
+}
+
 // The most items that a List can hold.
 const longest_list = 1 << 48
 
@@ -85,7 +101,9 @@ pub fn arrange<T: Copy, K: Key + Copy + Owned>(
   claim fails == (widest_distance(items, key) is some(widest) and distance > widest)
   claim if fails TooCommon { widest, .. } { widest_distance(items, key) == widest }
   claim if fails TooCommon { keys, distance: asked, .. } {
-    asked == distance and is_true_tally(keys, items, key)
+    asked == distance
+      and is_true_tally(keys, items, key)
+      and are_at_fault(keys, items, key, distance)
   }
 
   claim never panics
@@ -103,7 +121,9 @@ pub fn check<T, K: Key + Copy + Owned>(items: [T], key: pure fn(T) -> K, distanc
   claim fails == (widest_distance(items, key) is some(widest) and distance > widest)
   claim if fails TooCommon { widest, .. } { widest_distance(items, key) == widest }
   claim if fails TooCommon { keys, distance: asked, .. } {
-    asked == distance and is_true_tally(keys, items, key)
+    asked == distance
+      and is_true_tally(keys, items, key)
+      and are_at_fault(keys, items, key, distance)
   }
 
   claim never panics
@@ -216,7 +236,9 @@ fn check_kinds<T, K: Key + Owned>(items: [T], key: pure fn(T) -> K, kinds: [Kind
   claim fails == (peak_of(kinds).widest_in(items.size) is some(widest) and distance > widest)
   claim if fails TooCommon { widest, .. } { peak_of(kinds).widest_in(items.size) == widest }
   claim if fails TooCommon { keys, distance: asked, .. } {
-    asked == distance and is_true_tally(keys, items, key)
+    asked == distance
+      and is_true_tally(keys, items, key)
+      and are_at_fault(keys, items, key, distance)
   }
 
   claim if fails {
@@ -228,9 +250,33 @@ fn check_kinds<T, K: Key + Owned>(items: [T], key: pure fn(T) -> K, kinds: [Kind
   widest = peak_of(kinds).widest_in(items.size) else return
   if distance <= widest { return }
   proof possible_has_room(items, key, kinds, distance)
-  keys = too_common(kinds, items.size, distance).map(number => {
+  prove is_crowded(kinds, peak_of(kinds).count, distance, items.size)
+  fail TooCommon { keys: keys_at_fault(items, key, kinds, distance), distance, widest }
+}
+
+fn keys_at_fault<T, K: Key + Owned>(
+  items: [T],
+  key: pure fn(T) -> K,
+  kinds: [Kind],
+  distance: Int,
+) -> List<KeyCount<K>> {
+  proved require is_grouping(kinds, items, key), are_in_order(kinds), distance >= 1
+  proved require any kind in kinds { is_crowded(kinds, kind.size, distance, items.size) }
+  claim is_true_tally(result, items, key)
+  claim are_at_fault(result, items, key, distance)
+
+  proof crowded_has_no_room(items, key, kinds, distance)
+  numbers = too_common(kinds, items.size, distance)
+  keys = numbers.map(number => {
     KeyCount { key: key(items[kinds[number][0]]), count: kinds[number].size }
   })
 
-  fail TooCommon { keys, distance, widest }
+  prove every at, number in numbers {
+    keys[at].key == key_of(kinds[number], items, key)
+      and keys[at].count == kinds[number].size
+      and keys[at].count == with_key(items, key, keys[at].key).size
+      and indexes_of(items, key, keys[at].key).first() == Int(kinds[number][0])
+  }
+
+  keys
 }

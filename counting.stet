@@ -6,9 +6,12 @@
 
 part proofs/counting
 
-import ./kinds { Kind, is_grouping, key_of, total }
+import ./kinds { Kind, are_in, is_grouping, key_of, total }
 import ./proofs/pigeonhole { few_fit }
-import ./rules { is_apart, is_padded_apart, is_possible, items_in, needs_length, with_key }
+import ./rules {
+  holds_apart, has_room_for, is_apart, is_padded_apart, is_possible, items_in, needs_length,
+  with_key,
+}
 
 // The commonest kinds: how many items each has, and how many such kinds there are.
 pub data Peak { count: Size, kinds: Size }

@@ -67,6 +67,38 @@ pub spec fn is_possible<T, K: Key>(items: [T], key: pure fn(T) -> K, distance: I
   }
 }
 
+// A list as long as `items` has room for `count` items of every key that has that many or more, at
+// the distance. If it hasn't, those keys are too common, whatever is done with the other items.
+pub spec fn has_room_for<T, K: Key>(
+  items: [T],
+  key: pure fn(T) -> K,
+  distance: Int,
+  count: Int,
+) -> Bool {
+  opaque
+
+  any places: List<T?> {
+    places.size <= items.size and holds_apart(places, items, key, distance, count)
+  }
+}
+
+// `places` meets the distance, and has `count` items of each key that has that many in `items`.
+pub spec fn holds_apart<T, K: Key>(
+  places: [T?],
+  items: [T],
+  key: pure fn(T) -> K,
+  distance: Int,
+  count: Int,
+) -> Bool {
+  opaque
+
+  is_padded_apart(places, key, distance) and every item in items {
+    if with_key(items, key, key(item)).size >= count {
+      with_key(items_in(places), key, key(item)).size >= count
+    }
+  }
+}
+
 // No way of ordering and padding the items meets the distance in fewer places than `length`.
 pub spec fn needs_length<T, K: Key>(
   items: [T],
