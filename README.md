@@ -67,7 +67,8 @@ key.
   with its true count. The commonest come first, and ties are in order of first appearance.
 - No order meets the distance with fewer blanks than `pad` adds, and `blanks_needed` is that number.
 - Wherever you cut the result of `spread`, the part before the cut has each key's fair share, rounded
-  up or down. Equal keys don't touch if any order keeps them from touching.
+  up or down. Equal keys don't touch if any order keeps them from touching. If they have to, no order
+  has a shorter longest run.
 - Every call finishes without a panic, unless it runs out of memory.
 
 The proofs are checked for items and keys that are Ints, and for the records and keys in demo/ and
@@ -76,7 +77,6 @@ test/. Other types run the same generic code. rules.stet defines the words that 
 ## What's only tested
 - The messages of the failures.
 - That each place gets the earliest item that can go there.
-- That when equal keys have to touch, `spread` makes their longest run as short as it can be.
 
 The tests compare the package with a plain search of the orders of every list of up to six or seven
 items, and spread every mix of up to 22. They also try generated lists, and lists of a million.

@@ -13,11 +13,11 @@ import ./kinds {
   Kind, are_in_order, key_of, deal, dealing_keeps_items, group, is_grouping, without_blanks,
 }
 import ./rules {
-  appears_first, has_room_for, indexes_of, with_key, is_apart, is_even, is_padded_apart,
-  is_possible, items_in, keeps_items, needs_length,
+  appears_first, has_room_for, has_shortest_runs, indexes_of, with_key, is_apart, is_even,
+  is_padded_apart, is_possible, items_in, keeps_items, needs_length,
 }
 import ./spacing { space_out }
-import ./spreading { spread_out, stretches_are_even }
+import ./spreading { short_runs_are_shortest, spread_out, stretches_are_even }
 
 pub data KeyCount<K: Owned> { key: K, count: Size }
 
@@ -150,6 +150,7 @@ pub fn widest_distance<T, K: Key + Copy>(items: [T], key: pure fn(T) -> K) -> In
 pub fn spread<T: Copy, K: Key + Copy>(items: [T], key: pure fn(T) -> K) -> List<T> {
   claim keeps_items(result, items, key) and is_even(result, key)
   claim if is_possible(items, key, 2) { is_apart(result, key, 2) }
+  claim has_shortest_runs(result, items, key)
   claim never panics
   claim terminates
 
@@ -161,6 +162,7 @@ pub fn spread<T: Copy, K: Key + Copy>(items: [T], key: pure fn(T) -> K) -> List<
   spec dealt = places
   order = without_blanks(places)
   proof stretches_are_even(order, dealt, items, key, kinds, turns)
+  proof short_runs_are_shortest(order, dealt, items, key, kinds, turns)
   order
 }
 

@@ -131,3 +131,25 @@ pub spec fn is_even<T, K: Key>(order: [T], key: pure fn(T) -> K) -> Bool {
 pub spec fn is_fair_share(so_far: Int, cut: Int, count: Int, length: Int) -> Bool {
   (so_far - 1) * length < count * cut < (so_far + 1) * length
 }
+
+// Somewhere in the order, this many items in a row share a key.
+pub spec fn has_run<T, K: Key>(order: [T], key: pure fn(T) -> K, length: Int) -> Bool {
+  any start in 0..order.size { is_run(order, key, start, start + length) }
+}
+
+pub spec fn is_run<T, K: Key>(order: [T], key: pure fn(T) -> K, from: Int, to: Int) -> Bool {
+  0 <= from < to <= order.size and every at in from..to { key(order[at]) == key(order[from]) }
+}
+
+// No order of the items has a shorter longest run.
+pub spec fn has_shortest_runs<T, K: Key>(order: [T], items: [T], key: pure fn(T) -> K) -> Bool {
+  opaque
+
+  every other: List<T> {
+    every length in 1..=order.size {
+      if is_permutation(other, items) and has_run(order, key, length) {
+        has_run(other, key, length)
+      }
+    }
+  }
+}

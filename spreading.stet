@@ -9,14 +9,15 @@
 // never makes it late if it has at most half of the items. A kind that has more can't sit out, so
 // it takes fixed places instead, in runs that are as short as they can be.
 
-part proofs/spreading
+part proofs/runs, proofs/spreading
 
 import ./counting { has_room, peak_of }
 import ./kinds {
-  Kind, are_in, dealt_so_far, is_dealt, is_grouping, is_plan, none_dealt, total, turns_of,
+  Kind, are_in, dealing_keeps_items, dealt_so_far, key_of, is_dealt, is_grouping, is_plan,
+  none_dealt, total, turns_of,
 }
 import ./queue { Queue }
-import ./rules { is_even, is_fair_share, items_in, with_key }
+import ./rules { has_run, has_shortest_runs, is_run, is_even, is_fair_share, items_in, with_key }
 import ./spacing { each_within_sum, free_from, is_spaced, space_out, turn_moves_one }
 
 // There are no blanks, and each turn is in its own stretch.
@@ -37,12 +38,31 @@ pub spec fn can_alternate(kinds: [Kind], length: Int) -> Bool {
   every kind in kinds { 2 * kind.size <= length + 1 }
 }
 
+// The other kinds' items can cut a kind's into one more run than there are of them. No run is
+// longer than an equal share of that, rounded up.
+pub spec fn runs_are_short(turns: [Size?], kinds: [Kind]) -> Bool {
+  opaque
+
+  every from in 0..turns.size {
+    every to in from + 1..=turns.size {
+      if turns[from] is some(number) and number < kinds.size and repeats(turns, from, to) {
+        (to - from - 1) * (turns.size - kinds[number].size + 1) < kinds[number].size
+      }
+    }
+  }
+}
+
+spec fn repeats(turns: [Size?], from: Int, to: Int) -> Bool {
+  0 <= from < to <= turns.size and every at in from..to { turns[at] == turns[from] }
+}
+
 // Returns the number of the kind for each place, with no blanks. `length` counts all the items.
 pub fn spread_out(kinds: [Kind], length: Size) -> List<Size?> {
   proved require are_in(kinds, length), total(kinds) == length
   claim result.size == length
   claim is_plan(result, kinds) and is_in_stretches(result, kinds, length)
   claim if can_alternate(kinds, length) { is_spaced(result, 2) }
+  claim runs_are_short(result, kinds)
   claim never panics
 
   even = fill_stretches(kinds, length)
@@ -54,6 +74,7 @@ pub fn spread_out(kinds: [Kind], length: Size) -> List<Size?> {
   positions = positions_in(even, kinds.size)
   proof same_counts_have_room(kinds, positions, widest, length)
   wider = space_out(positions, widest, length)
+  proof spaced_runs_are_short(wider, kinds, widest)
   if stays_in_stretches(wider, kinds) { wider } else { even }
 }
 
@@ -99,6 +120,7 @@ fn fill_stretches(kinds: [Kind], length: Size) -> List<Size?> {
   claim result.size == length
   claim is_plan(result, kinds) and is_in_stretches(result, kinds, length)
   claim if can_alternate(kinds, length) { is_spaced(result, 2) }
+  claim runs_are_short(result, kinds)
   claim never panics
 
   var placed = List.filled(kinds.size, 0)
@@ -125,6 +147,8 @@ fn fill_stretches(kinds: [Kind], length: Size) -> List<Size?> {
     invariant if majority is some(number) and can_alternate(kinds, length) {
       2 * shares.sum() + 1 == length and free_from(turns, number, 2) <= position + position % 2
     }
+
+    invariant only_majority_repeats(turns, majority, shares.sum(), length)
 
     proof breaks_step(position, shares.sum(), length)
     if majority is some(number) and not is_break(position, length - kinds[number].size, length) {
@@ -170,6 +194,7 @@ fn fill_stretches(kinds: [Kind], length: Size) -> List<Size?> {
   }
 
   proof ends_on_time(shares, placed, turns, length)
+  proof breaks_keep_runs_short(turns, kinds, majority, shares.sum())
   turns
 }
 
