@@ -60,7 +60,8 @@ key.
 ## What's proved
 - `arrange`, `pad` and `spread` return exactly your items, and those that share a key keep their
   order.
-- `arrange` and `pad` meet the distance.
+- `arrange` and `pad` meet the distance. Each place gets the earliest item that can go there without
+  making the rest impossible, and is blank only if none can.
 - `arrange` and `check` fail only if no order at all meets the distance. They succeed at every
   distance up to `widest_distance`, and at none beyond it, and a failure reports that distance.
 - A failure names at least one key. It names every key that's too common and no other, once each,
@@ -76,7 +77,6 @@ test/. Other types run the same generic code. rules.stet defines the words that 
 
 ## What's only tested
 - The messages of the failures.
-- That each place gets the earliest item that can go there.
 
 The tests compare the package with a plain search of the orders of every list of up to six or seven
 items, and spread every mix of up to 22. They also try generated lists, and lists of a million.

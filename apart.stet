@@ -13,10 +13,10 @@ import ./kinds {
   Kind, are_in_order, key_of, deal, dealing_keeps_items, group, is_grouping, without_blanks,
 }
 import ./rules {
-  appears_first, has_room_for, has_shortest_runs, indexes_of, with_key, is_apart, is_even,
-  is_padded_apart, is_possible, items_in, keeps_items, needs_length,
+  appears_first, as_places, has_room_for, is_earliest, has_shortest_runs, indexes_of, with_key,
+  is_apart, is_even, is_padded_apart, is_possible, items_in, keeps_items, needs_length,
 }
-import ./spacing { space_out }
+import ./spacing { earliest_turns_give_earliest, space_out }
 import ./spreading { short_runs_are_shortest, spread_out, stretches_are_even }
 
 pub data KeyCount<K: Owned> { key: K, count: Size }
@@ -97,6 +97,7 @@ pub fn arrange<T: Copy, K: Key + Copy + Owned>(
     keeps_items(result, items, key) and is_apart(result, key, distance)
   }
 
+  claim if succeeds { is_earliest(as_places(result), items, key, distance) }
   claim if fails { not is_possible(items, key, distance) }
   claim fails == (widest_distance(items, key) is some(widest) and distance > widest)
   claim if fails TooCommon { widest, .. } { widest_distance(items, key) == widest }
@@ -111,7 +112,11 @@ pub fn arrange<T: Copy, K: Key + Copy + Owned>(
 
   kinds = group(items, key)
   check_kinds(items, key, kinds, distance)
-  without_blanks(place(items, key, kinds, distance, items.size))
+  places = place(items, key, kinds, distance, items.size)
+  spec placed = places
+  order = without_blanks(places)
+  prove identical(as_places(order), placed)
+  order
 }
 
 // Fails if no order of the items meets the distance. It only counts keys, and builds no order.
@@ -175,6 +180,7 @@ pub fn pad<T: Copy, K: Key + Copy>(items: [T], key: pure fn(T) -> K, distance: I
     keeps_items(items_in(result), items, key) and is_padded_apart(result, key, distance)
   }
 
+  claim if succeeds { is_earliest(result, items, key, distance) }
   claim if succeeds {
     needs_length(items, key, distance, result.size)
       and result.size == items.size + blanks_needed(items, key, distance)
@@ -211,6 +217,7 @@ fn place<T: Copy, K: Key>(
   proved require is_grouping(kinds, items, key), has_room(kinds, max(distance, 1), length)
   claim result.size == length
   claim keeps_items(items_in(result), items, key) and is_padded_apart(result, key, distance)
+  claim is_earliest(result, items, key, distance)
   claim if length == items.size {
     every each in result { each is not none }
   }
@@ -218,6 +225,7 @@ fn place<T: Copy, K: Key>(
   turns = space_out(kinds, max(distance, 1), length)
   places = deal(items, kinds, turns)
   proof dealing_keeps_items(places, items, key, kinds, turns)
+  proof earliest_turns_give_earliest(places, items, key, kinds, turns, distance)
   places
 }
 

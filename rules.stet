@@ -40,6 +40,15 @@ pub spec fn items_in<T>(places: [T?]) -> [T] {
   if last is some(item) { before + [item] } else { before }
 }
 
+// A list with no blanks.
+pub spec fn as_places<T>(order: [T]) -> [T?] {
+  claim result.size == order.size and identical(items_in(result), order)
+  claim every at, item in order { identical(result[at], some(item)) }
+
+  last = order.last() else return []
+  as_places(order[..order.size - 1]) + [some(last)]
+}
+
 // Any two items that share a key are at least `distance` apart.
 pub spec fn is_apart<T, K: Key>(order: [T], key: pure fn(T) -> K, distance: Int) -> Bool {
   every later in 0..order.size {
@@ -55,6 +64,45 @@ pub spec fn is_padded_apart<T, K: Key>(places: [T?], key: pure fn(T) -> K, dista
     every earlier in 0..later {
       if places[earlier] is some(a) and places[later] is some(b) and key(a) == key(b) {
         later - earlier >= distance
+      }
+    }
+  }
+}
+
+// `places` has exactly these items, in order within each key, and meets the distance.
+pub spec fn is_solution<T, K: Key>(
+  places: [T?],
+  items: [T],
+  key: pure fn(T) -> K,
+  distance: Int,
+) -> Bool {
+  keeps_items(items_in(places), items, key) and is_padded_apart(places, key, distance)
+}
+
+// Where in `items` the item in this place came from. A blank comes after them all.
+pub spec fn source_of<T, K: Key>(places: [T?], at: Int, items: [T], key: pure fn(T) -> K) -> Int {
+  require 0 <= at < places.size
+
+  item = places[at] else return items.size
+  seen = with_key(items_in(places[..at]), key, key(item)).size
+  indexes_of(items, key, key(item)).get(seen) else items.size
+}
+
+// No solution of the same length starts in the same way, and then has an earlier item.
+pub spec fn is_earliest<T, K: Key>(
+  places: [T?],
+  items: [T],
+  key: pure fn(T) -> K,
+  distance: Int,
+) -> Bool {
+  opaque
+
+  every other: List<T?> {
+    every at in 0..places.size {
+      if other.size == places.size
+          and is_solution(other, items, key, distance)
+          and identical(other[..at], places[..at]) {
+        source_of(places, at, items, key) <= source_of(other, at, items, key)
       }
     }
   }

@@ -6,12 +6,17 @@
 // has waited long enough can go next, and the rest will still fit. Otherwise a due kind has to.
 // Within that rule the earliest item goes first, so the caller's order changes only where it must.
 
-part proofs/spacing
+part proofs/earliest, proofs/spacing
 
-import ./counting { Peak, has_room, peak_of }
-import ./kinds { Kind, is_plan, total, turns_of }
+import ./counting { Peak, has_room, items_in_joined, last_items_need_room, peak_of }
+import ./kinds {
+  Kind, dealing_keeps_items, dealt_so_far, is_dealt, is_grouping, is_plan, key_of, total, turns_of,
+}
 import ./proofs/pigeonhole { few_fit }
 import ./queue { Queue }
+import ./rules {
+  indexes_of, is_earliest, is_padded_apart, is_solution, items_in, keeps_items, source_of, with_key,
+}
 
 // The kinds that have an item left, and have waited long enough to go next.
 type Ready { by_index: Queue<Int>, by_need: Queue<(Int, Int)> }
@@ -35,6 +40,60 @@ pub spec fn is_spaced(turns: [Size?], distance: Int) -> Bool {
   }
 }
 
+// How many items each kind has left after these turns.
+pub spec fn left_after(kinds: [Kind], turns: [Size?]) -> [Int] {
+  claim result.size == kinds.size
+  claim every number, kind in kinds { result[number] == kind.size - turns_of(turns, number) }
+
+  range_list(0, kinds.size)
+    .map(number => (kinds.get(number)?.size else 0) - turns_of(turns, number))
+}
+
+// The index of a kind's next item after these turns.
+pub spec fn next_index(kinds: [Kind], turns: [Size?], number: Int) -> Int {
+  kind = kinds.get(number) else return -1
+  kind.get(turns_of(turns, number)) else -1
+}
+
+// The kind has an item left and has waited long enough, and it's due if the round is tight.
+pub spec fn may_go(kinds: [Kind], turns: [Size?], distance: Int, length: Int, number: Int) -> Bool {
+  require distance >= 1
+
+  left = left_after(kinds, turns)
+  rounds = rounds_in(length - turns.size, distance)
+  0 <= number < kinds.size
+    and left[number] > 0
+    and free_from(turns, number, distance) <= turns.size
+    and (left[number] >= rounds
+      or left.count_of(rounds) != first_round_in(length - turns.size, distance))
+}
+
+// Of the kinds that may go after these turns, this is the one with the earliest item.
+pub spec fn is_earliest_turn(
+  turn: Size?,
+  kinds: [Kind],
+  turns: [Size?],
+  distance: Int,
+  length: Int,
+) -> Bool {
+  opaque
+
+  require distance >= 1
+
+  (if turn is some(number) { may_go(kinds, turns, distance, length, number) } else { true })
+    and every other in 0..kinds.size {
+      if may_go(kinds, turns, distance, length, other) {
+        turn is some(number) and next_index(kinds, turns, number) <= next_index(kinds, turns, other)
+      }
+    }
+}
+
+pub spec fn takes_earliest(turns: [Size?], kinds: [Kind], distance: Int, length: Int) -> Bool {
+  require distance >= 1
+
+  every at, turn in turns { is_earliest_turn(turn, kinds, turns[..at], distance, length) }
+}
+
 // Returns the number of the kind for each place, or none for a blank. The counts have to allow the
 // distance in a list of this length.
 pub fn space_out(kinds: [Kind], distance: Int, length: Size) -> List<Size?> {
@@ -42,6 +101,7 @@ pub fn space_out(kinds: [Kind], distance: Int, length: Size) -> List<Size?> {
   proved require has_room(kinds, distance, length), every kind in kinds { kind.size > 0 }
   claim result.size == length
   claim is_plan(result, kinds) and is_spaced(result, distance)
+  claim takes_earliest(result, kinds, distance, length)
   claim if total(kinds) == length {
     every turn in result { turn is not none }
   }
@@ -56,7 +116,7 @@ pub fn space_out(kinds: [Kind], distance: Int, length: Size) -> List<Size?> {
       and every count in left { count < kinds_by_left.size }
     invariant ready.is_for(kinds.size)
     invariant every other in 0..kinds.size {
-      ready.holds(other, if other < number { left[other] } else { 0 })
+      ready.holds(other, kinds[other], if other < number { left[other] } else { 0 })
     }
 
     kinds_by_left[kind.size] += 1
@@ -74,10 +134,11 @@ pub fn space_out(kinds: [Kind], distance: Int, length: Size) -> List<Size?> {
     }
 
     invariant every number, kind in kinds { turns_of(turns, number) + left[number] == kind.size }
-    invariant is_spaced(turns, distance)
+    invariant is_spaced(turns, distance) and takes_earliest(turns, kinds, distance, length)
     invariant every number in 0..kinds.size {
       ready.holds(
         number,
+        kinds[number],
         if free_from(turns, number, distance) < max(position, 1) { left[number] } else { 0 },
       )
     }
@@ -94,6 +155,7 @@ pub fn space_out(kinds: [Kind], distance: Int, length: Size) -> List<Size?> {
     prove every number in 0..kinds.size {
       ready.holds(
         number,
+        kinds[number],
         if free_from(turns, number, distance) <= position { left[number] } else { 0 },
       )
     }
@@ -105,6 +167,8 @@ pub fn space_out(kinds: [Kind], distance: Int, length: Size) -> List<Size?> {
     turn = if is_tight { ready.by_need.first() } else { ready.by_index.first() }
     prove is_good_turn(turn, left, turns, distance, is_tight)
     proof stays_on_track(turn, left, turns, distance, length)
+    prove is_first_in_line(turn, kinds, left, turns, distance, is_tight)
+    proof first_in_line_is_earliest(turn, kinds, left, turns, distance, length)
     proof turn_moves_one(turns, turn, distance)
     turns.push(turn)
 

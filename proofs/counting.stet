@@ -126,14 +126,6 @@ proof fn last_is_late<T, K: Key>(places: [T?], key: pure fn(T) -> K, wanted: K, 
   }
 }
 
-spec fn as_places<T>(order: [T]) -> [T?] {
-  claim result.size == order.size and identical(items_in(result), order)
-  claim every at, item in order { identical(result[at], some(item)) }
-
-  last = order.last() else return []
-  as_places(order[..order.size - 1]) + [some(last)]
-}
-
 // Every list meets a distance of 1.
 pub proof fn room_at_one(kinds: [Kind]) { claim has_room(kinds, 1, total(kinds)) }
 
@@ -287,7 +279,7 @@ spec fn rounds_of<T>(round: [T], width: Int, count: Int) -> [T?] {
   rounds_of(round, width, count - 1) + blanks<T>(width - round.size) + as_places(round)
 }
 
-proof fn items_in_joined<T>(a: [T?], b: [T?]) {
+pub proof fn items_in_joined<T>(a: [T?], b: [T?]) {
   claim identical(items_in(a + b), items_in(a) + items_in(b))
 
   if b.size > 0 { items_in_joined(a, b[..b.size - 1]) }

@@ -5,13 +5,16 @@ spec fn Ready.is_for(self, kind_count: Int) -> Bool {
 }
 
 // The kind is ready with this many items left. With 0, it isn't ready.
-spec fn Ready.holds(self, number: Int, left: Int) -> Bool {
+spec fn Ready.holds(self, number: Int, kind: Kind, left: Int) -> Bool {
   if left == 0 {
     @by_index.score(number) is none and @by_need.score(number) is none
   } else {
-    @by_index.score(number) is not none
-      and @by_need.score(number) is some((need, _))
+    kind.get(kind.size - left) is some(next)
+      and @by_index.score(number) is some(index)
+      and @by_need.score(number) is some((need, tie_break))
+      and index == next
       and need == -left
+      and tie_break == next
   }
 }
 
@@ -108,6 +111,50 @@ spec fn is_good_turn(
   }
 }
 
+// No free kind has an earlier item, except in a tight round one that has fewer items left.
+spec fn is_first_in_line(
+  turn: Size?,
+  kinds: [Kind],
+  left: [Int],
+  turns: [Size?],
+  distance: Int,
+  is_tight: Bool,
+) -> Bool {
+  require distance >= 1
+
+  number = turn else return true
+  number < left.size and every other, count in left {
+    if count > 0
+        and free_from(turns, other, distance) <= turns.size
+        and (not is_tight or count == left[number]) {
+      next_index(kinds, turns, number) <= next_index(kinds, turns, other)
+    }
+  }
+}
+
+proof fn first_in_line_is_earliest(
+  turn: Size?,
+  kinds: [Kind],
+  left: [Int],
+  turns: [Size?],
+  distance: Int,
+  length: Int,
+) {
+  require distance >= 1, left.size == kinds.size
+
+  spec rounds = rounds_in(length - turns.size, distance)
+  spec is_tight = left.count_of(rounds) == first_round_in(length - turns.size, distance)
+
+  require every number, kind in kinds { turns_of(turns, number) + left[number] == kind.size }
+  require is_good_turn(turn, left, turns, distance, is_tight)
+  require is_first_in_line(turn, kinds, left, turns, distance, is_tight)
+  require if is_tight { turn is some(number) and left[number] == rounds }
+
+  claim is_earliest_turn(turn, kinds, turns, distance, length)
+
+  prove left == left_after(kinds, turns)
+}
+
 spec fn after_turn(left: [Int], turn: Size?) -> [Int] {
   if turn is some(number) and number < left.size {
     left.with_item_at(number, left[number] - 1)
@@ -146,6 +193,9 @@ proof fn stays_on_track(turn: Size?, left: [Int], turns: [Size?], distance: Int,
 
   claim is_on_track(after_turn(left, turn), turns + [turn], distance, length)
   claim if left.sum() == rest { turn is not none }
+  claim if left.count_of(rounds_in(rest, distance)) == first_round_in(rest, distance) {
+    turn is some(number) and left[number] == rounds_in(rest, distance)
+  }
 
   rounds = rounds_in(rest, distance)
   places = first_round_in(rest, distance)

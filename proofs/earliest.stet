@@ -1,0 +1,127 @@
+part of spacing
+
+// The proof that each place gets the earliest item that can go there. A kind that `may_go` rules
+// out can't go there in any solution, so the earliest of the rest is the earliest of all.
+
+pub proof fn earliest_turns_give_earliest<T, K: Key>(
+  places: [T?],
+  items: [T],
+  key: pure fn(T) -> K,
+  kinds: [Kind],
+  turns: [Size?],
+  distance: Int,
+) {
+  require is_grouping(kinds, items, key),
+    is_plan(turns, kinds),
+    is_dealt(places, items, kinds, turns)
+  require takes_earliest(turns, kinds, max(distance, 1), turns.size)
+  claim is_earliest(places, items, key, distance)
+
+  prove every other: List<T?> {
+    every at in 0..places.size {
+      if other.size == places.size
+          and is_solution(other, items, key, distance)
+          and identical(other[..at], places[..at]) {
+        source_of(places, at, items, key) <= source_of(other, at, items, key)
+      }
+    }
+  } by {
+    nothing_earlier_fits(places, other, items, key, kinds, turns, max(distance, 1), at)
+  }
+}
+
+proof fn nothing_earlier_fits<T, K: Key>(
+  places: [T?],
+  other: [T?],
+  items: [T],
+  key: pure fn(T) -> K,
+  kinds: [Kind],
+  turns: [Size?],
+  distance: Int,
+  at: Int,
+) {
+  require is_grouping(kinds, items, key),
+    is_plan(turns, kinds),
+    is_dealt(places, items, kinds, turns)
+  require distance >= 1, 0 <= at < turns.size, other.size == turns.size
+  require is_earliest_turn(turns[at], kinds, turns[..at], distance, turns.size)
+  require is_solution(other, items, key, distance), identical(other[..at], places[..at])
+  claim source_of(places, at, items, key) <= source_of(other, at, items, key)
+
+  dealing_keeps_items(places, items, key, kinds, turns)
+  prove source_of(places, at, items, key) <= items.size
+  prove every number, kind in kinds {
+    with_key(items_in(other[..at]), key, key_of(kind, items, key)).size
+      == turns_of(turns[..at], number)
+  } by {
+    dealt_so_far(places, items, key, kinds, turns, number, at)
+  }
+
+  if other[at] is some(item) {
+    count_around(other, key, key(item), at)
+    prove indexes_of(items, key, key(item)).first() is some(index)
+      and key(items[index]) == key(item)
+    prove any kind in kinds { key_of(kind, items, key) == key(item) }
+    if kinds.find_where(
+      kind => kind.size > 0 and kind[0] < items.size and key(items[kind[0]]) == key(item)
+    ) is some(rival) {
+      prove left_after(kinds, turns[..at])[rival] > 0
+      prove free_from(turns[..at], rival, distance) <= at
+      due_kinds_go_first(other, items, key, kinds, turns[..at], distance, rival)
+      prove may_go(kinds, turns[..at], distance, turns.size, rival)
+      prove source_of(other, at, items, key) == next_index(kinds, turns[..at], rival)
+      prove turns[at] is some(number)
+        and source_of(places, at, items, key) == next_index(kinds, turns[..at], number)
+    }
+  }
+}
+
+// If a tight round's place went to a kind that isn't due, the due kinds wouldn't fit after it.
+proof fn due_kinds_go_first<T, K: Key>(
+  other: [T?],
+  items: [T],
+  key: pure fn(T) -> K,
+  kinds: [Kind],
+  turns: [Size?],
+  distance: Int,
+  rival: Int,
+) {
+  require is_grouping(kinds, items, key), distance >= 1, is_solution(other, items, key, distance)
+  require turns.size < other.size, 0 <= rival < kinds.size
+  require other[turns.size] is some(item) and key(item) == key_of(kinds[rival], items, key)
+  require every number, kind in kinds {
+    with_key(items_in(other[..turns.size]), key, key_of(kind, items, key)).size
+      == turns_of(turns, number)
+  }
+
+  spec left = left_after(kinds, turns)
+  spec rounds = rounds_in(other.size - turns.size, distance)
+  spec places = first_round_in(other.size - turns.size, distance)
+
+  claim left[rival] >= rounds or left.count_of(rounds) != places
+
+  if left[rival] < rounds and left.count_of(rounds) == places {
+    rest = other[turns.size + 1..]
+    prove every number, kind in kinds {
+      if left[number] >= rounds {
+        with_key(items_in(rest), key, key_of(kind, items, key)).size >= rounds
+      }
+    } by {
+      count_around(other, key, key_of(kind, items, key), turns.size)
+    }
+
+    counts_at_most(left, rounds)
+    last_items_need_room(rest, items, key, kinds, left, rounds, distance)
+  }
+}
+
+// A key's items are before a place, in it or after it.
+pub proof fn count_around<T, K: Key>(places: [T?], key: pure fn(T) -> K, wanted: K, at: Int) {
+  require 0 <= at < places.size
+  claim with_key(items_in(places), key, wanted).size
+    == with_key(items_in(places[..at]), key, wanted).size
+      + Int(places[at] is some(item) and key(item) == wanted)
+      + with_key(items_in(places[at + 1..]), key, wanted).size
+
+  items_in_joined(places[..at + 1], places[at + 1..])
+}
