@@ -61,7 +61,8 @@ key.
 - `arrange`, `pad` and `spread` return exactly your items, and those that share a key keep their
   order.
 - `arrange` and `pad` meet the distance. Each place gets the earliest item that can go there without
-  making the rest impossible, and is blank only if none can.
+  making the rest impossible, and is blank only if none can. A list that already meets the distance
+  is never refused, and comes back unchanged.
 - `arrange` and `check` fail only if no order at all meets the distance. They succeed at every
   distance up to `widest_distance`, and at none beyond it, and a failure reports that distance.
 - A failure names at least one key. It names every key that's too common and no other, once each,

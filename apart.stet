@@ -12,6 +12,7 @@ import ./counting {
 import ./kinds {
   Kind, are_in_order, key_of, deal, dealing_keeps_items, group, is_grouping, without_blanks,
 }
+import ./proofs/unchanged { good_order_stays }
 import ./rules {
   appears_first, as_places, has_room_for, is_earliest, has_shortest_runs, indexes_of, with_key,
   is_apart, is_even, is_padded_apart, is_possible, items_in, keeps_items, needs_length,
@@ -98,6 +99,7 @@ pub fn arrange<T: Copy, K: Key + Copy + Owned>(
   }
 
   claim if succeeds { is_earliest(as_places(result), items, key, distance) }
+  claim if is_apart(items, key, distance) { succeeds and identical(result, items) }
   claim if fails { not is_possible(items, key, distance) }
   claim fails == (widest_distance(items, key) is some(widest) and distance > widest)
   claim if fails TooCommon { widest, .. } { widest_distance(items, key) == widest }
@@ -181,6 +183,7 @@ pub fn pad<T: Copy, K: Key + Copy>(items: [T], key: pure fn(T) -> K, distance: I
   }
 
   claim if succeeds { is_earliest(result, items, key, distance) }
+  claim if is_apart(items, key, distance) { succeeds and identical(result, as_places(items)) }
   claim if succeeds {
     needs_length(items, key, distance, result.size)
       and result.size == items.size + blanks_needed(items, key, distance)
@@ -192,6 +195,8 @@ pub fn pad<T: Copy, K: Key + Copy>(items: [T], key: pure fn(T) -> K, distance: I
   claim terminates
 
   kinds = group(items, key)
+  prove if is_apart(items, key, distance) { is_possible(items, key, distance) }
+  proof possible_has_room(items, key, kinds, max(distance, 1))
   place(items, key, kinds, distance, padded_length(items, key, kinds, distance))
 }
 
@@ -218,6 +223,10 @@ fn place<T: Copy, K: Key>(
   claim result.size == length
   claim keeps_items(items_in(result), items, key) and is_padded_apart(result, key, distance)
   claim is_earliest(result, items, key, distance)
+  claim if length == items.size and is_apart(items, key, distance) {
+    identical(result, as_places(items))
+  }
+
   claim if length == items.size {
     every each in result { each is not none }
   }
@@ -226,6 +235,7 @@ fn place<T: Copy, K: Key>(
   places = deal(items, kinds, turns)
   proof dealing_keeps_items(places, items, key, kinds, turns)
   proof earliest_turns_give_earliest(places, items, key, kinds, turns, distance)
+  proof good_order_stays(places, items, key, distance)
   places
 }
 

@@ -116,7 +116,7 @@ proof fn due_kinds_go_first<T, K: Key>(
 }
 
 // A key's items are before a place, in it or after it.
-pub proof fn count_around<T, K: Key>(places: [T?], key: pure fn(T) -> K, wanted: K, at: Int) {
+proof fn count_around<T, K: Key>(places: [T?], key: pure fn(T) -> K, wanted: K, at: Int) {
   require 0 <= at < places.size
   claim with_key(items_in(places), key, wanted).size
     == with_key(items_in(places[..at]), key, wanted).size

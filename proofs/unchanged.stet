@@ -1,0 +1,157 @@
+// Only one solution of each length is the earliest. If the items already meet the distance, it's
+// the items themselves.
+
+import ../counting { items_in_joined }
+import ../rules {
+  as_places, indexes_of, is_apart, is_earliest, is_solution, items_in, source_of, with_key,
+}
+
+pub proof fn good_order_stays<T, K: Key>(
+  places: [T?],
+  items: [T],
+  key: pure fn(T) -> K,
+  distance: Int,
+) {
+  require is_solution(places, items, key, distance), is_earliest(places, items, key, distance)
+  require places.size <= 1 << 48
+  claim if places.size == items.size and is_apart(items, key, distance) {
+    identical(places, as_places(items))
+  }
+
+  if places.size == items.size and is_apart(items, key, distance) {
+    given_order_is_earliest(items, key, distance)
+    earliest_is_unique(places, as_places(items), items, key, distance)
+  }
+}
+
+pub proof fn earliest_is_unique<T, K: Key>(
+  a: [T?],
+  b: [T?],
+  items: [T],
+  key: pure fn(T) -> K,
+  distance: Int,
+) {
+  require is_solution(a, items, key, distance), is_earliest(a, items, key, distance)
+  require is_solution(b, items, key, distance), is_earliest(b, items, key, distance)
+  require a.size == b.size, a.size <= 1 << 48
+  claim identical(a, b)
+
+  agree_up_to(a, b, items, key, distance, a.size)
+}
+
+proof fn agree_up_to<T, K: Key>(
+  a: [T?],
+  b: [T?],
+  items: [T],
+  key: pure fn(T) -> K,
+  distance: Int,
+  end: Int,
+) {
+  require is_solution(a, items, key, distance), is_earliest(a, items, key, distance)
+  require is_solution(b, items, key, distance), is_earliest(b, items, key, distance)
+  require a.size == b.size, 0 <= end <= a.size <= 1 << 48
+  decreases end
+  claim identical(a[..end], b[..end])
+
+  if end > 0 {
+    agree_up_to(a, b, items, key, distance, end - 1)
+    is_no_later(a, b, items, key, distance, end - 1)
+    is_no_later(b, a, items, key, distance, end - 1)
+    source_is_true(a, items, key, distance, end - 1)
+    source_is_true(b, items, key, distance, end - 1)
+  }
+}
+
+proof fn is_no_later<T, K: Key>(
+  places: [T?],
+  other: List<T?>,
+  items: [T],
+  key: pure fn(T) -> K,
+  distance: Int,
+  at: Int,
+) {
+  require is_earliest(places, items, key, distance), is_solution(other, items, key, distance)
+  require other.size == places.size,
+    0 <= at < places.size <= 1 << 48,
+    identical(other[..at], places[..at])
+  claim source_of(places, at, items, key) <= source_of(other, at, items, key) by {
+    unfold is_earliest(places, items, key, distance)
+  }
+}
+
+// A place holds the item that's at its source, and as many of its key come before each.
+proof fn source_is_true<T, K: Key>(
+  places: [T?],
+  items: [T],
+  key: pure fn(T) -> K,
+  distance: Int,
+  at: Int,
+) {
+  require is_solution(places, items, key, distance), 0 <= at < places.size
+
+  spec source = source_of(places, at, items, key)
+
+  claim if places[at] is some(item) {
+    0 <= source < items.size
+      and identical(items[source], item)
+      and with_key(items[..source], key, key(item)).size
+        == with_key(items_in(places[..at]), key, key(item)).size
+  } else {
+    source == items.size
+  }
+
+  if places[at] is some(item) {
+    items_in_joined(places[..at + 1], places[at + 1..])
+    seen = with_key(items_in(places[..at]), key, key(item))
+    prove identical(
+      with_key(items_in(places), key, key(item)),
+      seen + [item] + with_key(items_in(places[at + 1..]), key, key(item)),
+    )
+    indexes_are_ranked(items, key, key(item))
+  }
+}
+
+proof fn indexes_are_ranked<T, K: Key>(items: [T], key: pure fn(T) -> K, wanted: K) {
+  claim every rank, index in indexes_of(items, key, wanted) {
+    with_key(items[..index], key, wanted).size == rank
+  }
+
+  if items.size > 0 { indexes_are_ranked(items[..items.size - 1], key, wanted) }
+}
+
+proof fn given_order_is_earliest<T, K: Key>(items: [T], key: pure fn(T) -> K, distance: Int) {
+  spec places = as_places(items)
+
+  require is_apart(items, key, distance)
+
+  claim is_solution(places, items, key, distance) and is_earliest(places, items, key, distance)
+
+  prove is_solution(places, items, key, distance)
+  prove every other: List<T?> {
+    every at in 0..places.size {
+      if other.size == places.size
+          and is_solution(other, items, key, distance)
+          and identical(other[..at], places[..at]) {
+        source_of(places, at, items, key) <= source_of(other, at, items, key)
+      }
+    }
+  } by {
+    prove identical(places[..at], as_places(items[..at]))
+    source_is_true(places, items, key, distance, at)
+    source_is_true(other, items, key, distance, at)
+    later_has_more_before(items, key, at, source_of(places, at, items, key))
+    later_has_more_before(items, key, source_of(other, at, items, key), at)
+  }
+}
+
+proof fn later_has_more_before<T, K: Key>(
+  items: [T],
+  key: pure fn(T) -> K,
+  earlier: Int,
+  later: Int,
+) {
+  claim if 0 <= earlier < later <= items.size {
+    with_key(items[..earlier], key, key(items[earlier])).size
+      < with_key(items[..later], key, key(items[earlier])).size
+  }
+}
