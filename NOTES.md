@@ -23,4 +23,5 @@ SPEC.md leaves these open. Each says what was decided.
 
 ## Other rules
 - `spread` also tries moving its order out to the widest distance, and keeps that if it's still even.
-- When keys tie, `spread` and a refusal's list take them in the order in which they first appear.
+- When keys tie, which means that they have the same count, `spread` and a refusal's list take them
+  in the order in which they first appear.

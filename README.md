@@ -71,6 +71,7 @@ key.
 - Wherever you cut the result of `spread`, the part before the cut has each key's fair share, rounded
   up or down. Equal keys don't touch if any order keeps them from touching. If they have to, no order
   has a shorter longest run.
+- In `spread`, keys that are equally common take turns, in the order in which they first appear.
 - Every call finishes without a panic, unless it runs out of memory.
 
 The proofs are checked for items and keys that are Ints, and for the records and keys in demo/ and

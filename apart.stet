@@ -14,11 +14,12 @@ import ./kinds {
 }
 import ./proofs/unchanged { good_order_stays }
 import ./rules {
-  appears_first, as_places, has_room_for, is_earliest, has_shortest_runs, indexes_of, with_key,
-  is_apart, is_even, is_padded_apart, is_possible, items_in, keeps_items, needs_length,
+  appears_first, as_places, has_room_for, has_ties_in_order, is_earliest, has_shortest_runs,
+  indexes_of, with_key, is_apart, is_even, is_padded_apart, is_possible, items_in, keeps_items,
+  needs_length,
 }
 import ./spacing { earliest_turns_give_earliest, space_out }
-import ./spreading { short_runs_are_shortest, spread_out, stretches_are_even }
+import ./spreading { short_runs_are_shortest, spread_out, tied_keys_take_turns, stretches_are_even }
 
 pub data KeyCount<K: Owned> { key: K, count: Size }
 
@@ -158,6 +159,7 @@ pub fn spread<T: Copy, K: Key + Copy>(items: [T], key: pure fn(T) -> K) -> List<
   claim keeps_items(result, items, key) and is_even(result, key)
   claim if is_possible(items, key, 2) { is_apart(result, key, 2) }
   claim has_shortest_runs(result, items, key)
+  claim has_ties_in_order(result, items, key)
   claim never panics
   claim terminates
 
@@ -170,6 +172,7 @@ pub fn spread<T: Copy, K: Key + Copy>(items: [T], key: pure fn(T) -> K) -> List<
   order = without_blanks(places)
   proof stretches_are_even(order, dealt, items, key, kinds, turns)
   proof short_runs_are_shortest(order, dealt, items, key, kinds, turns)
+  proof tied_keys_take_turns(order, dealt, items, key, kinds, turns)
   order
 }
 

@@ -29,7 +29,7 @@ pub fn Queue.first(self) -> Size? {
   claim if result is some(best) { best < @kind_count() and @score(best) is not none }
   claim every kind in 0..@kind_count() {
     if @score(kind) is some(score) {
-      result is some(best) and @score(best) is some(lowest) and lowest <= score
+      result is some(best) and @score(best) is some(lowest) and (lowest, Int(best)) <= (score, kind)
     }
   }
 
@@ -132,8 +132,8 @@ spec fn is_from_leaf<Score: Ordered + Plain>(nodes: [Entry<Score>?], at: Int) ->
 }
 
 spec fn loses_to_root<Score: Ordered + Plain>(nodes: [Entry<Score>?], at: Int) -> Bool {
-  if nodes.get(at) is some(some((score, _))) {
-    nodes.get(1) is some(some((lowest, _))) and lowest <= score
+  if nodes.get(at) is some(some(entry)) {
+    nodes.get(1) is some(some(lowest)) and lowest <= entry
   } else {
     true
   }

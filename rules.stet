@@ -201,3 +201,24 @@ pub spec fn has_shortest_runs<T, K: Key>(order: [T], items: [T], key: pure fn(T)
     }
   }
 }
+
+// Keys that are equally common take turns, in the order in which they first appear in `items`.
+pub spec fn has_ties_in_order<T, K: Key>(order: [T], items: [T], key: pure fn(T) -> K) -> Bool {
+  opaque
+
+  every a: K {
+    every b: K {
+      if with_key(items, key, a).size == with_key(items, key, b).size
+          and appears_first(items, key, a, b) {
+        takes_turns(order, key, a, b)
+      }
+    }
+  }
+}
+
+// Wherever the order is cut, the part before the cut has as many of `a` as of `b`, or one more.
+pub spec fn takes_turns<T, K: Key>(order: [T], key: pure fn(T) -> K, a: K, b: K) -> Bool {
+  every cut in 1..=order.size {
+    0 <= with_key(order[..cut], key, a).size - with_key(order[..cut], key, b).size <= 1
+  }
+}

@@ -10,7 +10,8 @@ part proofs/earliest, proofs/spacing
 
 import ./counting { Peak, has_room, items_in_joined, last_items_need_room, peak_of }
 import ./kinds {
-  Kind, dealing_keeps_items, dealt_so_far, is_dealt, is_grouping, is_plan, key_of, total, turns_of,
+  Kind, dealing_keeps_items, dealt_so_far, is_dealt, is_grouping, is_plan, key_of, kind_is_found,
+  kind_with, total, turns_of,
 }
 import ./proofs/pigeonhole { few_fit }
 import ./queue { Queue }

@@ -9,16 +9,22 @@
 // never makes it late if it has at most half of the items. A kind that has more can't sit out, so
 // it takes fixed places instead, in runs that are as short as they can be.
 
-part proofs/runs, proofs/spreading
+part proofs/runs, proofs/spreading, proofs/ties
 
 import ./counting { has_room, peak_of }
 import ./kinds {
-  Kind, are_in, dealing_keeps_items, dealt_so_far, key_of, is_dealt, is_grouping, is_plan,
-  none_dealt, total, turns_of,
+  Kind, are_in, are_in_order, kind_is_found, kind_with, dealing_keeps_items, dealt_so_far, key_of,
+  is_dealt, is_grouping, is_plan, none_dealt, total, turns_of,
 }
 import ./queue { Queue }
-import ./rules { has_run, has_shortest_runs, is_run, is_even, is_fair_share, items_in, with_key }
-import ./spacing { each_within_sum, free_from, is_spaced, space_out, turn_moves_one }
+import ./rules {
+  appears_first, has_ties_in_order, indexes_of, takes_turns, has_run, has_shortest_runs, is_run,
+  is_even, is_fair_share, items_in, with_key,
+}
+import ./spacing {
+  each_within_sum, is_earliest_turn, may_go, takes_earliest, free_from, is_spaced, space_out,
+  turn_moves_one,
+}
 
 // There are no blanks, and each turn is in its own stretch.
 pub spec fn is_in_stretches(turns: [Size?], kinds: [Kind], length: Int) -> Bool {
@@ -56,13 +62,39 @@ spec fn repeats(turns: [Size?], from: Int, to: Int) -> Bool {
   0 <= from < to <= turns.size and every at in from..to { turns[at] == turns[from] }
 }
 
+// Of two kinds with the same count, the one with the lower number is never behind.
+pub spec fn ties_are_in_order(turns: [Size?], kinds: [Kind]) -> Bool {
+  opaque
+
+  every b in 0..kinds.size {
+    every a in 0..b {
+      if kinds[a].size == kinds[b].size { leads(turns, a, b) }
+    }
+  }
+}
+
+spec fn leads(turns: [Size?], a: Int, b: Int) -> Bool {
+  every cut in 0..=turns.size { turns_of(turns[..cut], b) <= turns_of(turns[..cut], a) }
+}
+
+// Each kind lists the positions of its turns, in rising order.
+spec fn are_positions(positions: [Kind], turns: [Size?]) -> Bool {
+  every number, kind in positions {
+    kind.size == turns_of(turns, number) and every rank, position in kind {
+      turns.get(position) is some(some(taken))
+        and taken == number
+        and turns_of(turns[..position], number) == rank
+    }
+  }
+}
+
 // Returns the number of the kind for each place, with no blanks. `length` counts all the items.
 pub fn spread_out(kinds: [Kind], length: Size) -> List<Size?> {
   proved require are_in(kinds, length), total(kinds) == length
   claim result.size == length
   claim is_plan(result, kinds) and is_in_stretches(result, kinds, length)
   claim if can_alternate(kinds, length) { is_spaced(result, 2) }
-  claim runs_are_short(result, kinds)
+  claim runs_are_short(result, kinds) and ties_are_in_order(result, kinds)
   claim never panics
 
   even = fill_stretches(kinds, length)
@@ -75,6 +107,7 @@ pub fn spread_out(kinds: [Kind], length: Size) -> List<Size?> {
   proof same_counts_have_room(kinds, positions, widest, length)
   wider = space_out(positions, widest, length)
   proof spaced_runs_are_short(wider, kinds, widest)
+  proof spacing_keeps_ties(wider, even, kinds, positions, widest)
   if stays_in_stretches(wider, kinds) { wider } else { even }
 }
 
@@ -85,10 +118,12 @@ fn positions_in(turns: [Size?], kind_count: Size) -> List<Kind> {
 
   claim never panics
   claim result.size == kind_count
-  claim every number, kind in result { kind.size == turns_of(turns, number) }
+  claim are_positions(result, turns)
 
   var positions = List.filled(kind_count, List<Size>())
   for position, turn in turns {
+    invariant positions.size == kind_count and are_positions(positions, turns[..position])
+
     if turn is some(number) { positions[number].push(position) }
   }
 
@@ -120,7 +155,7 @@ fn fill_stretches(kinds: [Kind], length: Size) -> List<Size?> {
   claim result.size == length
   claim is_plan(result, kinds) and is_in_stretches(result, kinds, length)
   claim if can_alternate(kinds, length) { is_spaced(result, 2) }
-  claim runs_are_short(result, kinds)
+  claim runs_are_short(result, kinds) and ties_are_in_order(result, kinds)
   claim never panics
 
   var placed = List.filled(kinds.size, 0)
@@ -149,11 +184,13 @@ fn fill_stretches(kinds: [Kind], length: Size) -> List<Size?> {
     }
 
     invariant only_majority_repeats(turns, majority, shares.sum(), length)
+    invariant ties_are_in_order(turns, kinds)
 
     proof breaks_step(position, shares.sum(), length)
     if majority is some(number) and not is_break(position, length - kinds[number].size, length) {
       proof majority_takes_turn(shares, placed, turns, length, number)
       proof turn_moves_one(turns, number, 2)
+      proof turn_keeps_ties(turns, kinds, number)
       turns.push(number)
       continue
     }
@@ -184,6 +221,16 @@ fn fill_stretches(kinds: [Kind], length: Size) -> List<Size?> {
     prove 0 <= placed[number] < kinds[number].size
     proof soonest_takes_turn(shares, placed, turns, length, number)
     proof turn_moves_one(turns, number, 2)
+    prove every other in 0..number {
+      if kinds[other].size == kinds[number].size {
+        turns_of(turns, other) != turns_of(turns, number)
+      }
+    } by {
+      tied_leader_is_free(turns, kinds, other, number, 2)
+      prove if placed[other] == placed[number] { ready.score(other) == ready.score(number) }
+    }
+
+    proof turn_keeps_ties(turns, kinds, number)
     turns.push(number)
     ready.remove(number)
     placed[number] += 1

@@ -59,20 +59,15 @@ proof fn nothing_earlier_fits<T, K: Key>(
 
   if other[at] is some(item) {
     count_around(other, key, key(item), at)
-    prove indexes_of(items, key, key(item)).first() is some(index)
-      and key(items[index]) == key(item)
-    prove any kind in kinds { key_of(kind, items, key) == key(item) }
-    if kinds.find_where(
-      kind => kind.size > 0 and kind[0] < items.size and key(items[kind[0]]) == key(item)
-    ) is some(rival) {
-      prove left_after(kinds, turns[..at])[rival] > 0
-      prove free_from(turns[..at], rival, distance) <= at
-      due_kinds_go_first(other, items, key, kinds, turns[..at], distance, rival)
-      prove may_go(kinds, turns[..at], distance, turns.size, rival)
-      prove source_of(other, at, items, key) == next_index(kinds, turns[..at], rival)
-      prove turns[at] is some(number)
-        and source_of(places, at, items, key) == next_index(kinds, turns[..at], number)
-    }
+    rival = kind_with(kinds, items, key, key(item))
+    kind_is_found(kinds, items, key, key(item))
+    prove left_after(kinds, turns[..at])[rival] > 0
+    prove free_from(turns[..at], rival, distance) <= at
+    due_kinds_go_first(other, items, key, kinds, turns[..at], distance, rival)
+    prove may_go(kinds, turns[..at], distance, turns.size, rival)
+    prove source_of(other, at, items, key) == next_index(kinds, turns[..at], rival)
+    prove turns[at] is some(number)
+      and source_of(places, at, items, key) == next_index(kinds, turns[..at], number)
   }
 }
 

@@ -112,3 +112,25 @@ pub proof fn none_dealt<T, K: Key>(
     none_dealt(places, items, key, kinds, turns, wanted, end - 1)
   }
 }
+
+// The number of the kind that has this key, or -1.
+pub spec fn kind_with<T, K: Key>(
+  kinds: [Kind],
+  items: [T],
+  key: pure fn(T) -> K,
+  wanted: K,
+) -> Int {
+  kinds.find_where(kind => kind.size > 0 and kind[0] < items.size and key(items[kind[0]]) == wanted)
+    else -1
+}
+
+pub proof fn kind_is_found<T, K: Key>(kinds: [Kind], items: [T], key: pure fn(T) -> K, wanted: K) {
+  require is_grouping(kinds, items, key), with_key(items, key, wanted).size > 0
+
+  spec number = kind_with(kinds, items, key, wanted)
+
+  claim 0 <= number < kinds.size and key_of(kinds[number], items, key) == wanted
+
+  prove indexes_of(items, key, wanted).first() is some(index) and key(items[index]) == wanted
+  prove any kind in kinds { key_of(kind, items, key) == wanted }
+}

@@ -147,8 +147,9 @@ spec fn is_queued(
       } else if waiting.score(number) is some(opens) {
         ready.score(number) is none and opens == opens_at(shares, placed, turns, length, number)
       } else {
-        ready.score(number) is some((end, _))
+        ready.score(number) is some((end, rarity))
           and end == end_of(placed[number], share, length)
+          and rarity == -share
           and is_open(shares, placed, turns, length, number)
       }
     }
