@@ -72,6 +72,8 @@ key.
   up or down. Equal keys don't touch if any order keeps them from touching. If they have to, no order
   has a shorter longest run.
 - In `spread`, keys that are equally common take turns, in the order in which they first appear.
+- The result of `spread` meets the widest distance, unless `arrange` would make it uneven by moving
+  it there.
 - Every call finishes without a panic, unless it runs out of memory.
 
 The proofs are checked for items and keys that are Ints, and for the records and keys in demo/ and

@@ -14,12 +14,14 @@ import ./kinds {
 }
 import ./proofs/unchanged { good_order_stays }
 import ./rules {
-  appears_first, as_places, has_room_for, has_ties_in_order, is_earliest, has_shortest_runs,
-  indexes_of, with_key, is_apart, is_even, is_padded_apart, is_possible, items_in, keeps_items,
-  needs_length,
+  appears_first, as_places, has_room_for, is_uneven_at, has_ties_in_order, is_earliest,
+  has_shortest_runs, indexes_of, with_key, is_apart, is_even, is_padded_apart, is_possible,
+  items_in, keeps_items, needs_length,
 }
 import ./spacing { earliest_turns_give_earliest, space_out }
-import ./spreading { short_runs_are_shortest, spread_out, tied_keys_take_turns, stretches_are_even }
+import ./spreading {
+  short_runs_are_shortest, spread_out, widest_is_tried, tied_keys_take_turns, stretches_are_even,
+}
 
 pub data KeyCount<K: Owned> { key: K, count: Size }
 
@@ -96,7 +98,9 @@ pub fn arrange<T: Copy, K: Key + Copy + Owned>(
   distance: Int,
 ) -> List<T> fails TooCommon<K> {
   claim if succeeds {
-    keeps_items(result, items, key) and is_apart(result, key, distance)
+    result.size == items.size
+      and keeps_items(result, items, key)
+      and is_apart(result, key, distance)
   }
 
   claim if succeeds { is_earliest(as_places(result), items, key, distance) }
@@ -160,6 +164,10 @@ pub fn spread<T: Copy, K: Key + Copy>(items: [T], key: pure fn(T) -> K) -> List<
   claim if is_possible(items, key, 2) { is_apart(result, key, 2) }
   claim has_shortest_runs(result, items, key)
   claim has_ties_in_order(result, items, key)
+  claim if widest_distance(items, key) is some(widest) {
+    is_apart(result, key, widest) or is_uneven_at(result, key, widest)
+  }
+
   claim never panics
   claim terminates
 
@@ -173,6 +181,15 @@ pub fn spread<T: Copy, K: Key + Copy>(items: [T], key: pure fn(T) -> K) -> List<
   proof stretches_are_even(order, dealt, items, key, kinds, turns)
   proof short_runs_are_shortest(order, dealt, items, key, kinds, turns)
   proof tied_keys_take_turns(order, dealt, items, key, kinds, turns)
+  proof widest_is_tried(
+    order,
+    dealt,
+    items,
+    key,
+    kinds,
+    turns,
+    peak_of(kinds).widest_in(items.size) else 1,
+  )
   order
 }
 

@@ -38,7 +38,7 @@ pub spec fn are_in(kinds: [Kind], item_count: Int) -> Bool {
   }
 }
 
-spec fn lists(kind: Kind, indexes: [Int]) -> Bool {
+pub spec fn lists(kind: Kind, indexes: [Int]) -> Bool {
   kind.size == indexes.size and every at, index in kind { index == indexes[at] }
 }
 

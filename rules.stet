@@ -222,3 +222,17 @@ pub spec fn takes_turns<T, K: Key>(order: [T], key: pure fn(T) -> K, a: K, b: K)
     0 <= with_key(order[..cut], key, a).size - with_key(order[..cut], key, b).size <= 1
   }
 }
+
+// Moving the order out to this distance, with each place getting the earliest item that can go
+// there, would leave it uneven.
+pub spec fn is_uneven_at<T, K: Key>(order: [T], key: pure fn(T) -> K, distance: Int) -> Bool {
+  opaque
+
+  every wider: List<T> {
+    if wider.size == order.size
+        and is_solution(as_places(wider), order, key, distance)
+        and is_earliest(as_places(wider), order, key, distance) {
+      not is_even(wider, key)
+    }
+  }
+}

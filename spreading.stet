@@ -9,21 +9,23 @@
 // never makes it late if it has at most half of the items. A kind that has more can't sit out, so
 // it takes fixed places instead, in runs that are as short as they can be.
 
-part proofs/runs, proofs/spreading, proofs/ties
+part proofs/runs, proofs/spreading, proofs/ties, proofs/widening
 
 import ./counting { has_room, peak_of }
 import ./kinds {
-  Kind, are_in, are_in_order, kind_is_found, kind_with, dealing_keeps_items, dealt_so_far, key_of,
-  is_dealt, is_grouping, is_plan, none_dealt, total, turns_of,
+  Kind, are_in, item_for, lists, are_in_order, kind_is_found, kind_with, dealing_keeps_items,
+  dealt_so_far, key_of, is_dealt, is_grouping, is_plan, none_dealt, total, turns_of,
 }
+import ./proofs/unchanged { earliest_is_unique, indexes_are_ranked, later_has_more_before }
 import ./queue { Queue }
 import ./rules {
-  appears_first, has_ties_in_order, indexes_of, takes_turns, has_run, has_shortest_runs, is_run,
-  is_even, is_fair_share, items_in, with_key,
+  appears_first, has_ties_in_order, indexes_of, takes_turns, as_places, is_earliest,
+  is_padded_apart, is_solution, is_uneven_at, has_run, has_shortest_runs, is_run, is_even,
+  is_fair_share, items_in, with_key,
 }
 import ./spacing {
-  each_within_sum, is_earliest_turn, may_go, takes_earliest, free_from, is_spaced, space_out,
-  turn_moves_one,
+  each_within_sum, earliest_turns_give_earliest, is_earliest_turn, may_go, takes_earliest,
+  free_from, is_spaced, space_out, turn_moves_one,
 }
 
 // There are no blanks, and each turn is in its own stretch.
@@ -88,6 +90,32 @@ spec fn are_positions(positions: [Kind], turns: [Size?]) -> Bool {
   }
 }
 
+// Spacing these turns out to the distance would push one out of its stretch.
+pub spec fn is_too_wide(distance: Int, turns: [Size?], kinds: [Kind]) -> Bool {
+  any positions: List<Kind> {
+    any wider: List<Size?> { is_failed_widening(wider, positions, distance, turns, kinds) }
+  }
+}
+
+spec fn is_failed_widening(
+  wider: [Size?],
+  positions: [Kind],
+  distance: Int,
+  turns: [Size?],
+  kinds: [Kind],
+) -> Bool {
+  opaque
+
+  distance >= 1
+    and positions.size == kinds.size
+    and are_positions(positions, turns)
+    and wider.size == turns.size
+    and is_plan(wider, positions)
+    and is_spaced(wider, distance)
+    and takes_earliest(wider, positions, distance, wider.size)
+    and not is_in_stretches(wider, kinds, wider.size)
+}
+
 // Returns the number of the kind for each place, with no blanks. `length` counts all the items.
 pub fn spread_out(kinds: [Kind], length: Size) -> List<Size?> {
   proved require are_in(kinds, length), total(kinds) == length
@@ -95,6 +123,10 @@ pub fn spread_out(kinds: [Kind], length: Size) -> List<Size?> {
   claim is_plan(result, kinds) and is_in_stretches(result, kinds, length)
   claim if can_alternate(kinds, length) { is_spaced(result, 2) }
   claim runs_are_short(result, kinds) and ties_are_in_order(result, kinds)
+  claim if peak_of(kinds).widest_in(length) is some(widest) {
+    is_spaced(result, widest) or is_too_wide(widest, result, kinds)
+  }
+
   claim never panics
 
   even = fill_stretches(kinds, length)
@@ -108,7 +140,9 @@ pub fn spread_out(kinds: [Kind], length: Size) -> List<Size?> {
   wider = space_out(positions, widest, length)
   proof spaced_runs_are_short(wider, kinds, widest)
   proof spacing_keeps_ties(wider, even, kinds, positions, widest)
-  if stays_in_stretches(wider, kinds) { wider } else { even }
+  if stays_in_stretches(wider, kinds) { return wider }
+  prove is_failed_widening(wider, positions, widest, even, kinds)
+  even
 }
 
 fn positions_in(turns: [Size?], kind_count: Size) -> List<Kind> {
@@ -132,7 +166,7 @@ fn positions_in(turns: [Size?], kind_count: Size) -> List<Kind> {
 
 fn stays_in_stretches(turns: [Size?], kinds: [Kind]) -> Bool {
   proved require is_plan(turns, kinds)
-  claim if result { is_in_stretches(turns, kinds, turns.size) }
+  claim result == is_in_stretches(turns, kinds, turns.size)
   claim never panics
 
   var placed = List.filled(kinds.size, 0)

@@ -111,7 +111,7 @@ proof fn source_is_true<T, K: Key>(
   }
 }
 
-proof fn indexes_are_ranked<T, K: Key>(items: [T], key: pure fn(T) -> K, wanted: K) {
+pub proof fn indexes_are_ranked<T, K: Key>(items: [T], key: pure fn(T) -> K, wanted: K) {
   claim every rank, index in indexes_of(items, key, wanted) {
     with_key(items[..index], key, wanted).size == rank
   }
@@ -144,7 +144,7 @@ proof fn given_order_is_earliest<T, K: Key>(items: [T], key: pure fn(T) -> K, di
   }
 }
 
-proof fn later_has_more_before<T, K: Key>(
+pub proof fn later_has_more_before<T, K: Key>(
   items: [T],
   key: pure fn(T) -> K,
   earlier: Int,
