@@ -65,9 +65,11 @@ key.
   is never refused, and comes back unchanged.
 - `arrange` and `check` fail only if no order at all meets the distance. They succeed at every
   distance up to `widest_distance`, and at none beyond it, and a failure reports that distance.
+  `widest_distance` is none just when no key repeats.
 - A failure names at least one key. It names every key that's too common and no other, once each,
   with its true count. The commonest come first, and ties are in order of first appearance.
 - No order meets the distance with fewer blanks than `pad` adds, and `blanks_needed` is that number.
+  The two fail together, and only if more than 2^48 places are needed.
 - Wherever you cut the result of `spread`, the part before the cut has each key's fair share, rounded
   up or down. Equal keys don't touch if any order keeps them from touching. If they have to, no order
   has a shorter longest run.
@@ -75,6 +77,8 @@ key.
 - The result of `spread` meets the widest distance, unless `arrange` would make it uneven by moving
   it there.
 - Every call finishes without a panic, unless it runs out of memory.
+- The same input always gives the same result, since the compiler lets no call use random numbers,
+  the clock or anything else outside.
 
 The proofs are checked for items and keys that are Ints, and for the records and keys in demo/ and
 test/. Other types run the same generic code. rules.stet defines the words that the claims use.

@@ -96,7 +96,7 @@ pub fn arrange<T: Copy, K: Key + Copy + Owned>(
   items: [T],
   key: pure fn(T) -> K,
   distance: Int,
-) -> List<T> fails TooCommon<K> {
+) -> List<T> fails TooCommon<K> uses nothing {
   claim if succeeds {
     result.size == items.size
       and keeps_items(result, items, key)
@@ -128,7 +128,7 @@ pub fn arrange<T: Copy, K: Key + Copy + Owned>(
 
 // Fails if no order of the items meets the distance. It only counts keys, and builds no order.
 pub fn check<T, K: Key + Copy + Owned>(items: [T], key: pure fn(T) -> K, distance: Int)
-    fails TooCommon<K> {
+    fails TooCommon<K> uses nothing {
   claim if fails { not is_possible(items, key, distance) }
   claim fails == (widest_distance(items, key) is some(widest) and distance > widest)
   claim if fails TooCommon { widest, .. } { widest_distance(items, key) == widest }
@@ -146,7 +146,8 @@ pub fn check<T, K: Key + Copy + Owned>(items: [T], key: pure fn(T) -> K, distanc
 
 // Returns the widest distance that any order of the items meets. It's none if no key repeats, since
 // every distance works then.
-pub fn widest_distance<T, K: Key + Copy>(items: [T], key: pure fn(T) -> K) -> Int? {
+pub fn widest_distance<T, K: Key + Copy>(items: [T], key: pure fn(T) -> K) -> Int? uses nothing {
+  claim (result is none) == every item in items { with_key(items, key, key(item)).size == 1 }
   claim never panics
   claim terminates
 
@@ -159,7 +160,7 @@ pub fn widest_distance<T, K: Key + Copy>(items: [T], key: pure fn(T) -> K) -> In
 //
 // Equal keys touch only if every order makes them, and then their longest run is as short as it can
 // be.
-pub fn spread<T: Copy, K: Key + Copy>(items: [T], key: pure fn(T) -> K) -> List<T> {
+pub fn spread<T: Copy, K: Key + Copy>(items: [T], key: pure fn(T) -> K) -> List<T> uses nothing {
   claim keeps_items(result, items, key) and is_even(result, key)
   claim if is_possible(items, key, 2) { is_apart(result, key, 2) }
   claim has_shortest_runs(result, items, key)
@@ -197,7 +198,7 @@ pub fn spread<T: Copy, K: Key + Copy>(items: [T], key: pure fn(T) -> K) -> List<
 //
 // The result grows with the distance. If that comes from outside, ask `blanks_needed` first.
 pub fn pad<T: Copy, K: Key + Copy>(items: [T], key: pure fn(T) -> K, distance: Int) -> List<T?>
-    fails TooLong {
+    fails TooLong uses nothing {
   claim if succeeds {
     keeps_items(items_in(result), items, key) and is_padded_apart(result, key, distance)
   }
@@ -211,6 +212,10 @@ pub fn pad<T: Copy, K: Key + Copy>(items: [T], key: pure fn(T) -> K, distance: I
     needs_length(items, key, distance, longest_list + 1)
   }
 
+  claim if fails TooLong { distance: asked } {
+    asked == distance and not (blanks_needed(items, key, distance) returns _)
+  }
+
   claim never panics
   claim terminates
 
@@ -222,8 +227,12 @@ pub fn pad<T: Copy, K: Key + Copy>(items: [T], key: pure fn(T) -> K, distance: I
 
 // Returns how many blanks `pad` would add. It only counts keys, and builds no order.
 pub fn blanks_needed<T, K: Key + Copy>(items: [T], key: pure fn(T) -> K, distance: Int) -> Size
-    fails TooLong {
+    fails TooLong uses nothing {
   claim if succeeds { needs_length(items, key, distance, items.size + result) }
+  claim if fails TooLong { distance: asked } {
+    asked == distance and needs_length(items, key, distance, longest_list + 1)
+  }
+
   claim never panics
   claim terminates
 
