@@ -6,28 +6,29 @@
 pub module
 
 import ./counting {
-  crowded_has_no_room, has_room, is_crowded, is_ranked, peak_of, possible_has_room, room_at_one,
+  crowded_has_no_room, has_room, is_crowded, peak_of, possible_has_room, room_at_one,
   room_is_needed, too_common,
 }
 import ./kinds {
-  Kind, are_in_order, key_of, deal, dealing_keeps_items, group, is_grouping, without_blanks,
+  Kind, are_in_order, deal, dealing_keeps_items, group, is_grouping, key_of, without_blanks,
 }
 import ./proofs/unchanged { good_order_stays }
 import ./rules {
-  appears_first, as_places, has_room_for, is_uneven_at, has_ties_in_order, is_earliest,
-  has_shortest_runs, indexes_of, with_key, is_apart, is_even, is_padded_apart, is_possible,
-  items_in, keeps_items, needs_length,
+  appears_first, as_places, has_room_for, has_shortest_runs, has_ties_in_order, indexes_of,
+  is_apart, is_earliest, is_even, is_padded_apart, is_possible, is_uneven_at, items_in, keeps_items,
+  needs_length, with_key,
 }
 import ./spacing { earliest_turns_give_earliest, space_out }
 import ./spreading {
-  short_runs_are_shortest, spread_out, widest_is_tried, tied_keys_take_turns, stretches_are_even,
+  short_runs_are_shortest, spread_out, stretches_are_even, tied_keys_take_turns, widest_is_tried,
 }
 
 pub data KeyCount<K: Owned> { key: K, count: Size }
 
 // No order of the items meets `distance`.
 pub data TooCommon<K: Owned> {
-  // The keys that can't fit together with those that are at least as common, commonest first.
+  // Commonest first. A key with n items is here if there's no room for n of each key with n or
+  // more.
   keys: List<KeyCount<K>>,
   distance: Int,
   // The widest distance that works.
@@ -159,7 +160,7 @@ pub fn widest_distance<T, K: Key + Copy>(items: [T], key: pure fn(T) -> K) -> In
 // keep their order.
 //
 // Equal keys touch only if every order makes them, and then their longest run is as short as it can
-// be.
+// be. Keys that are equally common take turns, in the order in which they first appear.
 pub fn spread<T: Copy, K: Key + Copy>(items: [T], key: pure fn(T) -> K) -> List<T> uses nothing {
   claim keeps_items(result, items, key) and is_even(result, key)
   claim if is_possible(items, key, 2) { is_apart(result, key, 2) }
@@ -182,15 +183,8 @@ pub fn spread<T: Copy, K: Key + Copy>(items: [T], key: pure fn(T) -> K) -> List<
   proof stretches_are_even(order, dealt, items, key, kinds, turns)
   proof short_runs_are_shortest(order, dealt, items, key, kinds, turns)
   proof tied_keys_take_turns(order, dealt, items, key, kinds, turns)
-  proof widest_is_tried(
-    order,
-    dealt,
-    items,
-    key,
-    kinds,
-    turns,
-    peak_of(kinds).widest_in(items.size) else 1,
-  )
+  spec widest = peak_of(kinds).widest_in(items.size) else 1
+  proof widest_is_tried(order, dealt, items, key, kinds, turns, widest)
   order
 }
 

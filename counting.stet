@@ -9,7 +9,7 @@ part proofs/counting
 import ./kinds { Kind, are_in, is_grouping, key_of, total }
 import ./proofs/pigeonhole { few_fit }
 import ./rules {
-  holds_apart, as_places, has_room_for, is_apart, is_padded_apart, is_possible, items_in,
+  as_places, has_room_for, holds_apart, is_apart, is_padded_apart, is_possible, items_in,
   needs_length, with_key,
 }
 

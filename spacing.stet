@@ -8,16 +8,14 @@
 
 part proofs/earliest, proofs/spacing
 
-import ./counting { Peak, has_room, items_in_joined, last_items_need_room, peak_of }
+import ./counting { has_room, items_in_joined, last_items_need_room, peak_of }
 import ./kinds {
   Kind, dealing_keeps_items, dealt_so_far, is_dealt, is_grouping, is_plan, key_of, kind_is_found,
   kind_with, total, turns_of,
 }
 import ./proofs/pigeonhole { few_fit }
 import ./queue { Queue }
-import ./rules {
-  indexes_of, is_earliest, is_padded_apart, is_solution, items_in, keeps_items, source_of, with_key,
-}
+import ./rules { is_earliest, is_solution, items_in, source_of, with_key }
 
 // The kinds that have an item left, and have waited long enough to go next.
 type Ready { by_index: Queue<Int>, by_need: Queue<(Int, Int)> }

@@ -13,19 +13,18 @@ part proofs/runs, proofs/spreading, proofs/ties, proofs/widening
 
 import ./counting { has_room, peak_of }
 import ./kinds {
-  Kind, are_in, item_for, lists, are_in_order, kind_is_found, kind_with, dealing_keeps_items,
-  dealt_so_far, key_of, is_dealt, is_grouping, is_plan, none_dealt, total, turns_of,
+  Kind, are_in, are_in_order, dealing_keeps_items, dealt_so_far, is_dealt, is_grouping, is_plan,
+  item_for, key_of, kind_is_found, kind_with, lists, none_dealt, total, turns_of,
 }
 import ./proofs/unchanged { earliest_is_unique, indexes_are_ranked, later_has_more_before }
 import ./queue { Queue }
 import ./rules {
-  appears_first, has_ties_in_order, indexes_of, takes_turns, as_places, is_earliest,
-  is_padded_apart, is_solution, is_uneven_at, has_run, has_shortest_runs, is_run, is_even,
-  is_fair_share, items_in, with_key,
+  appears_first, as_places, has_run, has_shortest_runs, has_ties_in_order, indexes_of, is_earliest,
+  is_even, is_fair_share, is_run, is_solution, is_uneven_at, items_in, takes_turns, with_key,
 }
 import ./spacing {
-  each_within_sum, earliest_turns_give_earliest, is_earliest_turn, may_go, takes_earliest,
-  free_from, is_spaced, space_out, turn_moves_one,
+  earliest_turns_give_earliest, free_from, is_earliest_turn, is_spaced, may_go, space_out,
+  takes_earliest, turn_moves_one,
 }
 
 // There are no blanks, and each turn is in its own stretch.
