@@ -121,9 +121,7 @@ pub fn arrange<T: Copy, K: Key + Copy + Owned>(
   kinds = group(items, key)
   check_kinds(items, key, kinds, distance)
   places = place(items, key, kinds, distance, items.size)
-  spec placed = places
   order = without_blanks(places)
-  prove identical(as_places(order), placed)
   order
 }
 
@@ -293,7 +291,6 @@ fn check_kinds<T, K: Key + Owned>(items: [T], key: pure fn(T) -> K, kinds: [Kind
   widest = peak_of(kinds).widest_in(items.size) else return
   if distance <= widest { return }
   proof possible_has_room(items, key, kinds, distance)
-  prove is_crowded(kinds, peak_of(kinds).count, distance, items.size)
   fail TooCommon { keys: keys_at_fault(items, key, kinds, distance), distance, widest }
 }
 

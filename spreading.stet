@@ -155,8 +155,6 @@ fn positions_in(turns: [Size?], kind_count: Size) -> List<Kind> {
 
   var positions = List.filled(kind_count, List<Size>())
   for position, turn in turns {
-    invariant positions.size == kind_count and are_positions(positions, turns[..position])
-
     if turn is some(number) { positions[number].push(position) }
   }
 
@@ -217,6 +215,8 @@ fn fill_stretches(kinds: [Kind], length: Size) -> List<Size?> {
     }
 
     invariant only_majority_repeats(turns, majority, shares.sum(), length)
+
+    // Tied kinds get equal scores in `ready`, where the lower number wins.
     invariant ties_are_in_order(turns, kinds)
 
     proof breaks_step(position, shares.sum(), length)
@@ -232,7 +232,6 @@ fn fill_stretches(kinds: [Kind], length: Size) -> List<Size?> {
       invariant is_queued(waiting, ready, shares, placed, turns, length)
       decreases still_waiting(waiting, kinds.size)
 
-      prove 0 <= placed[number] < shares[number] and shares[number] == kinds[number].size
       spec before = waiting
       count = kinds[number].size
       waiting.remove(number)
@@ -242,8 +241,6 @@ fn fill_stretches(kinds: [Kind], length: Size) -> List<Size?> {
       proof one_less_waiting(before, waiting, number, kinds.size)
     }
 
-    prove breaks_up_to(position + 1, shares.sum(), length)
-      == breaks_up_to(position, shares.sum(), length) + 1
     prove every other in 0..kinds.size {
       is_open(shares, placed, turns, length, other) == (ready.score(other) is not none)
     }
@@ -263,7 +260,6 @@ fn fill_stretches(kinds: [Kind], length: Size) -> List<Size?> {
       prove if placed[other] == placed[number] { ready.score(other) == ready.score(number) }
     }
 
-    proof turn_keeps_ties(turns, kinds, number)
     turns.push(number)
     ready.remove(number)
     placed[number] += 1

@@ -177,7 +177,6 @@ proof fn no_places_suffice<T, K: Key>(
   claim not has_room_for(items, key, distance, count)
 
   sizes = kinds.map(kind => Int(kind.size))
-  prove sizes.count(size => size >= count) == count_as_common(kinds, count)
   prove every places: List<T?> {
     if holds_apart(places, items, key, distance, count) { places.size > items.size }
   } by {
@@ -206,22 +205,7 @@ proof fn rounds_suffice<T, K: Key>(
   places = rounds_of(round, width, count)
   rounds_are_apart(round, key, width, count)
   common_kinds_add_up(kinds, count)
-  prove places.size <= items.size
   prove holds_apart(places, items, key, distance, count)
-  shows_room(places, items, key, distance, count)
-}
-
-proof fn shows_room<T, K: Key>(
-  places: List<T?>,
-  items: [T],
-  key: pure fn(T) -> K,
-  distance: Int,
-  count: Int,
-) {
-  require places.size <= items.size <= 1 << 48, holds_apart(places, items, key, distance, count)
-  claim has_room_for(items, key, distance, count) by {
-    unfold has_room_for(items, key, distance, count)
-  }
 }
 
 // The first item of each kind that has at least `count`.
@@ -304,7 +288,6 @@ proof fn rounds_are_apart<T, K: Key>(round: [T], key: pure fn(T) -> K, width: In
     rounds_are_apart(round, key, width, count - 1)
     before = rounds_of(round, width, count - 1)
     gap = blanks<T>(width - round.size)
-    items_in_joined(before, gap)
     items_in_joined(before + gap, as_places(round))
   }
 }

@@ -31,9 +31,6 @@ proof fn breaks_keep_runs_short(turns: [Size?], kinds: [Kind], majority: Int?, b
     if turns[from] is some(taken) and majority == Int(taken) {
       run_has_no_break(turns, majority, breaks, from, to)
       breaks_are_close(from, to, breaks, turns.size)
-    } else {
-      prove to == from + 1 or turns[from + 1] == turns[from]
-      prove to == from + 1
     }
   }
 }

@@ -151,8 +151,6 @@ proof fn first_in_line_is_earliest(
   require if is_tight { turn is some(number) and left[number] == rounds }
 
   claim is_earliest_turn(turn, kinds, turns, distance, length)
-
-  prove left == left_after(kinds, turns)
 }
 
 spec fn after_turn(left: [Int], turn: Size?) -> [Int] {
@@ -166,12 +164,6 @@ spec fn after_turn(left: [Int], turn: Size?) -> [Int] {
 proof fn starts_on_track(kinds: [Kind], left: [Int], distance: Int, length: Int) {
   require distance >= 1, has_room(kinds, distance, length), left == kinds.map(kind => kind.size)
   claim is_on_track(left, [], distance, length) and left.sum() == total(kinds)
-
-  peak = peak_of(kinds)
-  if length > 0 {
-    rounds = rounds_in(length, distance)
-    prove peak.count <= rounds
-  }
 }
 
 pub proof fn each_within_sum(left: [Int]) {

@@ -82,9 +82,6 @@ proof fn spacing_keeps_ties_up_to(
       } by {
         tied_leader_is_free(turns, kinds, other, number, distance)
         leader_is_earlier(even, positions, other, number, turns_of(turns, number))
-        prove if turns_of(turns, other) == turns_of(turns, number) {
-          may_go(positions, turns, distance, wider.size, other)
-        }
       }
 
       turn_keeps_ties(turns, kinds, number)
@@ -99,7 +96,6 @@ proof fn leader_is_earlier(turns: [Size?], positions: [Kind], a: Int, b: Int, ra
 
   cut = positions[b][rank] + 1
   prove turns_of(turns[..cut], b) == rank + 1
-  prove turns_of(turns[..cut], a) >= rank + 1
 }
 
 pub proof fn tied_keys_take_turns<T, K: Key>(

@@ -126,7 +126,6 @@ proof fn given_order_is_earliest<T, K: Key>(items: [T], key: pure fn(T) -> K, di
 
   claim is_solution(places, items, key, distance) and is_earliest(places, items, key, distance)
 
-  prove is_solution(places, items, key, distance)
   prove every other: List<T?> {
     every at in 0..places.size {
       if other.size == places.size
@@ -138,7 +137,6 @@ proof fn given_order_is_earliest<T, K: Key>(items: [T], key: pure fn(T) -> K, di
   } by {
     prove identical(places[..at], as_places(items[..at]))
     source_is_true(places, items, key, distance, at)
-    source_is_true(other, items, key, distance, at)
     later_has_more_before(items, key, at, source_of(places, at, items, key))
     later_has_more_before(items, key, source_of(other, at, items, key), at)
   }
