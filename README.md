@@ -50,7 +50,8 @@ key.
 - A key can be a number, a Text, a tuple or a record. `arrange` and `check` put keys in their
   failure, so give them a borrowed key as a copy, as in `line => Text(line.cut(':').0)`.
 - `TooCommon` has the `keys` that are too common, each with its `count`, commonest first. It also
-  has the `distance` that you asked for, and the `widest` that works.
+  has the `distance` that you asked for, and the `widest` that works. A key with n items is too
+  common if the list has no room for n items of every key that has n or more.
 - `arrange` and `pad` give each place the earliest item that can go there. So a list that already
   meets the distance is unchanged, and a ranked or shuffled one changes only where it must.
 - `pad` uses memory for every blank, so if the distance comes from outside, ask `blanks_needed`
@@ -70,9 +71,9 @@ key.
   with its true count. The commonest come first, and ties are in order of first appearance.
 - No order meets the distance with fewer blanks than `pad` adds, and `blanks_needed` is that number.
   The two fail together, and only if more than 2^48 places are needed.
-- Wherever you cut the result of `spread`, the part before the cut has each key's fair share, rounded
-  up or down. Equal keys don't touch if any order keeps them from touching. If they have to, no order
-  has a shorter longest run.
+- Wherever you cut the result of `spread`, the part before the cut has each key's fair share,
+  rounded up or down. Equal keys don't touch if any order keeps them from touching. If they have to,
+  no order has a shorter longest run.
 - In `spread`, keys that are equally common take turns, in the order in which they first appear.
 - The result of `spread` meets the widest distance, unless `arrange` would make it uneven by moving
   it there.
@@ -80,11 +81,23 @@ key.
 - The same input always gives the same result, since the compiler lets no call use random numbers,
   the clock or anything else outside.
 
-The proofs are checked for items and keys that are Ints, and for the records and keys in demo/ and
-test/. Other types run the same generic code. rules.stet defines the words that the claims use.
+rules.stet defines the words that the claims use. No rule relies on a check at run time that could
+make a call panic. `spread` does check whether its widened order is even, and otherwise returns the
+one that it started from, which is proved to be.
+
+## Where the proofs stop
+- They're checked for items and keys that are Ints, with any key function, and for the records and
+  keys in demo/ and test/. Other types run the same generic code.
+- They take the standard library's claims as given, and a few of those are assumed and not proved.
+- When `spread` falls short of the widest distance, another even order might still reach it.
+  `spread` tries only the one.
 
 ## What's only tested
 - The messages of the failures.
+- Which order `spread` picks when several keep all the rules above. A table has some examples.
+- That `spread` reaches the widest distance for every list of up to seven items.
 
 The tests compare the package with a plain search of the orders of every list of up to six or seven
-items, and spread every mix of up to 22. They also try generated lists, and lists of a million.
+items. They check the refusals for every mix of up to 14, and the spreads for every mix of up to 22.
+They also try generated lists, and lists of a million. The time for a million was measured:
+test/large.stet prints it, but doesn't fail if it grows.
