@@ -27,7 +27,7 @@ fn main() {
 }
 ```
 ```text
-too common to keep 3 apart: Abba (2 items). The widest distance that works is 2
+can't keep equal keys 3 apart. The widest distance that works is 2. Too common: Abba (2 items)
 Waterloo, Tender, SOS
 ```
 

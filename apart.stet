@@ -38,7 +38,10 @@ pub data TooCommon<K: Owned> {
 pub TooCommon<K: Shown> is Shown {
   fn text(self) -> Text {
     names = @keys.map(each => "{each.key} ({each.count} items)").join(", ")
-    "too common to keep {@distance} apart: {names}. The widest distance that works is {@widest}"
+
+    // The names go last, since there can be any number of them, and a log cuts a long text short.
+    "can't keep equal keys {@distance} apart. The widest distance that works is {@widest}. "
+      + "Too common: {names}"
   }
 }
 

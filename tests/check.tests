@@ -27,8 +27,8 @@ test "a refusal reads as a sentence" {
   bands: List<Text> = ["Muse", "Abba", "Abba", "Muse", "Abba"]
   apart.check(bands, band => band, 4) catch e {
     expect "{e}"
-      == "too common to keep 4 apart: Abba (3 items), Muse (2 items). "
-        + "The widest distance that works is 2"
+      == "can't keep equal keys 4 apart. The widest distance that works is 2. "
+        + "Too common: Abba (3 items), Muse (2 items)"
     return
   }
 

@@ -16,7 +16,7 @@ fn logged(refusal: TooCommon<Text>) -> Text {
 test "a log shows the widest distance when sixty bands are too common" {
   bands = List.filled_by(120, at => "The Band {at / 2}")
   refusal = refusal_of(bands, 61) else panic("sixty pairs can't be 61 apart")
-  expect logged(refusal).contains("The widest distance that works is 60")
+  expect logged(refusal).contains("The widest distance that works is 60.")
 }
 
 type BandCount = Int where 1 <= it <= 200
@@ -34,6 +34,6 @@ test "a refusal names every key, and a log keeps both distances however long the
 
     line = logged(refusal)
     expect line.contains("{distance} apart")
-    expect line.contains("The widest distance that works is {band_count}")
+    expect line.contains("The widest distance that works is {band_count}.")
   }
 }
