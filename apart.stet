@@ -79,7 +79,7 @@ spec fn are_at_fault<T, K: Key + Owned>(
     }
 }
 
-// The most items that a List can hold.
+// The most items that a List can hold. The claims spell it out, so that they check this number too.
 const longest_list = 1 << 48
 
 // The items and the blanks that `distance` needs are more than a List can hold.
@@ -204,7 +204,7 @@ pub fn pad<T: Copy, K: Key + Copy>(items: [T], key: pure fn(T) -> K, distance: I
     needs_length(items, key, distance, result.size)
       and result.size == items.size + blanks_needed(items, key, distance)
   } else {
-    needs_length(items, key, distance, longest_list + 1)
+    needs_length(items, key, distance, (1 << 48) + 1)
   }
 
   claim if fails TooLong { distance: asked } {
@@ -223,9 +223,12 @@ pub fn pad<T: Copy, K: Key + Copy>(items: [T], key: pure fn(T) -> K, distance: I
 // Returns how many blanks `pad` would add. It only counts keys, and builds no order.
 pub fn blanks_needed<T, K: Key + Copy>(items: [T], key: pure fn(T) -> K, distance: Int) -> Size
     fails TooLong uses nothing {
-  claim if succeeds { needs_length(items, key, distance, items.size + result) }
+  claim if succeeds {
+    needs_length(items, key, distance, items.size + result) and items.size + result <= 1 << 48
+  }
+
   claim if fails TooLong { distance: asked } {
-    asked == distance and needs_length(items, key, distance, longest_list + 1)
+    asked == distance and needs_length(items, key, distance, (1 << 48) + 1)
   }
 
   claim never panics
