@@ -55,7 +55,6 @@ proof fn order_has_room<T, K: Key>(
   if most > 0 {
     sizes = kinds.map(kind => Int(kind.size))
     last_items_need_room(places, items, key, kinds, sizes, most, distance)
-    prove sizes.count(size => size >= most) == peak_of(kinds).kinds
   }
 }
 

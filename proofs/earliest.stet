@@ -49,7 +49,6 @@ proof fn nothing_earlier_fits<T, K: Key>(
   claim source_of(places, at, items, key) <= source_of(other, at, items, key)
 
   dealing_keeps_items(places, items, key, kinds, turns)
-  prove source_of(places, at, items, key) <= items.size
   prove every number, kind in kinds {
     with_key(items_in(other[..at]), key, key_of(kind, items, key)).size
       == turns_of(turns[..at], number)
@@ -62,7 +61,6 @@ proof fn nothing_earlier_fits<T, K: Key>(
     rival = kind_with(kinds, items, key, key(item))
     kind_is_found(kinds, items, key, key(item))
     prove left_after(kinds, turns[..at])[rival] > 0
-    prove free_from(turns[..at], rival, distance) <= at
     due_kinds_go_first(other, items, key, kinds, turns[..at], distance, rival)
     prove may_go(kinds, turns[..at], distance, turns.size, rival)
     prove source_of(other, at, items, key) == next_index(kinds, turns[..at], rival)
@@ -105,7 +103,6 @@ proof fn due_kinds_go_first<T, K: Key>(
       count_around(other, key, key_of(kind, items, key), turns.size)
     }
 
-    counts_at_most(left, rounds)
     last_items_need_room(rest, items, key, kinds, left, rounds, distance)
   }
 }
@@ -117,6 +114,4 @@ proof fn count_around<T, K: Key>(places: [T?], key: pure fn(T) -> K, wanted: K, 
     == with_key(items_in(places[..at]), key, wanted).size
       + Int(places[at] is some(item) and key(item) == wanted)
       + with_key(items_in(places[at + 1..]), key, wanted).size
-
-  items_in_joined(places[..at + 1], places[at + 1..])
 }

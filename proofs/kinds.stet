@@ -132,5 +132,4 @@ pub proof fn kind_is_found<T, K: Key>(kinds: [Kind], items: [T], key: pure fn(T)
   claim 0 <= number < kinds.size and key_of(kinds[number], items, key) == wanted
 
   prove indexes_of(items, key, wanted).first() is some(index) and key(items[index]) == wanted
-  prove any kind in kinds { key_of(kind, items, key) == wanted }
 }

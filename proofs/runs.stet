@@ -30,7 +30,6 @@ proof fn breaks_keep_runs_short(turns: [Size?], kinds: [Kind], majority: Int?, b
   } by {
     if turns[from] is some(taken) and majority == Int(taken) {
       run_has_no_break(turns, majority, breaks, from, to)
-      breaks_are_close(from, to, breaks, turns.size)
     }
   }
 }
@@ -44,17 +43,10 @@ proof fn run_has_no_break(turns: [Size?], majority: Int?, breaks: Int, from: Int
   if to > from + 1 { run_has_no_break(turns, majority, breaks, from, to - 1) }
 }
 
-proof fn breaks_are_close(from: Int, to: Int, breaks: Int, length: Int) {
-  require length >= 0, breaks_up_to(to, breaks, length) <= breaks_up_to(from, breaks, length)
-  claim (to - from - 1) * (breaks + 1) < length - breaks
-}
-
 proof fn spaced_runs_are_short(turns: [Size?], kinds: [Kind], distance: Int) {
   require is_spaced(turns, distance), distance >= 2, every kind in kinds { kind.size > 0 }
   require every turn in turns { turn is not none }
   claim runs_are_short(turns, kinds)
-
-  breaks_keep_runs_short(turns, kinds, none, 0)
 }
 
 pub proof fn short_runs_are_shortest<T, K: Key>(
@@ -89,9 +81,6 @@ pub proof fn short_runs_are_shortest<T, K: Key>(
         count = kinds[number].size
         prove (length - 1) * (turns.size - count + 1) < count
         permutation_filter(other, items, item => key(item) == wanted)
-        permutation_size(with_key(other, key, wanted), with_key(items, key, wanted))
-        prove with_key(items, key, wanted).size == count
-        prove with_key(other, key, wanted).size == count and other.size == turns.size
         run_is_needed(other, key, wanted, length)
       }
     }

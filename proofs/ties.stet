@@ -20,17 +20,6 @@ proof fn tied_leader_is_free(turns: [Size?], kinds: [Kind], a: Int, b: Int, dist
   claim if turns_of(turns, a) == turns_of(turns, b) {
     free_from(turns, a, distance) <= free_from(turns, b, distance)
   }
-
-  leader_is_free(turns, a, b, distance)
-}
-
-proof fn leader_is_free(turns: [Size?], a: Int, b: Int, distance: Int) {
-  require leads(turns, a, b), distance >= 1
-  claim if turns_of(turns, a) == turns_of(turns, b) {
-    free_from(turns, a, distance) <= free_from(turns, b, distance)
-  }
-
-  if turns.size > 0 { leader_is_free(turns[..turns.size - 1], a, b, distance) }
 }
 
 proof fn spacing_keeps_ties(
@@ -72,9 +61,7 @@ proof fn spacing_keeps_ties_up_to(
   if end > 0 {
     spacing_keeps_ties_up_to(wider, even, kinds, positions, distance, end - 1)
     turns = wider[..end - 1]
-    prove is_earliest_turn(wider[end - 1], positions, turns, distance, wider.size)
     if wider[end - 1] is some(number) {
-      prove may_go(positions, turns, distance, wider.size, number)
       prove every other in 0..number {
         if kinds[other].size == kinds[number].size {
           turns_of(turns, other) != turns_of(turns, number)
@@ -83,8 +70,6 @@ proof fn spacing_keeps_ties_up_to(
         tied_leader_is_free(turns, kinds, other, number, distance)
         leader_is_earlier(even, positions, other, number, turns_of(turns, number))
       }
-
-      turn_keeps_ties(turns, kinds, number)
     }
   }
 }
@@ -93,9 +78,6 @@ proof fn leader_is_earlier(turns: [Size?], positions: [Kind], a: Int, b: Int, ra
   require are_positions(positions, turns), leads(turns, a, b), 0 <= a < b < positions.size
   require 0 <= rank < positions[a].size, rank < positions[b].size
   claim positions[a][rank] < positions[b][rank]
-
-  cut = positions[b][rank] + 1
-  prove turns_of(turns[..cut], b) == rank + 1
 }
 
 pub proof fn tied_keys_take_turns<T, K: Key>(
@@ -125,6 +107,8 @@ pub proof fn tied_keys_take_turns<T, K: Key>(
   } by {
     first = kind_with(kinds, items, key, a)
     second = kind_with(kinds, items, key, b)
+
+    // Both keys appear, so each has a kind.
     kind_is_found(kinds, items, key, a)
     kind_is_found(kinds, items, key, b)
     prove first < second and kinds[first].size == kinds[second].size

@@ -55,27 +55,10 @@ proof fn agree_up_to<T, K: Key>(
 
   if end > 0 {
     agree_up_to(a, b, items, key, distance, end - 1)
-    is_no_later(a, b, items, key, distance, end - 1)
-    is_no_later(b, a, items, key, distance, end - 1)
+
+    // Both are the earliest, so their next items have the same source.
     source_is_true(a, items, key, distance, end - 1)
     source_is_true(b, items, key, distance, end - 1)
-  }
-}
-
-proof fn is_no_later<T, K: Key>(
-  places: [T?],
-  other: List<T?>,
-  items: [T],
-  key: pure fn(T) -> K,
-  distance: Int,
-  at: Int,
-) {
-  require is_earliest(places, items, key, distance), is_solution(other, items, key, distance)
-  require other.size == places.size,
-    0 <= at < places.size <= 1 << 48,
-    identical(other[..at], places[..at])
-  claim source_of(places, at, items, key) <= source_of(other, at, items, key) by {
-    unfold is_earliest(places, items, key, distance)
   }
 }
 

@@ -27,9 +27,7 @@ pub proof fn widest_is_tried<T, K: Key>(
       }
     }
   } by {
-    unfold is_failed_widening(wider, positions, widest, turns, kinds)
     positions_are_grouping(order, places, items, key, kinds, turns, positions)
-    prove not is_in_stretches(wider, positions, wider.size)
     earliest_is_uneven(order, key, positions, wider, widest)
   }
 }
@@ -65,7 +63,6 @@ proof fn positions_are_grouping<T, K: Key>(
     wanted = key_of(kind, items, key)
     indexes = indexes_of(order, key, wanted)
     opening_is_same(order, places, order.size)
-    prove indexes.size == kind.size
     indexes_are_ranked(order, key, wanted)
     prove every rank, position in positions[number] { position == indexes[rank] } by {
       opening_is_same(order, places, position)
@@ -74,12 +71,6 @@ proof fn positions_are_grouping<T, K: Key>(
       later_has_more_before(order, key, position, indexes[rank])
       later_has_more_before(order, key, indexes[rank], position)
     }
-  }
-
-  prove every at, item in order {
-    turns[at] is some(number)
-      and number < positions.size
-      and key_of(positions[number], order, key) == key(item)
   }
 }
 
@@ -98,9 +89,7 @@ proof fn earliest_is_uneven<T, K: Key>(
   claim is_uneven_at(items, key, distance)
 
   places = range_list(0, turns.size).map(at => item_for(items, kinds, turns, at))
-  prove is_dealt(places, items, kinds, turns)
   dealing_keeps_items(places, items, key, kinds, turns)
-  prove is_solution(places, items, key, distance)
   earliest_turns_give_earliest(places, items, key, kinds, turns, distance)
   prove every wider: List<T> {
     if wider.size == items.size
@@ -139,7 +128,6 @@ proof fn even_is_in_stretches<T, K: Key>(
       and is_in_stretch(at, turns_of(turns[..at], number), kinds[number].size, turns.size)
   } by {
     if turn is some(taken) {
-      wanted = key_of(kinds[taken], items, key)
       count = kinds[taken].size
       before = turns_of(turns[..at], taken)
       opening_is_same(order, places, at)
@@ -147,10 +135,6 @@ proof fn even_is_in_stretches<T, K: Key>(
       dealt_so_far(places, items, key, kinds, turns, taken, at)
       dealt_so_far(places, items, key, kinds, turns, taken, at + 1)
       dealt_so_far(places, items, key, kinds, turns, taken, turns.size)
-      prove with_key(order, key, wanted).size == count
-      prove with_key(order[..at], key, wanted).size == before
-      prove with_key(order[..at + 1], key, wanted).size == before + 1
-      prove at == 0 or is_fair_share(before, at, count, turns.size)
       prove is_fair_share(before + 1, at + 1, count, turns.size)
     }
   }
