@@ -47,11 +47,14 @@ key.
 | `pad(items, key, distance)` | An order with the fewest blanks, each of which is `none` | `aaabb` at 3 is `ab_ab_a` |
 | `blanks_needed(items, key, distance)` | How many blanks `pad` would add | `aaabb` at 3 gives 2 |
 
-- A key can be a number, a Text, a tuple or a record. `arrange` and `check` put keys in their
-  failure, so give them a borrowed key as a copy, as in `line => Text(line.cut(':').0)`.
+- A key can be an integer, a Text, an optional, a tuple or a record, but can't hold a float.
+  `arrange` and `check` put keys in their failure, so give them a borrowed key as a copy, as in
+  `line => Text(line.cut(':').0)`.
 - `TooCommon` has the `keys` that are too common, each with its `count`, commonest first. It also
   has the `distance` that you asked for, and the `widest` that works. A key with n items is too
   common if the list has no room for n items of every key that has n or more.
+- `TooCommon` has a message only if its keys can be printed. Otherwise a `main` that fails with it
+  logs just its name. A bare optional can't be printed, so put one in a `data` record.
 - `arrange` and `pad` give each place the earliest item that can go there. So a list that already
   meets the distance is unchanged, and a ranked or shuffled one changes only where it must.
 - `pad` uses memory for every blank, so if the distance comes from outside, ask `blanks_needed`

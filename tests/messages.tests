@@ -37,3 +37,15 @@ test "a refusal names every key, and a log keeps both distances however long the
     expect line.contains("The widest distance that works is {band_count}.")
   }
 }
+
+data Album { name: Text? }
+
+test "an optional key is printed if it's in a record" {
+  albums: List<Text?> = [none, none, "13"]
+  apart.check(albums, name => Album { name }, 3) catch e {
+    expect "{e}".ends_with("Too common: Album \{ name: none } (2 items)")
+    return
+  }
+
+  expect false
+}
