@@ -59,7 +59,8 @@ key.
   meets the distance is unchanged, and a ranked or shuffled one changes only where it must.
 - `pad` uses memory for every blank, so if the distance comes from outside, ask `blanks_needed`
   first. Both fail with `TooLong` if the list would have more than 2^48 places.
-- An order of n places with k keys takes O(n log k) time. A million items take under a second.
+- An order of n places with k keys takes O(n log k) time. A million items take up to about two
+  seconds, and the most when they have many keys in no order.
 
 ## What's proved
 - `arrange`, `pad` and `spread` return exactly your items, and those that share a key keep their

@@ -1,5 +1,6 @@
 // Runs each call on a million items, in mixes that strain different parts, and checks the results.
 import apart { KeyCount }
+import random
 
 const size = 1_000_000
 
@@ -85,4 +86,8 @@ fn main() {
   try_mix("one majority", id => if id % 5 < 3 { -1 } else { id })
   try_mix("pairs", id => id / 2)
   try_mix("no repeats", id => id)
+
+  // Keys in no order miss the cache most, so this is the slowest.
+  var rng = random.new(1)
+  try_mix("shuffled", _ => rng.below(300_000))
 }
