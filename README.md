@@ -70,18 +70,18 @@ key.
   is never refused, and comes back unchanged.
 - `arrange` and `check` fail only if no order at all meets the distance. They succeed at every
   distance up to `widest_distance`, and at none beyond it, and a failure reports that distance.
-  `widest_distance` is none just when no key repeats.
+  Trying again with it always succeeds. `widest_distance` is none just when no key repeats.
 - A failure names at least one key. It names every key that's too common and no other, once each,
   with its true count. The commonest come first, and ties are in order of first appearance.
 - No order meets the distance with fewer blanks than `pad` adds, and `blanks_needed` is that number.
-  The two fail together, and only if more than 2^48 places are needed.
+  The two fail together, exactly when more than 2^48 places are needed.
 - Wherever you cut the result of `spread`, the part before the cut has each key's fair share,
   rounded up or down. Equal keys don't touch if any order keeps them from touching. If they have to,
   no order has a shorter longest run.
 - In `spread`, keys that are equally common take turns, in the order in which they first appear.
 - The result of `spread` meets the widest distance, unless `arrange` would make it uneven by moving
   it there.
-- Every call finishes without a panic, unless it runs out of memory.
+- Every call finishes without a panic, if your key function does and the memory doesn't run out.
 - The same input always gives the same result, since the compiler lets no call use random numbers,
   the clock or anything else outside.
 
@@ -93,11 +93,14 @@ one that it started from, which is proved to be.
 - They're checked for items and keys that are Ints, with any key function, and for the records and
   keys in demo/ and test/. Other types run the same generic code.
 - They take the standard library's claims as given, and a few of those are assumed and not proved.
-- When `spread` falls short of the widest distance, another even order might still reach it.
-  `spread` tries only the one.
+- A caller can prove `claim never panics` of its own function that calls the package. But
+  `must not panic` doesn't accept the package's claims, so use `must only panic explicitly`.
+- `spread` often falls short of the widest distance when another even order would reach it, since it
+  tries only the one. If the distance matters most, call `arrange` with `widest_distance`.
+- A fair share doesn't mean equal gaps. Two items of a rare key can be much closer than its average.
 
 ## What's only tested
-- The messages of the failures.
+- The messages of the failures, and that a log which cuts one short still shows the widest distance.
 - Which order `spread` picks when several keep all the rules above. A table has some examples.
 - That `spread` reaches the widest distance for every list of up to seven items.
 

@@ -22,9 +22,12 @@ test spread {
   "bcaaaaaa"      => "aabaacaa"
   "aaabbcd"       => "abcabda"
   "aaabcdefg"     => "abcdaefga"
-  // At the widest distance, which is 3, a b would miss its stretch.
+  // The one order that's tried at the widest distance, 3, is uneven. But abcabdabcabea is even.
   "aaaaabbbbccde" => "ababcabacbade"
 }
+
+// An even order can have one item late in its stretch and the next one early, as it does the c's.
+expect spread("aaaaaaaaabbbbbbbccde") == "abababacabcababadabe"
 
 fn expect_spread(songs: [Song]) {
   order = apart.spread(songs, band_of)
