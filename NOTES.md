@@ -2,8 +2,9 @@
 
 ## Open questions
 - **How is an unpadded list of optional items passed as what has played?** Its `none` could be an
-  item or a blank, so a call that doesn't say which doesn't compile. The list is still passed as it
-  is, with one more argument. The alternative is a second set of calls for unpadded lists.
+  item or a blank, so such a call doesn't compile, and the caller passes
+  `order.map(item => some(item))`. Every other result is passed as it is. The alternative is a second
+  set of calls for unpadded lists.
 
 ## Rules that must always hold
 1. I get back exactly the items that I passed in, and those that share a key are still in order.

@@ -5,6 +5,8 @@
 
 pub module
 
+part batches
+
 import ./counting {
   crowded_has_no_room, has_room, is_crowded, peak_of, possible_has_room, room_at_one,
   room_is_needed, too_common,
@@ -12,6 +14,8 @@ import ./counting {
 import ./kinds {
   Kind, are_in_order, deal, dealing_keeps_items, group, is_grouping, key_of, without_blanks,
 }
+import ./past { last_turns, widest_after }
+import ./place { Place }
 import ./proofs/unchanged { good_order_stays }
 import ./rules {
   appears_first, as_places, has_room_for, has_shortest_runs, has_ties_in_order, indexes_of,

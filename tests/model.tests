@@ -21,11 +21,45 @@ pub fn every_playlist(longest: Int) -> List<List<Song>> {
   found.map(bands => songs_by(bands))
 }
 
+pub data Batch { played: List<Song?>, songs: List<Song> }
+
+// Returns every list of up to `longest` songs, after every list of up to `longest_played` places. A
+// place is a blank or has one of the songs' bands.
+pub fn every_batch(longest_played: Int, longest: Int) -> List<Batch> {
+  var found = every_playlist(longest).map(songs => Batch { played: [], songs }), at = 0
+  while at < found.size and found[at].played.size < longest_played {
+    Batch { played, songs } = copy found[at]
+    found.push(Batch { played: played + [none], songs })
+    for band in Set.of(songs.map(band_of)) {
+      found.push(Batch { played: played + [some(Song { band, id: -1 })], songs })
+    }
+
+    at += 1
+  }
+
+  found
+}
+
+// Each letter is an item, and `_` is a blank.
+pub fn places_in(letters: Str) -> List<Char?> {
+  letters.char_list().map(letter => if letter == '_' { none } else { some(letter) })
+}
+
 // Tries the orders one by one, earliest songs first, and returns the first that meets the distance
 // and has this many blanks.
 pub fn search(songs: [Song], distance: Int, blanks: Int = 0) -> List<Song?>? {
-  var order = List<Song?>()
-  if complete(edit order, songs, distance, blanks) { order } else { none }
+  search_after([], songs, distance, blanks)
+}
+
+// The same for songs that follow what has played. It returns only the new places.
+pub fn search_after(
+  played: [Song?],
+  songs: [Song],
+  distance: Int,
+  blanks: Int = 0,
+) -> List<Song?>? {
+  var order = copy played
+  if complete(edit order, songs, distance, blanks) { order.split_off(played.size) } else { none }
 }
 
 fn complete(edit order: List<Song?>, left: [Song], distance: Int, blanks: Int) -> Bool {

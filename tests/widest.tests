@@ -1,5 +1,5 @@
 import apart
-import ./model { band_of, every_playlist, search }
+import ./model { band_of, every_batch, every_playlist, places_in, search, search_after }
 
 fn widest(letters: Str) -> Int? { apart.widest_distance(letters.char_list(), letter => letter) }
 
@@ -30,4 +30,38 @@ test "a key can be text, a borrowed part of an item, or a tuple" {
   expect apart.widest_distance(names, name => name) == 3
   expect apart.widest_distance(names, name => name[..1]) == 1
   expect apart.widest_distance(names, name => (name.size, name[2])) == 2
+}
+
+fn widest_after(played: Str, letters: Str) -> Int? {
+  apart.widest_distance_after(places_in(played), letters.char_list(), letter => letter)
+}
+
+test widest_after {
+  "cab", "abcd"  => 4
+  "ab", "ab"     => 2
+  "ba", "abbac"  => 2
+  "xy", "ab"     => none
+  "xx", "ab"     => none
+  "axyz", "ab"   => 5
+  "a______", "a" => 7
+  "abac", ""     => none
+  "", "aabcde"   => 5
+}
+
+test "the widest distance after what has played works, and no wider one does" {
+  for batch in every_batch(3, 5) {
+    if apart.widest_distance_after(batch.played, batch.songs, band_of) is some(distance) {
+      expect search_after(batch.played, batch.songs, distance) is not none
+      expect search_after(batch.played, batch.songs, distance + 1) is none
+    } else {
+      expect search_after(batch.played, batch.songs, 1000) is not none
+    }
+  }
+}
+
+test "what has played needn't be padded, and its keys can be borrowed" {
+  played: List<Text> = ["ant", "bee"]
+  names: List<Text> = ["ape", "cat"]
+  expect apart.widest_distance_after(played, names, name => name) is none
+  expect apart.widest_distance_after(played, names, name => name[..1]) == 3
 }
