@@ -14,7 +14,7 @@ import ./counting {
 import ./kinds {
   Kind, are_in_order, deal, dealing_keeps_items, group, is_grouping, key_of, without_blanks,
 }
-import ./past { last_turns, widest_after }
+import ./past { last_turns, too_recent, widest_after }
 import ./place { Place }
 import ./proofs/unchanged { good_order_stays }
 import ./rules {
@@ -41,12 +41,19 @@ pub data TooCommon<K: Owned> {
 
 pub TooCommon<K: Shown> is Shown {
   fn text(self) -> Text {
-    names = @keys.map(each => "{each.key} ({each.count} items)").join(", ")
-
-    // The names go last, since there can be any number of them, and a log cuts a long text short.
-    "can't keep equal keys {@distance} apart. The widest distance that works is {@widest}. "
-      + "Too common: {names}"
+    "{distances_text(@distance, @widest)}. {too_common_text(@keys)}"
   }
+}
+
+// A refusal starts with this. The names go last, since there can be any number of them, and a log
+// cuts a long text short.
+fn distances_text(distance: Int, widest: Int) -> Text {
+  "can't keep equal keys {distance} apart. The widest distance that works is {widest}"
+}
+
+fn too_common_text<K: Shown + Owned>(keys: [KeyCount<K>]) -> Text {
+  names = keys.map(each => "{each.key} ({each.count} items)")
+  "Too common: {names.join(", ")}"
 }
 
 // There's at least one key, and each has its true count. The commonest come first, and those that

@@ -6,6 +6,51 @@
 
 part of apart
 
+// A key with `count` new items, which last played `back` places before the first new one.
+pub data RecentKey<K: Owned> { key: K, count: Size, back: Size }
+
+// No order of the new items meets `distance` after what has played. One list may be empty.
+pub data Refusal<K: Owned> {
+  // The keys that the new items alone would be refused for, as in `TooCommon`.
+  too_common: List<KeyCount<K>>,
+  // Most recent first. A key is here if it last played less than `distance` back, and its own items
+  // can't fit in the new places after that wait.
+  too_recent: List<RecentKey<K>>,
+  distance: Int,
+  // The widest distance that works after what has played.
+  widest: Int,
+}
+
+pub Refusal<K: Shown> is Shown {
+  fn text(self) -> Text {
+    var text = distances_text(@distance, @widest)
+    if not @too_common.is_empty() { text.add(". {too_common_text(@too_common)}") }
+    if not @too_recent.is_empty() { text.add(". {too_recent_text(@too_recent)}") }
+    text
+  }
+}
+
+fn too_recent_text<K: Shown + Owned>(keys: [RecentKey<K>]) -> Text {
+  names = keys.map(each => {
+    noun = if each.count == 1 { "item" } else { "items" }
+    "{each.key} ({each.count} {noun}, {each.back} back)"
+  })
+
+  "Too recent: {names.join(", ")}"
+}
+
+// Like `check`, for items that follow `played`.
+pub fn check_after<T, K: Key + Copy + Owned>(
+  played: [any Place of T],
+  items: [T],
+  key: pure fn(T) -> K,
+  distance: Int,
+) fails Refusal<K> uses nothing {
+  kinds = group(items, key)
+  past = last_turns(keys_played(played, key), items, key, kinds)
+  check_kinds_after(past, items, key, kinds, distance)
+}
+
 // Like `widest_distance`, for items that follow `played`. It's none if no key repeats among the
 // items, and none of their keys has played.
 pub fn widest_distance_after<T, K: Key + Copy>(
@@ -19,4 +64,23 @@ pub fn widest_distance_after<T, K: Key + Copy>(
 
 fn keys_played<T, K: Key + Copy>(played: [any Place of T], key: pure fn(T) -> K) -> List<K?> {
   played.map(place => place.item().map(item => key(item)))
+}
+
+fn check_kinds_after<T, K: Key + Owned>(
+  past: [Size?],
+  items: [T],
+  key: pure fn(T) -> K,
+  kinds: [Kind],
+  distance: Int,
+) fails Refusal<K> {
+  widest = widest_after(past, kinds, items.size) else return
+  if distance <= widest { return }
+
+  var common = List<KeyCount<K>>()
+  check_kinds(items, key, kinds, distance) catch e { common = e.keys }
+  recent = too_recent(past, kinds, items.size, distance).map(((number, back)) => {
+    RecentKey { key: key(items[kinds[number][0]]), count: kinds[number].size, back }
+  })
+
+  fail Refusal { too_common: common, too_recent: recent, distance, widest }
 }

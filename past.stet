@@ -42,5 +42,20 @@ pub fn widest_after(past: [Size?], kinds: [Kind], length: Size) -> Int? {
   widest
 }
 
+// Returns each kind that still has to wait, and can't fit in a list of this length after that, with
+// how far back it last played. The most recent come first.
+pub fn too_recent(past: [Size?], kinds: [Kind], length: Size, distance: Int) -> List<(Size, Size)> {
+  var found = List<(Size, Size)>()
+  for at, turn in reverse past {
+    number = turn else continue
+    back = past.size - at
+    if back < distance and distance > widest_for(kinds[number].size, back, length) {
+      found.push((number, back))
+    }
+  }
+
+  found
+}
+
 // Returns the widest distance at which one kind's items fit after its wait.
 fn widest_for(count: Size, back: Size, length: Size) -> Int { (length + back - 1) / count }

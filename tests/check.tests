@@ -1,5 +1,8 @@
-import apart { KeyCount }
-import ./model { Runs, Song, band_of, every_mix, every_playlist, search, songs_by, songs_in }
+import apart { KeyCount, RecentKey }
+import ./model {
+  Batch, Runs, Song, band_of, every_batch, every_mix, every_playlist, places_in, search,
+  search_after, songs_by, songs_in,
+}
 
 fn verdict(letters: Str, distance: Int) -> Text {
   apart.check(letters.char_list(), letter => letter, distance) catch e {
@@ -94,5 +97,64 @@ test "the bands at fault are named for a long list" (runs: Runs) {
   songs = songs_in(runs)
   for distance in [2, 3, 5, 8, 13, 40, songs.size, Int.max_value()] {
     expect_faults_named(songs, distance)
+  }
+}
+
+fn verdict_after(played: Str, letters: Str, distance: Int) -> Text {
+  apart.check_after(places_in(played), letters.char_list(), letter => letter, distance) catch e {
+    common = e.too_common.map(each => "{each.key}{each.count}").join(" ")
+    recent = e.too_recent.map(each => "{each.key}{each.count}@{each.back}").join(" ")
+    return "common [{common}], recent [{recent}], widest {e.widest}"
+  }
+
+  "fits"
+}
+
+test verdict_after {
+  "cab", "abcd", 3            => "fits"
+  "aa", "abcd", 3             => "fits"
+  "ab", "ab", 3               => "common [], recent [b1@1], widest 2"
+  "ba", "abbac", 3            => "common [], recent [a2@1], widest 2"
+  "ba", "aabb", 3             => "common [a2 b2], recent [a2@1 b2@2], widest 2"
+  "b", "aaabbc", 3            => "common [a3], recent [], widest 2"
+  "axyz", "ab", 9             => "common [], recent [a1@4], widest 5"
+  "abac", "", 3               => "fits"
+  // A key that has waited long enough isn't too recent, even though its items can't fit.
+  "a__", "aa", 3              => "common [a2], recent [], widest 1"
+  "a_", "aa", 3               => "common [a2], recent [a2@2], widest 1"
+  "a", "aa", Int.max_value()  => "common [a2], recent [a2@1], widest 1"
+  "a", "aa", Int.min_value()  => "fits"
+  "xy", "ab", Int.max_value() => "fits"
+}
+
+// A band is too recent if it still has to wait, and its songs don't fit with blanks for the others.
+fn recent_bands(played: [Song?], songs: [Song], distance: Int) -> List<RecentKey<Int>> {
+  var found = List<RecentKey<Int>>()
+  for band, own in songs.group_by(band_of) {
+    back = 1 + (played.reversed().find_where(place => place?.band == band) else continue)
+    if back < distance and search_after(played, own, distance, songs.size - own.size) is none {
+      found.push(RecentKey { key: band, count: own.size, back })
+    }
+  }
+
+  found.sorted_by(each => each.back)
+}
+
+test "after what has played, only an impossible distance is refused, for the right bands" {
+  for batch in every_batch(3, 5) {
+    Batch { played, songs } = batch
+    for distance in 1..=6 {
+      apart.check_after(played, songs, band_of, distance) catch e {
+        expect search_after(played, songs, distance) is none
+        expect e.distance == distance
+        expect e.widest == apart.widest_distance_after(played, songs, band_of)
+        expect e.too_common == bands_at_fault(songs, cut => search(cut, distance) is not none)
+        expect e.too_recent == recent_bands(played, songs, distance)
+        expect e.too_common.size + e.too_recent.size > 0
+        continue
+      }
+
+      expect search_after(played, songs, distance) is not none
+    }
   }
 }

@@ -1,5 +1,6 @@
 import apart { TooCommon }
 import system { FakeLog }
+import ./model { places_in }
 
 fn refusal_of(bands: [Text], distance: Int) -> TooCommon<Text>? {
   apart.check(bands, band => band, distance) catch e { return e }
@@ -7,7 +8,7 @@ fn refusal_of(bands: [Text], distance: Int) -> TooCommon<Text>? {
 }
 
 // A log cuts a message short at 1,000 bytes, and so does a `main` that fails.
-fn logged(refusal: TooCommon<Text>) -> Text {
+fn logged(refusal: any Shown) -> Text {
   var log = FakeLog.new()
   with Log = edit log { Log.line("{refusal}") }
   log.lines.join("\n")
@@ -44,6 +45,40 @@ test "an optional key is printed if it's in a record" {
   albums: List<Text?> = [none, none, "13"]
   apart.check(albums, name => Album { name }, 3) catch e {
     expect "{e}".ends_with("Too common: Album \{ name: none } (2 items)")
+    return
+  }
+
+  expect false
+}
+
+fn message_after(played: Str, letters: Str, distance: Int) -> Text {
+  apart.check_after(places_in(played), letters.char_list(), letter => letter, distance) catch e {
+    return "{e}"
+  }
+
+  "fits"
+}
+
+test "a refusal after what has played gives both distances, and then the lists that have keys" {
+  start = "can't keep equal keys 3 apart. The widest distance that works is 2. "
+  expect message_after("ab", "ab", 3) == start + "Too recent: b (1 item, 1 back)"
+  expect message_after("b", "aaabbc", 3) == start + "Too common: a (3 items)"
+  expect message_after("ba", "aabb", 3)
+    == start
+      + "Too common: a (2 items), b (2 items). "
+      + "Too recent: a (2 items, 1 back), b (2 items, 2 back)"
+}
+
+test "with nothing played, a refusal reads as it does for the items alone" {
+  bands: List<Text> = ["a", "b", "b", "a", "b"]
+  expect message_after("", "abbab", 4) == "{try refusal_of(bands, 4)}"
+}
+
+test "a log shows the widest distance when hundreds of bands are too recent" {
+  bands = List.filled_by(300, number => "The Band {number}")
+  apart.check_after(bands, bands, band => band, 1000) catch e {
+    expect e.too_recent.size == 300
+    expect logged(e).contains("1000 apart. The widest distance that works is 300.")
     return
   }
 
