@@ -134,7 +134,7 @@ pub fn arrange<T: Copy, K: Key + Copy + Owned>(
 
   kinds = group(items, key)
   check_kinds(items, key, kinds, distance)
-  places = place(items, key, kinds, distance, items.size)
+  places = place([], items, key, kinds, distance, items.size)
   order = without_blanks(places)
   order
 }
@@ -228,7 +228,7 @@ pub fn pad<T: Copy, K: Key + Copy>(items: [T], key: pure fn(T) -> K, distance: I
   kinds = group(items, key)
   prove if is_apart(items, key, distance) { is_possible(items, key, distance) }
   proof possible_has_room(items, key, kinds, max(distance, 1))
-  place(items, key, kinds, distance, padded_length(items, key, kinds, distance))
+  place([], items, key, kinds, distance, padded_length(items, key, kinds, distance))
 }
 
 // Returns how many blanks `pad` would add. It only counts keys, and builds no order.
@@ -250,6 +250,7 @@ pub fn blanks_needed<T, K: Key + Copy>(items: [T], key: pure fn(T) -> K, distanc
 
 // Puts the items in a list of this length, with blanks in the places that are left over.
 fn place<T: Copy, K: Key>(
+  past: [Size?],
   items: [T],
   key: pure fn(T) -> K,
   kinds: [Kind],
@@ -269,7 +270,7 @@ fn place<T: Copy, K: Key>(
     every each in result { each is not none }
   }
 
-  turns = space_out(kinds, max(distance, 1), length)
+  turns = space_out(past, kinds, max(distance, 1), length)
   places = deal(items, kinds, turns)
   proof dealing_keeps_items(places, items, key, kinds, turns)
   proof earliest_turns_give_earliest(places, items, key, kinds, turns, distance)

@@ -39,6 +39,19 @@ fn too_recent_text<K: Shown + Owned>(keys: [RecentKey<K>]) -> Text {
   "Too recent: {names.join(", ")}"
 }
 
+// Like `arrange`, for items that follow `played`. It returns only the new places.
+pub fn arrange_after<T: Copy, K: Key + Copy + Owned>(
+  played: [any Place of T],
+  items: [T],
+  key: pure fn(T) -> K,
+  distance: Int,
+) -> List<T> fails Refusal<K> uses nothing {
+  kinds = group(items, key)
+  past = last_turns(keys_played(played, key), items, key, kinds)
+  check_kinds_after(past, items, key, kinds, distance)
+  without_blanks(place(past, items, key, kinds, distance, items.size))
+}
+
 // Like `check`, for items that follow `played`.
 pub fn check_after<T, K: Key + Copy + Owned>(
   played: [any Place of T],

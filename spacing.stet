@@ -93,9 +93,10 @@ pub spec fn takes_earliest(turns: [Size?], kinds: [Kind], distance: Int, length:
   every at, turn in turns { is_earliest_turn(turn, kinds, turns[..at], distance, length) }
 }
 
-// Returns the number of the kind for each place, or none for a blank. The counts have to allow the
-// distance in a list of this length.
-pub fn space_out(kinds: [Kind], distance: Int, length: Size) -> List<Size?> {
+// Returns the number of the kind for each place, or none for a blank. The places follow `past`, in
+// which a kind has at most one turn. The counts and the waits have to allow the distance in a list
+// of this length.
+pub fn space_out(past: [Size?], kinds: [Kind], distance: Int, length: Size) -> List<Size?> {
   require distance >= 1
   proved require has_room(kinds, distance, length), every kind in kinds { kind.size > 0 }
   claim result.size == length
@@ -120,6 +121,11 @@ pub fn space_out(kinds: [Kind], distance: Int, length: Size) -> List<Size?> {
 
     kinds_by_left[kind.size] += 1
     ready.add(number, kind, kind.size)
+  }
+
+  // A kind that played in the last `distance` places becomes ready in the loop, as any other does.
+  for turn in past.last_items(distance) {
+    if turn is some(number) { ready.remove(number) }
   }
 
   var turns = List<Size?>()
@@ -147,7 +153,7 @@ pub fn space_out(kinds: [Kind], distance: Int, length: Size) -> List<Size?> {
       left.sum() == length - position and every turn in turns { turn is not none }
     }
 
-    if position >= distance and turns[position - distance] is some(rested) and left[rested] > 0 {
+    if turn_at(position - distance, past, turns) is some(rested) and left[rested] > 0 {
       ready.add(rested, kinds[rested], left[rested])
     }
 
@@ -179,4 +185,9 @@ pub fn space_out(kinds: [Kind], distance: Int, length: Size) -> List<Size?> {
   }
 
   turns
+}
+
+// The turn at a position, which is negative for a played place.
+fn turn_at(position: Int, past: [Size?], turns: [Size?]) -> Size? {
+  if position >= 0 { turns[position] } else { try past.get(past.size + position) }
 }

@@ -136,7 +136,7 @@ pub fn spread_out(kinds: [Kind], length: Size) -> List<Size?> {
   if widest <= 2 { return even }
   positions = positions_in(even, kinds.size)
   proof same_counts_have_room(kinds, positions, widest, length)
-  wider = space_out(positions, widest, length)
+  wider = space_out([], positions, widest, length)
   proof spaced_runs_are_short(wider, kinds, widest)
   proof spacing_keeps_ties(wider, even, kinds, positions, widest)
   if stays_in_stretches(wider, kinds) { return wider }

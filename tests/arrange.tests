@@ -1,5 +1,8 @@
-import apart { KeyCount, TooCommon }
-import ./model { Runs, band_of, every_playlist, is_apart, keeps_songs, search, songs_in }
+import apart { KeyCount, RecentKey, Refusal, TooCommon }
+import ./model {
+  Batch, Heard, Runs, Song, band_of, every_batch, every_playlist, is_apart, is_apart_after,
+  keeps_songs, places_in, played_in, search, search_after, songs_in,
+}
 
 fn arranged(letters: Str, distance: Int) -> Text {
   apart
@@ -60,4 +63,68 @@ test "a key can be a record, or a copy of part of a text" {
   expect apart.arrange(lines, line => Text(line.cut(':').0), 2) == ["math:1", "art:1", "math:2"]
   expect apart.arrange(lines, line => Topic { area: line.cut(':').0, level: 1 }, 2)
     == ["math:1", "art:1", "math:2"]
+}
+
+fn arranged_after(played: Str, letters: Str, distance: Int) -> Text {
+  apart
+    .arrange_after(places_in(played), letters.char_list(), letter => letter, distance)
+    .map(letter => "{letter}")
+    .join("")
+}
+
+test arranged_after {
+  "cab", "abcd", 3            => "cabd"
+  "aa", "abcd", 3             => "bcad"
+  "a__", "ab", 3              => "ab"
+  "a_", "ab", 3               => "ba"
+  "xy", "ab", 9               => "ab"
+  "xy", "ab", Int.max_value() => "ab"
+  "a", "aab", Int.min_value() => "aab"
+  "abac", "", 3               => ""
+}
+
+test "a distance that's impossible after what has played is refused" {
+  expect arranged_after("ba", "abbac", 3) fails Refusal {
+    too_common: [],
+    too_recent: [RecentKey { key: 'a', count: 2, back: 1 }],
+    distance: 3,
+    widest: 2,
+  }
+}
+
+test "every short batch gets the first order that a search finds, or the refusal of a check" {
+  for batch in every_batch(3, 5) {
+    Batch { played, songs } = batch
+    for distance in 1..=6 {
+      order = apart.arrange_after(played, songs, band_of, distance) catch e {
+        expect search_after(played, songs, distance) is none
+        expect apart.check_after(played, songs, band_of, distance) fails checked and checked == e
+        continue
+      }
+
+      expect search_after(played, songs, distance) == order.map(song => some(song))
+    }
+  }
+}
+
+test "a long batch is arranged at each distance up to the widest" (heard: Heard, runs: Runs) {
+  played = played_in(heard)
+  songs = songs_in(runs)
+  for distance in 1..=(apart.widest_distance_after(played, songs, band_of) else songs.size) {
+    order = apart.arrange_after(played, songs, band_of, distance)
+    expect keeps_songs(order, songs)
+    expect is_apart_after(played, order.map(song => some(song)), distance)
+    expect apart.arrange_after(played, order, band_of, distance) == order
+    expect apart.arrange_after(List<Song>(), songs, band_of, distance)
+      == apart.arrange(songs, band_of, distance)
+  }
+}
+
+test "an earlier result is passed as it is, whether or not it's padded" {
+  first: List<Text> = ["ant", "ape", "bee"]
+  next: List<Text> = ["asp", "cat"]
+  arranged = apart.arrange(first, name => name[0], 2)
+  padded = apart.pad(first, name => name[0], 3)
+  expect apart.arrange_after(arranged, next, name => name[0], 2) == ["cat", "asp"]
+  expect apart.arrange_after(padded, next, name => name[0], 2) == ["cat", "asp"]
 }

@@ -88,14 +88,24 @@ pub fn songs_in(runs: Runs) -> List<Song> {
   songs_by(runs.flat_map(((band, length)) => List.filled(length, Int(band))))
 }
 
+// What has played, for a generated test. It may have blanks, and bands that are too close.
+pub type Heard = List<Band?> where it.size <= 30
+
+pub fn played_in(heard: Heard) -> List<Song?> {
+  heard.map(place => place.map(band => Song { band, id: -1 }))
+}
+
 // Says whether the order has exactly these songs, with each band's still in order.
 pub fn keeps_songs(order: [Song], songs: [Song]) -> Bool {
   order.group_by(band_of) == songs.group_by(band_of)
 }
 
-pub fn is_apart(order: [Song?], distance: Int) -> Bool {
-  for at, place in order {
-    song = place else continue
+pub fn is_apart(order: [Song?], distance: Int) -> Bool { is_apart_after([], order, distance) }
+
+pub fn is_apart_after(played: [Song?], places: [Song?], distance: Int) -> Bool {
+  order = played + places
+  for at in played.size..order.size {
+    song = order[at] else continue
     if order[..at].last_items(max(distance - 1, 0)).any(near => near?.band == song.band) {
       return false
     }
