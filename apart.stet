@@ -14,7 +14,7 @@ import ./counting {
 import ./kinds {
   Kind, are_in_order, deal, dealing_keeps_items, group, is_grouping, key_of, without_blanks,
 }
-import ./past { last_turns, too_recent, widest_after }
+import ./past { last_turns, length_after, too_recent, widest_after }
 import ./place { Place }
 import ./proofs/unchanged { good_order_stays }
 import ./rules {
@@ -228,7 +228,7 @@ pub fn pad<T: Copy, K: Key + Copy>(items: [T], key: pure fn(T) -> K, distance: I
   kinds = group(items, key)
   prove if is_apart(items, key, distance) { is_possible(items, key, distance) }
   proof possible_has_room(items, key, kinds, max(distance, 1))
-  place([], items, key, kinds, distance, padded_length(items, key, kinds, distance))
+  place([], items, key, kinds, distance, padded_length([], items, key, kinds, distance))
 }
 
 // Returns how many blanks `pad` would add. It only counts keys, and builds no order.
@@ -245,7 +245,7 @@ pub fn blanks_needed<T, K: Key + Copy>(items: [T], key: pure fn(T) -> K, distanc
   claim never panics
   claim terminates
 
-  padded_length(items, key, group(items, key), distance) - items.size
+  padded_length([], items, key, group(items, key), distance) - items.size
 }
 
 // Puts the items in a list of this length, with blanks in the places that are left over.
@@ -278,12 +278,17 @@ fn place<T: Copy, K: Key>(
   places
 }
 
-fn padded_length<T, K: Key>(items: [T], key: pure fn(T) -> K, kinds: [Kind], distance: Int) -> Size
-    fails TooLong {
+fn padded_length<T, K: Key>(
+  past: [Size?],
+  items: [T],
+  key: pure fn(T) -> K,
+  kinds: [Kind],
+  distance: Int,
+) -> Size fails TooLong {
   proved require is_grouping(kinds, items, key)
 
   proof room_at_one(kinds)
-  length = max(peak_of(kinds).length_at(distance), items.size)
+  length = max(length_after(past, kinds, distance), items.size)
   proof room_is_needed(items, key, kinds, distance, length)
   if length > longest_list { fail TooLong { distance } }
   Size(length)

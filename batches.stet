@@ -46,6 +46,8 @@ pub fn arrange_after<T: Copy, K: Key + Copy + Owned>(
   key: pure fn(T) -> K,
   distance: Int,
 ) -> List<T> fails Refusal<K> uses nothing {
+  from items
+
   kinds = group(items, key)
   past = last_turns(keys_played(played, key), items, key, kinds)
   check_kinds_after(past, items, key, kinds, distance)
@@ -73,6 +75,33 @@ pub fn widest_distance_after<T, K: Key + Copy>(
 ) -> Int? uses nothing {
   kinds = group(items, key)
   widest_after(last_turns(keys_played(played, key), items, key, kinds), kinds, items.size)
+}
+
+// Like `pad`, for items that follow `played`. It returns only the new places, which may start with
+// blanks.
+pub fn pad_after<T: Copy, K: Key + Copy>(
+  played: [any Place of T],
+  items: [T],
+  key: pure fn(T) -> K,
+  distance: Int,
+) -> List<T?> fails TooLong uses nothing {
+  from items
+
+  kinds = group(items, key)
+  past = last_turns(keys_played(played, key), items, key, kinds)
+  place(past, items, key, kinds, distance, padded_length(past, items, key, kinds, distance))
+}
+
+// Returns how many blanks `pad_after` would add. It only counts keys, and builds no order.
+pub fn blanks_needed_after<T, K: Key + Copy>(
+  played: [any Place of T],
+  items: [T],
+  key: pure fn(T) -> K,
+  distance: Int,
+) -> Size fails TooLong uses nothing {
+  kinds = group(items, key)
+  past = last_turns(keys_played(played, key), items, key, kinds)
+  padded_length(past, items, key, kinds, distance) - items.size
 }
 
 fn keys_played<T, K: Key + Copy>(played: [any Place of T], key: pure fn(T) -> K) -> List<K?> {

@@ -42,6 +42,17 @@ pub fn widest_after(past: [Size?], kinds: [Kind], length: Size) -> Int? {
   widest
 }
 
+// Returns the length of the shortest list in which these kinds are `distance` apart.
+pub fn length_after(past: [Size?], kinds: [Kind], distance: Int) -> i128 {
+  var length = peak_of(kinds).length_at(distance)
+  for at, turn in past {
+    number = turn else continue
+    length = max(length, i128(kinds[number].size) * distance - (past.size - at) + 1)
+  }
+
+  length
+}
+
 // Returns each kind that still has to wait, and can't fit in a list of this length after that, with
 // how far back it last played. The most recent come first.
 pub fn too_recent(past: [Size?], kinds: [Kind], length: Size, distance: Int) -> List<(Size, Size)> {

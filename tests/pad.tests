@@ -1,5 +1,8 @@
 import apart { TooLong }
-import ./model { Runs, band_of, every_playlist, is_apart, keeps_songs, search, songs_in }
+import ./model {
+  Batch, Heard, Runs, Song, band_of, every_batch, every_playlist, is_apart, is_apart_after,
+  keeps_songs, places_in, played_in, search, search_after, songs_in,
+}
 
 fn padded(letters: Str, distance: Int) -> Text {
   apart
@@ -77,4 +80,76 @@ test "items can be borrowed" {
   expect apart.arrange(words, word => word[0], 2) == ["ant", "bee", "ape"]
   expect apart.spread(words, word => word[0]) == ["ant", "bee", "ape"]
   expect apart.pad(words, word => word[0], 3) == ["ant", "bee", none, "ape"]
+}
+
+fn padded_after(played: Str, letters: Str, distance: Int) -> Text {
+  apart
+    .pad_after(places_in(played), letters.char_list(), letter => letter, distance)
+    .map(place => "{place else '_'}")
+    .join("")
+}
+
+fn blanks_after(played: Str, letters: Str, distance: Int) -> Int {
+  apart.blanks_needed_after(places_in(played), letters.char_list(), letter => letter, distance)
+}
+
+test padded_after {
+  "cab", "abcd", 3            => "cabd"
+  "ab", "ab", 3               => "_ab"
+  "ba", "abbac", 3            => "cba_ba"
+  "ba", "aabb", 3             => "_ba_ba"
+  "b", "aaabbc", 3            => "acba_ba"
+  "axyz", "ab", 9             => "b____a"
+  "abac", "", 3               => ""
+  "xy", "ab", Int.max_value() => "ab"
+  "a", "aa", Int.min_value()  => "aa"
+}
+
+test blanks_after {
+  "ab", "ab", 3 => 1
+  "abac", "", 3 => 0
+}
+
+test "only the new places count toward the longest list" {
+  expect blanks_after("xya", "a", 1 << 48) == (1 << 48) - 1
+  expect blanks_after("axy", "a", (1 << 48) + 2) == (1 << 48) - 1
+  expect blanks_after("xya", "a", (1 << 48) + 1) fails TooLong { distance: 0x1_0000_0000_0001 }
+  expect padded_after("a", "aaaa", Int.max_value()) fails TooLong { .. }
+}
+
+test "a played item that is itself none isn't taken for a blank" {
+  items: List<Int?> = [none, 1]
+  after_blank: List<Int??> = [none]
+  expect apart.blanks_needed_after(after_blank, items, item => item, 3) == 0
+
+  played = apart.pad(items.reversed(), item => item, 3)
+  expect apart.blanks_needed_after(played, items, item => item, 3) == 1
+  expect apart.arrange_after(items[..1].map(item => some(item)), items, item => item, 2)
+    == [1, none]
+}
+
+test "every short batch gets the first order that a search finds with the fewest blanks" {
+  for batch in every_batch(3, 4) {
+    Batch { played, songs } = batch
+    for distance in 1..=4 {
+      var fewest = 0
+      while search_after(played, songs, distance, fewest) is none { fewest += 1 }
+      expect apart.blanks_needed_after(played, songs, band_of, distance) == fewest
+      expect search_after(played, songs, distance, fewest)
+        == apart.pad_after(played, songs, band_of, distance)
+    }
+  }
+}
+
+test "a long batch is padded to any distance" (heard: Heard, runs: Runs) {
+  played = played_in(heard)
+  songs = songs_in(runs)
+  for distance in 1..=15 {
+    order = apart.pad_after(played, songs, band_of, distance)
+    expect keeps_songs(order.filter_map(place => place), songs)
+    expect is_apart_after(played, order, distance)
+    expect order.size == songs.size + apart.blanks_needed_after(played, songs, band_of, distance)
+    expect apart.pad_after(List<Song>(), songs, band_of, distance)
+      == apart.pad(songs, band_of, distance)
+  }
 }
