@@ -11,6 +11,7 @@ import ./counting {
   crowded_has_no_room, has_room, is_crowded, peak_of, possible_has_room, room_at_one,
   room_is_needed, too_common,
 }
+import ./holding { choose_items, split_items }
 import ./kinds {
   Kind, are_in_order, deal, dealing_keeps_items, group, is_grouping, key_of, without_blanks,
 }

@@ -39,6 +39,12 @@ fn too_recent_text<K: Shown + Owned>(keys: [RecentKey<K>]) -> Text {
   "Too recent: {names.join(", ")}"
 }
 
+pub data Batch<T> {
+  order: List<T>,
+  // The items that had no place, in their input order.
+  held: List<T>,
+}
+
 // Like `arrange`, for items that follow `played`. It returns only the new places.
 pub fn arrange_after<T: Copy, K: Key + Copy + Owned>(
   played: [any Place of T],
@@ -102,6 +108,39 @@ pub fn blanks_needed_after<T, K: Key + Copy>(
   kinds = group(items, key)
   past = last_turns(keys_played(played, key), items, key, kinds)
   padded_length(past, items, key, kinds, distance) - items.size
+}
+
+// Like `arrange_after`, but meets any distance by holding back as few items as it can. Those are
+// the latest of their keys, and may be all of them.
+//
+// Each place gets the earliest item that can go there without making the order shorter.
+pub fn hold_back<T: Copy, K: Key + Copy>(
+  played: [any Place of T],
+  items: [T],
+  key: pure fn(T) -> K,
+  distance: Int,
+) -> Batch<T> uses nothing {
+  from items
+
+  heard = keys_played(played, key)
+  kinds = group(items, key)
+  past = last_turns(heard, items, key, kinds)
+  (placed, held) = split_items(items, choose_items(past, kinds, max(distance, 1), items.size))
+  Batch { order: arrange_all(heard, placed, key, distance), held }
+}
+
+// Arranges items that are known to fit.
+fn arrange_all<T: Copy, K: Key + Copy>(
+  played: [K?],
+  items: [T],
+  key: pure fn(T) -> K,
+  distance: Int,
+) -> List<T> {
+  from items
+
+  kinds = group(items, key)
+  past = last_turns(played, items, key, kinds)
+  without_blanks(place(past, items, key, kinds, distance, items.size))
 }
 
 fn keys_played<T, K: Key + Copy>(played: [any Place of T], key: pure fn(T) -> K) -> List<K?> {

@@ -79,6 +79,20 @@ fn complete(edit order: List<Song?>, left: [Song], distance: Int, blanks: Int) -
   false
 }
 
+// Tries every order of any of the songs, earliest songs first, and returns the first of the longest
+// that meet the distance with no blanks. It doesn't assume that a band's songs stay in order.
+pub fn longest_after(played: [Song?], songs: [Song], distance: Int) -> List<Song> {
+  var longest = List<Song>()
+  for at, song in songs {
+    if not is_apart_after(played, [some(song)], distance) { continue }
+    order = [song] + longest_after(played + [some(song)], songs[..at] + songs[at + 1..], distance)
+    if order.size == songs.size { return order }
+    if order.size > longest.size { longest = order }
+  }
+
+  longest
+}
+
 // A few bands, each with a run of songs. Runs make common bands, which random songs seldom do.
 pub type Band = Int where 0 <= it < 12
 pub type RunLength = Int where 1 <= it <= 12
