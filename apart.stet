@@ -8,22 +8,23 @@ pub module
 part batches
 
 import ./counting {
-  crowded_has_no_room, has_room, is_crowded, peak_of, possible_has_room, room_at_one,
-  room_is_needed, too_common,
+  crowded_has_no_room, has_room, is_crowded, peak_of, possible_has_room, room_at_one, too_common,
 }
 import ./holding { choose_items, split_items }
 import ./kinds {
   Kind, are_in_order, deal, dealing_keeps_items, group, is_grouping, key_of, without_blanks,
 }
-import ./past { last_turns, length_after, too_recent, widest_after }
+import ./past {
+  has_room_after, is_past, last_turns, length_after, room_is_needed, too_recent, widest_after,
+}
 import ./place { Place }
 import ./proofs/unchanged { good_order_stays }
 import ./rules {
   appears_first, as_places, has_room_for, has_shortest_runs, has_ties_in_order, indexes_of,
-  is_apart, is_earliest, is_even, is_padded_apart, is_possible, is_uneven_at, items_in, keeps_items,
-  needs_length, with_key,
+  is_apart, is_clear_of, is_earliest, is_earliest_after, needs_length_after, is_even,
+  is_padded_apart, is_possible, is_uneven_at, items_in, keeps_items, needs_length, with_key,
 }
-import ./spacing { earliest_turns_give_earliest, space_out }
+import ./spacing { earliest_turns_give_earliest, space_out, spaced_turns_are_clear }
 import ./spreading {
   short_runs_are_shortest, spread_out, stretches_are_even, tied_keys_take_turns, widest_is_tried,
 }
@@ -135,7 +136,7 @@ pub fn arrange<T: Copy, K: Key + Copy + Owned>(
 
   kinds = group(items, key)
   check_kinds(items, key, kinds, distance)
-  places = place([], items, key, kinds, distance, items.size)
+  places = place([], [], items, key, kinds, distance, items.size)
   order = without_blanks(places)
   order
 }
@@ -229,7 +230,7 @@ pub fn pad<T: Copy, K: Key + Copy>(items: [T], key: pure fn(T) -> K, distance: I
   kinds = group(items, key)
   prove if is_apart(items, key, distance) { is_possible(items, key, distance) }
   proof possible_has_room(items, key, kinds, max(distance, 1))
-  place([], items, key, kinds, distance, padded_length([], items, key, kinds, distance))
+  place([], [], items, key, kinds, distance, padded_length([], [], items, key, kinds, distance))
 }
 
 // Returns how many blanks `pad` would add. It only counts keys, and builds no order.
@@ -246,12 +247,14 @@ pub fn blanks_needed<T, K: Key + Copy>(items: [T], key: pure fn(T) -> K, distanc
   claim never panics
   claim terminates
 
-  padded_length([], items, key, group(items, key), distance) - items.size
+  padded_length([], [], items, key, group(items, key), distance) - items.size
 }
 
-// Puts the items in a list of this length, with blanks in the places that are left over.
+// Puts the items in a list of this length, with blanks in the places that are left over. They
+// follow `past`, which stands for the keys in `played`.
 fn place<T: Copy, K: Key>(
   past: [Size?],
+  played: [K?],
   items: [T],
   key: pure fn(T) -> K,
   kinds: [Kind],
@@ -259,11 +262,14 @@ fn place<T: Copy, K: Key>(
   length: Size,
 ) -> List<T?> {
   from items
-  proved require is_grouping(kinds, items, key), has_room(kinds, max(distance, 1), length)
+  proved require is_grouping(kinds, items, key), is_past(past, played, items, key, kinds)
+  proved require has_room_after(past, kinds, max(distance, 1), length)
   claim result.size == length
   claim keeps_items(items_in(result), items, key) and is_padded_apart(result, key, distance)
-  claim is_earliest(result, items, key, distance)
-  claim if length == items.size and is_apart(items, key, distance) {
+  claim is_clear_of(played, result, key, distance)
+  claim is_earliest_after(played, result, items, key, distance)
+  claim if played.size == 0 { is_earliest(result, items, key, distance) }
+  claim if played.size == 0 and length == items.size and is_apart(items, key, distance) {
     identical(result, as_places(items))
   }
 
@@ -274,23 +280,37 @@ fn place<T: Copy, K: Key>(
   turns = space_out(past, kinds, max(distance, 1), length)
   places = deal(items, kinds, turns)
   proof dealing_keeps_items(places, items, key, kinds, turns)
-  proof earliest_turns_give_earliest(places, items, key, kinds, turns, distance)
+  proof spaced_turns_are_clear(past, played, places, items, key, kinds, turns, distance)
+  proof earliest_turns_give_earliest(past, played, places, items, key, kinds, turns, distance)
   proof good_order_stays(places, items, key, distance)
   places
 }
 
 fn padded_length<T, K: Key>(
   past: [Size?],
+  played: [K?],
   items: [T],
   key: pure fn(T) -> K,
   kinds: [Kind],
   distance: Int,
 ) -> Size fails TooLong {
-  proved require is_grouping(kinds, items, key)
+  proved require is_grouping(kinds, items, key), is_past(past, played, items, key, kinds)
+  claim if succeeds {
+    has_room_after(past, kinds, max(distance, 1), result)
+      and needs_length_after(played, items, key, distance, result)
+      and result <= 1 << 48
+  } else {
+    needs_length_after(played, items, key, distance, (1 << 48) + 1)
+  }
+
+  claim if fails TooLong { distance: asked } { asked == distance }
+  claim if has_room_after(past, kinds, max(distance, 1), items.size) {
+    succeeds and result == items.size
+  }
 
   proof room_at_one(kinds)
   length = max(length_after(past, kinds, distance), items.size)
-  proof room_is_needed(items, key, kinds, distance, length)
+  proof room_is_needed(past, played, items, key, kinds, distance, length)
   if length > longest_list { fail TooLong { distance } }
   Size(length)
 }

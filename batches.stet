@@ -55,9 +55,10 @@ pub fn arrange_after<T: Copy, K: Key + Copy + Owned>(
   from items
 
   kinds = group(items, key)
-  past = last_turns(keys_played(played, key), items, key, kinds)
+  heard = keys_played(played, key)
+  past = last_turns(heard, items, key, kinds)
   check_kinds_after(past, items, key, kinds, distance)
-  without_blanks(place(past, items, key, kinds, distance, items.size))
+  without_blanks(place(past, heard, items, key, kinds, distance, items.size))
 }
 
 // Like `check`, for items that follow `played`.
@@ -68,7 +69,8 @@ pub fn check_after<T, K: Key + Copy + Owned>(
   distance: Int,
 ) fails Refusal<K> uses nothing {
   kinds = group(items, key)
-  past = last_turns(keys_played(played, key), items, key, kinds)
+  heard = keys_played(played, key)
+  past = last_turns(heard, items, key, kinds)
   check_kinds_after(past, items, key, kinds, distance)
 }
 
@@ -94,8 +96,10 @@ pub fn pad_after<T: Copy, K: Key + Copy>(
   from items
 
   kinds = group(items, key)
-  past = last_turns(keys_played(played, key), items, key, kinds)
-  place(past, items, key, kinds, distance, padded_length(past, items, key, kinds, distance))
+  heard = keys_played(played, key)
+  past = last_turns(heard, items, key, kinds)
+  length = padded_length(past, heard, items, key, kinds, distance)
+  place(past, heard, items, key, kinds, distance, length)
 }
 
 // Returns how many blanks `pad_after` would add. It only counts keys, and builds no order.
@@ -106,8 +110,9 @@ pub fn blanks_needed_after<T, K: Key + Copy>(
   distance: Int,
 ) -> Size fails TooLong uses nothing {
   kinds = group(items, key)
-  past = last_turns(keys_played(played, key), items, key, kinds)
-  padded_length(past, items, key, kinds, distance) - items.size
+  heard = keys_played(played, key)
+  past = last_turns(heard, items, key, kinds)
+  padded_length(past, heard, items, key, kinds, distance) - items.size
 }
 
 // Like `arrange_after`, but meets any distance by holding back as few items as it can. Those are
@@ -140,7 +145,7 @@ fn arrange_all<T: Copy, K: Key + Copy>(
 
   kinds = group(items, key)
   past = last_turns(played, items, key, kinds)
-  without_blanks(place(past, items, key, kinds, distance, items.size))
+  without_blanks(place(past, played, items, key, kinds, distance, items.size))
 }
 
 fn keys_played<T, K: Key + Copy>(played: [any Place of T], key: pure fn(T) -> K) -> List<K?> {

@@ -9,8 +9,7 @@ part proofs/counting
 import ./kinds { Kind, are_in, is_grouping, key_of, total }
 import ./proofs/pigeonhole { few_fit }
 import ./rules {
-  as_places, has_room_for, holds_apart, is_apart, is_padded_apart, is_possible, items_in,
-  needs_length, with_key,
+  as_places, has_room_for, holds_apart, is_apart, is_padded_apart, is_possible, items_in, with_key,
 }
 
 // The commonest kinds: how many items each has, and how many such kinds there are.

@@ -5,8 +5,55 @@
 // played in the same place, so their waits end in different places, and never add to each other.
 // So the new items fit just if they would by themselves, and each kind fits after its own wait.
 
-import ./counting { peak_of }
-import ./kinds { Kind }
+part proofs/past
+
+import ./counting { has_room, last_is_late, last_place, order_has_room, peak_of }
+import ./kinds { Kind, are_in, is_grouping, key_of, total }
+import ./rules { is_clear_of, is_padded_apart, items_in, last_played, needs_length_after, with_key }
+
+// Each kind that has played has one turn, in the place where its key last did.
+pub spec fn is_past<T, K: Key>(
+  past: [Size?],
+  played: [K?],
+  items: [T],
+  key: pure fn(T) -> K,
+  kinds: [Kind],
+) -> Bool {
+  require are_in(kinds, items.size)
+
+  past.size == played.size
+    and has_one_turn_each(past, kinds)
+    and every at, turn in past {
+      if turn is some(number) { last_played(played, key_of(kinds[number], items, key)) == at }
+    }
+    and every number, kind in kinds {
+      at = last_played(played, key_of(kind, items, key))
+      at < 0 or (past[at] is some(taken) and taken == number)
+    }
+}
+
+// Every turn is of one of the kinds, and none has two.
+pub spec fn has_one_turn_each(past: [Size?], kinds: [Kind]) -> Bool {
+  every turn in past {
+    if turn is some(number) { number < kinds.size }
+  }
+    and every later in 0..past.size {
+      every earlier in 0..later { past[later] is none or past[later] != past[earlier] }
+    }
+}
+
+// Each kind's own items fit in a list of this length, after its wait.
+pub spec fn waits_fit(past: [Size?], kinds: [Kind], distance: Int, length: Int) -> Bool {
+  every at, turn in past {
+    if turn is some(number) {
+      number < kinds.size and kinds[number].size * distance - (past.size - at) < length
+    }
+  }
+}
+
+pub spec fn has_room_after(past: [Size?], kinds: [Kind], distance: Int, length: Int) -> Bool {
+  has_room(kinds, distance, length) and waits_fit(past, kinds, distance, length)
+}
 
 // Returns the *past*, which has a turn for each played place. That's the kind that last played
 // there, or none if no kind did.
@@ -16,13 +63,32 @@ pub fn last_turns<T, K: Key + Copy>(
   key: pure fn(T) -> K,
   kinds: [Kind],
 ) -> List<Size?> {
+  proved require is_grouping(kinds, items, key)
+  claim is_past(result, played, items, key, kinds)
+  claim never panics
+
   var last_places = Map<K, Size>()
   for at, place in played {
+    invariant every wanted: K {
+      (last_places.get(wanted) else -1) == last_played(played[..at], wanted)
+    }
+
     if place is some(heard) { last_places[heard] = at }
   }
 
   var past: List<Size?> = List.filled(played.size, none)
   for number, kind in kinds {
+    invariant past.size == played.size and every at, turn in past {
+      if turn is some(taken) {
+        taken < number and last_played(played, key_of(kinds[taken], items, key)) == at
+      }
+    }
+
+    invariant every other in 0..number {
+      at = last_played(played, key_of(kinds[other], items, key))
+      at < 0 or (past[at] is some(taken) and taken == other)
+    }
+
     if last_places.get(key(items[kind[0]])) is some(at) { past[at] = number }
   }
 
@@ -44,8 +110,23 @@ pub fn widest_after(past: [Size?], kinds: [Kind], length: Size) -> Int? {
 
 // Returns the length of the shortest list in which these kinds are `distance` apart.
 pub fn length_after(past: [Size?], kinds: [Kind], distance: Int) -> i128 {
+  spec alone = peak_of(kinds).length_at(distance)
+
+  proved require has_one_turn_each(past, kinds)
+  claim result >= alone and waits_fit(past, kinds, distance, result)
+  claim result == alone or not waits_fit(past, kinds, distance, result - 1)
+  claim never panics
+
   var length = peak_of(kinds).length_at(distance)
   for at, turn in past {
+    invariant length >= alone and every earlier in 0..at {
+      if past[earlier] is some(taken) {
+        kinds[taken].size * distance - (past.size - earlier) < length
+      }
+    }
+
+    invariant length == alone or not waits_fit(past, kinds, distance, length - 1)
+
     number = turn else continue
     length = max(length, i128(kinds[number].size) * distance - (past.size - at) + 1)
   }

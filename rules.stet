@@ -236,3 +236,81 @@ pub spec fn is_uneven_at<T, K: Key>(order: [T], key: pure fn(T) -> K, distance: 
     }
   }
 }
+
+// The words below are about new items that follow what has played. `played` has the key of each
+// played place, oldest first, and none for a blank.
+
+// Where in `played` this key last was, or -1.
+pub spec fn last_played<K: Key>(played: [K?], wanted: K) -> Int {
+  claim -1 <= result < played.size
+  claim if result >= 0 { played[result] is some(heard) and heard == wanted }
+  claim every at, place in played {
+    if place is some(heard) and heard == wanted { at <= result }
+  }
+
+  last = played.last() else return -1
+  if last is some(heard) and heard == wanted { return played.size - 1 }
+  last_played(played[..played.size - 1], wanted)
+}
+
+// Each new item is at least `distance` from every played one with its key.
+pub spec fn is_clear_of<T, K: Key>(
+  played: [K?],
+  places: [T?],
+  key: pure fn(T) -> K,
+  distance: Int,
+) -> Bool {
+  every later in 0..places.size {
+    every earlier in 0..played.size {
+      if places[later] is some(item) and played[earlier] is some(heard) and heard == key(item) {
+        played.size + later - earlier >= distance
+      }
+    }
+  }
+}
+
+pub spec fn is_solution_after<T, K: Key>(
+  played: [K?],
+  places: [T?],
+  items: [T],
+  key: pure fn(T) -> K,
+  distance: Int,
+) -> Bool {
+  is_solution(places, items, key, distance) and is_clear_of(played, places, key, distance)
+}
+
+pub spec fn is_earliest_after<T, K: Key>(
+  played: [K?],
+  places: [T?],
+  items: [T],
+  key: pure fn(T) -> K,
+  distance: Int,
+) -> Bool {
+  opaque
+
+  every other: List<T?> {
+    every at in 0..places.size {
+      if other.size == places.size
+          and is_solution_after(played, other, items, key, distance)
+          and identical(other[..at], places[..at]) {
+        source_of(places, at, items, key) <= source_of(other, at, items, key)
+      }
+    }
+  }
+}
+
+pub spec fn needs_length_after<T, K: Key>(
+  played: [K?],
+  items: [T],
+  key: pure fn(T) -> K,
+  distance: Int,
+  length: Int,
+) -> Bool {
+  every places: List<T?> {
+    if is_permutation(items_in(places), items)
+        and is_padded_apart(places, key, distance)
+        and is_clear_of(played, places, key, distance) {
+      places.size >= length
+    }
+  }
+}

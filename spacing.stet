@@ -8,14 +8,18 @@
 
 part proofs/earliest, proofs/spacing
 
-import ./counting { has_room, items_in_joined, last_items_need_room, peak_of }
+import ./counting { items_in_joined, last_items_need_room, peak_of }
 import ./kinds {
   Kind, dealing_keeps_items, dealt_so_far, is_dealt, is_grouping, is_plan, key_of, kind_is_found,
   kind_with, total, turns_of,
 }
+import ./past { has_one_turn_each, has_room_after, is_past }
 import ./proofs/pigeonhole { few_fit }
 import ./queue { Queue }
-import ./rules { is_earliest, is_solution, items_in, source_of, with_key }
+import ./rules {
+  is_clear_of, is_earliest, is_earliest_after, is_solution, is_solution_after, items_in,
+  last_played, source_of, with_key,
+}
 
 // The kinds that have an item left, and have waited long enough to go next.
 type Ready { by_index: Queue<Int>, by_need: Queue<(Int, Int)> }
@@ -55,14 +59,21 @@ pub spec fn next_index(kinds: [Kind], turns: [Size?], number: Int) -> Int {
 }
 
 // The kind has an item left and has waited long enough, and it's due if the round is tight.
-pub spec fn may_go(kinds: [Kind], turns: [Size?], distance: Int, length: Int, number: Int) -> Bool {
+pub spec fn may_go(
+  past: [Size?],
+  kinds: [Kind],
+  turns: [Size?],
+  distance: Int,
+  length: Int,
+  number: Int,
+) -> Bool {
   require distance >= 1
 
   left = left_after(kinds, turns)
   rounds = rounds_in(length - turns.size, distance)
   0 <= number < kinds.size
     and left[number] > 0
-    and free_from(turns, number, distance) <= turns.size
+    and free_from(past + turns, number, distance) <= past.size + turns.size
     and (left[number] >= rounds
       or left.count_of(rounds) != first_round_in(length - turns.size, distance))
 }
@@ -70,6 +81,7 @@ pub spec fn may_go(kinds: [Kind], turns: [Size?], distance: Int, length: Int, nu
 // Of the kinds that may go after these turns, this is the one with the earliest item.
 pub spec fn is_earliest_turn(
   turn: Size?,
+  past: [Size?],
   kinds: [Kind],
   turns: [Size?],
   distance: Int,
@@ -79,18 +91,26 @@ pub spec fn is_earliest_turn(
 
   require distance >= 1
 
-  (if turn is some(number) { may_go(kinds, turns, distance, length, number) } else { true })
+  (if turn is some(number) { may_go(past, kinds, turns, distance, length, number) } else { true })
     and every other in 0..kinds.size {
-      if may_go(kinds, turns, distance, length, other) {
+      if may_go(past, kinds, turns, distance, length, other) {
         turn is some(number) and next_index(kinds, turns, number) <= next_index(kinds, turns, other)
       }
     }
 }
 
-pub spec fn takes_earliest(turns: [Size?], kinds: [Kind], distance: Int, length: Int) -> Bool {
+pub spec fn takes_earliest(
+  past: [Size?],
+  turns: [Size?],
+  kinds: [Kind],
+  distance: Int,
+  length: Int,
+) -> Bool {
   require distance >= 1
 
-  every at, turn in turns { is_earliest_turn(turn, kinds, turns[..at], distance, length) }
+  every at, turn in turns {
+    is_earliest_turn(turn, past, kinds, turns[..at], distance, length)
+  }
 }
 
 // Returns the number of the kind for each place, or none for a blank. The places follow `past`, in
@@ -98,10 +118,13 @@ pub spec fn takes_earliest(turns: [Size?], kinds: [Kind], distance: Int, length:
 // of this length.
 pub fn space_out(past: [Size?], kinds: [Kind], distance: Int, length: Size) -> List<Size?> {
   require distance >= 1
-  proved require has_room(kinds, distance, length), every kind in kinds { kind.size > 0 }
+  proved require has_room_after(past, kinds, distance, length), has_one_turn_each(past, kinds)
+  proved require every kind in kinds { kind.size > 0 }
   claim result.size == length
-  claim is_plan(result, kinds) and is_spaced(result, distance)
-  claim takes_earliest(result, kinds, distance, length)
+  claim is_plan(result, kinds)
+    and is_spaced(result, distance)
+    and is_spaced(past + result, distance)
+  claim takes_earliest(past, result, kinds, distance, length)
   claim if total(kinds) == length {
     every turn in result { turn is not none }
   }
@@ -124,12 +147,27 @@ pub fn space_out(past: [Size?], kinds: [Kind], distance: Int, length: Size) -> L
   }
 
   // A kind that played in the last `distance` places becomes ready in the loop, as any other does.
-  for turn in past.last_items(distance) {
+  recent = past.last_items(distance)
+  for at, turn in recent {
+    invariant ready.is_for(kinds.size)
+    invariant every other in 0..kinds.size {
+      ready.holds(
+        other,
+        kinds[other],
+        if last_is_among(past, other, distance, past.size - recent.size, at) {
+          0
+        } else {
+          left[other]
+        },
+      )
+    }
+
+    prove past[past.size - recent.size + at] == turn
     if turn is some(number) { ready.remove(number) }
   }
 
   var turns = List<Size?>()
-  proof starts_on_track(kinds, left, distance, length)
+  proof starts_on_track(past, kinds, left, distance, length)
   for position in 0..length {
     invariant turns.size == position and left.size == kinds.size and ready.is_for(kinds.size)
     invariant is_tally(kinds_by_left, left)
@@ -139,20 +177,26 @@ pub fn space_out(past: [Size?], kinds: [Kind], distance: Int, length: Size) -> L
     }
 
     invariant every number, kind in kinds { turns_of(turns, number) + left[number] == kind.size }
-    invariant is_spaced(turns, distance) and takes_earliest(turns, kinds, distance, length)
+    invariant is_spaced(past + turns, distance)
+      and takes_earliest(past, turns, kinds, distance, length)
     invariant every number in 0..kinds.size {
       ready.holds(
         number,
         kinds[number],
-        if free_from(turns, number, distance) < max(position, 1) { left[number] } else { 0 },
+        if free_from(past + turns, number, distance) < max(past.size + position, 1) {
+          left[number]
+        } else {
+          0
+        },
       )
     }
 
-    invariant is_on_track(left, turns, distance, length)
+    invariant is_on_track(left, past + turns, distance, past.size + length)
     invariant if total(kinds) == length {
       left.sum() == length - position and every turn in turns { turn is not none }
     }
 
+    spec history = past + turns
     if turn_at(position - distance, past, turns) is some(rested) and left[rested] > 0 {
       ready.add(rested, kinds[rested], left[rested])
     }
@@ -161,7 +205,7 @@ pub fn space_out(past: [Size?], kinds: [Kind], distance: Int, length: Size) -> L
       ready.holds(
         number,
         kinds[number],
-        if free_from(turns, number, distance) <= position { left[number] } else { 0 },
+        if free_from(history, number, distance) <= history.size { left[number] } else { 0 },
       )
     }
 
@@ -170,12 +214,13 @@ pub fn space_out(past: [Size?], kinds: [Kind], distance: Int, length: Size) -> L
     is_tight = kinds_by_left.get(rounds) == places_in_round
     prove is_tight == (left.count_of(rounds) == places_in_round)
     turn = if is_tight { ready.by_need.first() } else { ready.by_index.first() }
-    prove is_good_turn(turn, left, turns, distance, is_tight)
-    proof stays_on_track(turn, left, turns, distance, length)
-    prove is_first_in_line(turn, kinds, left, turns, distance, is_tight)
-    proof first_in_line_is_earliest(turn, kinds, left, turns, distance, length)
-    proof turn_moves_one(turns, turn, distance)
+    prove is_good_turn(turn, left, history, distance, is_tight)
+    proof stays_on_track(turn, left, history, distance, past.size + length)
+    prove is_first_in_line(turn, past, kinds, left, turns, distance, is_tight)
+    proof first_in_line_is_earliest(turn, past, kinds, left, turns, distance, length)
+    proof turn_moves_one(history, turn, distance)
     turns.push(turn)
+    prove past + turns == history + [turn]
 
     number = turn else continue
     ready.remove(number)
@@ -184,10 +229,15 @@ pub fn space_out(past: [Size?], kinds: [Kind], distance: Int, length: Size) -> L
     kinds_by_left[left[number]] += 1
   }
 
+  proof rest_is_spaced(past, turns, distance)
   turns
 }
 
 // The turn at a position, which is negative for a played place.
 fn turn_at(position: Int, past: [Size?], turns: [Size?]) -> Size? {
+  proved require position < turns.size
+  claim result
+    == if past.size + position >= 0 { (past + turns)[past.size + position] } else { none }
+
   if position >= 0 { turns[position] } else { try past.get(past.size + position) }
 }

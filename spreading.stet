@@ -111,7 +111,7 @@ spec fn is_failed_widening(
     and wider.size == turns.size
     and is_plan(wider, positions)
     and is_spaced(wider, distance)
-    and takes_earliest(wider, positions, distance, wider.size)
+    and takes_earliest([], wider, positions, distance, wider.size)
     and not is_in_stretches(wider, kinds, wider.size)
 }
 

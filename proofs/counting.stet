@@ -20,27 +20,7 @@ pub proof fn possible_has_room<T, K: Key>(
   }
 }
 
-// No order is shorter than the counts say.
-pub proof fn room_is_needed<T, K: Key>(
-  items: [T],
-  key: pure fn(T) -> K,
-  kinds: [Kind],
-  distance: Int,
-  length: Int,
-) {
-  require is_grouping(kinds, items, key), not has_room(kinds, max(distance, 1), length - 1)
-  claim needs_length(items, key, distance, length)
-
-  prove every places: List<T?> {
-    if is_permutation(items_in(places), items) and is_padded_apart(places, key, distance) {
-      places.size >= length
-    }
-  } by {
-    order_has_room(places, items, key, kinds, max(distance, 1))
-  }
-}
-
-proof fn order_has_room<T, K: Key>(
+pub proof fn order_has_room<T, K: Key>(
   places: [T?],
   items: [T],
   key: pure fn(T) -> K,
@@ -104,7 +84,7 @@ spec fn last_of_kind<T, K: Key>(
 }
 
 // The position of the last item with this key, or -1.
-spec fn last_place<T, K: Key>(places: [T?], key: pure fn(T) -> K, wanted: K) -> Int {
+pub spec fn last_place<T, K: Key>(places: [T?], key: pure fn(T) -> K, wanted: K) -> Int {
   claim -1 <= result < places.size
   claim if result >= 0 { places[result] is some(item) and key(item) == wanted }
 
@@ -113,7 +93,7 @@ spec fn last_place<T, K: Key>(places: [T?], key: pure fn(T) -> K, wanted: K) -> 
   last_place(places[..places.size - 1], key, wanted)
 }
 
-proof fn last_is_late<T, K: Key>(places: [T?], key: pure fn(T) -> K, wanted: K, distance: Int) {
+pub proof fn last_is_late<T, K: Key>(places: [T?], key: pure fn(T) -> K, wanted: K, distance: Int) {
   spec count = with_key(items_in(places), key, wanted).size
 
   require distance >= 1, is_padded_apart(places, key, distance)

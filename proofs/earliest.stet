@@ -4,6 +4,8 @@ part of spacing
 // out can't go there in any solution, so the earliest of the rest is the earliest of all.
 
 pub proof fn earliest_turns_give_earliest<T, K: Key>(
+  past: [Size?],
+  played: [K?],
   places: [T?],
   items: [T],
   key: pure fn(T) -> K,
@@ -14,23 +16,38 @@ pub proof fn earliest_turns_give_earliest<T, K: Key>(
   require is_grouping(kinds, items, key),
     is_plan(turns, kinds),
     is_dealt(places, items, kinds, turns)
-  require takes_earliest(turns, kinds, max(distance, 1), turns.size)
-  claim is_earliest(places, items, key, distance)
+  require is_past(past, played, items, key, kinds)
+  require takes_earliest(past, turns, kinds, max(distance, 1), turns.size)
+  claim is_earliest_after(played, places, items, key, distance)
+  claim if played.size == 0 { is_earliest(places, items, key, distance) }
 
   prove every other: List<T?> {
     every at in 0..places.size {
       if other.size == places.size
-          and is_solution(other, items, key, distance)
+          and is_solution_after(played, other, items, key, distance)
           and identical(other[..at], places[..at]) {
         source_of(places, at, items, key) <= source_of(other, at, items, key)
       }
     }
   } by {
-    nothing_earlier_fits(places, other, items, key, kinds, turns, max(distance, 1), at)
+    nothing_earlier_fits(
+      past,
+      played,
+      places,
+      other,
+      items,
+      key,
+      kinds,
+      turns,
+      max(distance, 1),
+      at,
+    )
   }
 }
 
 proof fn nothing_earlier_fits<T, K: Key>(
+  past: [Size?],
+  played: [K?],
   places: [T?],
   other: [T?],
   items: [T],
@@ -44,7 +61,8 @@ proof fn nothing_earlier_fits<T, K: Key>(
     is_plan(turns, kinds),
     is_dealt(places, items, kinds, turns)
   require distance >= 1, 0 <= at < turns.size, other.size == turns.size
-  require is_earliest_turn(turns[at], kinds, turns[..at], distance, turns.size)
+  require is_past(past, played, items, key, kinds), is_clear_of(played, other, key, distance)
+  require is_earliest_turn(turns[at], past, kinds, turns[..at], distance, turns.size)
   require is_solution(other, items, key, distance), identical(other[..at], places[..at])
   claim source_of(places, at, items, key) <= source_of(other, at, items, key)
 
@@ -62,7 +80,10 @@ proof fn nothing_earlier_fits<T, K: Key>(
     kind_is_found(kinds, items, key, key(item))
     prove left_after(kinds, turns[..at])[rival] > 0
     due_kinds_go_first(other, items, key, kinds, turns[..at], distance, rival)
-    prove may_go(kinds, turns[..at], distance, turns.size, rival)
+    prove free_from(past, rival, distance) <= past.size + at
+    prove free_from(turns[..at], rival, distance) <= at
+    free_after_both(past, turns[..at], rival, distance)
+    prove may_go(past, kinds, turns[..at], distance, turns.size, rival)
     prove source_of(other, at, items, key) == next_index(kinds, turns[..at], rival)
     prove turns[at] is some(number)
       and source_of(places, at, items, key) == next_index(kinds, turns[..at], number)
@@ -114,4 +135,41 @@ proof fn count_around<T, K: Key>(places: [T?], key: pure fn(T) -> K, wanted: K, 
     == with_key(items_in(places[..at]), key, wanted).size
       + Int(places[at] is some(item) and key(item) == wanted)
       + with_key(items_in(places[at + 1..]), key, wanted).size
+}
+
+proof fn free_after_both(past: [Size?], turns: [Size?], number: Int, distance: Int) {
+  require distance >= 1
+  claim free_from(past + turns, number, distance)
+    <= max(free_from(past, number, distance), past.size + free_from(turns, number, distance))
+}
+
+// Turns that keep their distance from the past give items that keep it from what has played.
+pub proof fn spaced_turns_are_clear<T, K: Key>(
+  past: [Size?],
+  played: [K?],
+  places: [T?],
+  items: [T],
+  key: pure fn(T) -> K,
+  kinds: [Kind],
+  turns: [Size?],
+  distance: Int,
+) {
+  require is_grouping(kinds, items, key),
+    is_plan(turns, kinds),
+    is_dealt(places, items, kinds, turns)
+  require is_past(past, played, items, key, kinds), is_spaced(past + turns, max(distance, 1))
+  claim is_clear_of(played, places, key, distance)
+
+  dealing_keeps_items(places, items, key, kinds, turns)
+  prove every later, place in places {
+    if place is some(item) and last_played(played, key(item)) >= 0 {
+      played.size + later - last_played(played, key(item)) >= distance
+    }
+  } by {
+    if place is some(placed) {
+      at = last_played(played, key(placed))
+      prove turns[later] is not none and past[at] == turns[later]
+      prove (past + turns)[at] == (past + turns)[past.size + later]
+    }
+  }
 }

@@ -50,6 +50,20 @@ pub proof fn turn_moves_one(turns: [Size?], turn: Size?, distance: Int) {
   }
 }
 
+// The kind's last turn is one of the `count` that start at `from`.
+spec fn last_is_among(past: [Size?], number: Int, distance: Int, from: Int, count: Int) -> Bool {
+  require distance >= 1
+
+  from + distance <= free_from(past, number, distance) < from + count + distance
+}
+
+proof fn rest_is_spaced(past: [Size?], turns: [Size?], distance: Int) {
+  require is_spaced(past + turns, distance)
+  claim is_spaced(turns, distance)
+
+  prove every at, turn in turns { (past + turns)[past.size + at] == turn }
+}
+
 spec fn rounds_in(places: Int, distance: Int) -> Int {
   require distance >= 1
 
@@ -114,6 +128,7 @@ spec fn is_good_turn(
 // No free kind has an earlier item, except in a tight round one that has fewer items left.
 spec fn is_first_in_line(
   turn: Size?,
+  past: [Size?],
   kinds: [Kind],
   left: [Int],
   turns: [Size?],
@@ -125,7 +140,7 @@ spec fn is_first_in_line(
   number = turn else return true
   number < left.size and every other, count in left {
     if count > 0
-        and free_from(turns, other, distance) <= turns.size
+        and free_from(past + turns, other, distance) <= past.size + turns.size
         and (not is_tight or count == left[number]) {
       next_index(kinds, turns, number) <= next_index(kinds, turns, other)
     }
@@ -134,6 +149,7 @@ spec fn is_first_in_line(
 
 proof fn first_in_line_is_earliest(
   turn: Size?,
+  past: [Size?],
   kinds: [Kind],
   left: [Int],
   turns: [Size?],
@@ -146,11 +162,11 @@ proof fn first_in_line_is_earliest(
   spec is_tight = left.count_of(rounds) == first_round_in(length - turns.size, distance)
 
   require every number, kind in kinds { turns_of(turns, number) + left[number] == kind.size }
-  require is_good_turn(turn, left, turns, distance, is_tight)
-  require is_first_in_line(turn, kinds, left, turns, distance, is_tight)
+  require is_good_turn(turn, left, past + turns, distance, is_tight)
+  require is_first_in_line(turn, past, kinds, left, turns, distance, is_tight)
   require if is_tight { turn is some(number) and left[number] == rounds }
 
-  claim is_earliest_turn(turn, kinds, turns, distance, length)
+  claim is_earliest_turn(turn, past, kinds, turns, distance, length)
 }
 
 spec fn after_turn(left: [Int], turn: Size?) -> [Int] {
@@ -161,9 +177,11 @@ spec fn after_turn(left: [Int], turn: Size?) -> [Int] {
   }
 }
 
-proof fn starts_on_track(kinds: [Kind], left: [Int], distance: Int, length: Int) {
-  require distance >= 1, has_room(kinds, distance, length), left == kinds.map(kind => kind.size)
-  claim is_on_track(left, [], distance, length) and left.sum() == total(kinds)
+proof fn starts_on_track(past: [Size?], kinds: [Kind], left: [Int], distance: Int, length: Int) {
+  require distance >= 1,
+    has_room_after(past, kinds, distance, length),
+    left == kinds.map(kind => kind.size)
+  claim is_on_track(left, past, distance, past.size + length) and left.sum() == total(kinds)
 }
 
 pub proof fn each_within_sum(left: [Int]) {

@@ -30,7 +30,7 @@ proof fn spacing_keeps_ties(
   distance: Int,
 ) {
   require distance >= 1,
-    takes_earliest(wider, positions, distance, wider.size),
+    takes_earliest([], wider, positions, distance, wider.size),
     is_plan(even, kinds)
   require are_positions(positions, even),
     positions.size == kinds.size,
@@ -49,7 +49,7 @@ proof fn spacing_keeps_ties_up_to(
   end: Int,
 ) {
   require distance >= 1,
-    takes_earliest(wider, positions, distance, wider.size),
+    takes_earliest([], wider, positions, distance, wider.size),
     is_plan(even, kinds)
   require are_positions(positions, even),
     positions.size == kinds.size,

@@ -12,13 +12,13 @@ pub proof fn good_order_stays<T, K: Key>(
   key: pure fn(T) -> K,
   distance: Int,
 ) {
-  require is_solution(places, items, key, distance), is_earliest(places, items, key, distance)
-  require places.size <= 1 << 48
-  claim if places.size == items.size and is_apart(items, key, distance) {
-    identical(places, as_places(items))
-  }
+  spec is_first = places.size == items.size and is_earliest(places, items, key, distance)
 
-  if places.size == items.size and is_apart(items, key, distance) {
+  require is_solution(places, items, key, distance), places.size <= 1 << 48
+
+  claim if is_first and is_apart(items, key, distance) { identical(places, as_places(items)) }
+
+  if is_first and is_apart(items, key, distance) {
     given_order_is_earliest(items, key, distance)
     earliest_is_unique(places, as_places(items), items, key, distance)
   }

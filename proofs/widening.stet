@@ -84,13 +84,13 @@ proof fn earliest_is_uneven<T, K: Key>(
   require is_grouping(kinds, items, key), is_plan(turns, kinds), turns.size == items.size <= 1 << 48
   require distance >= 1,
     is_spaced(turns, distance),
-    takes_earliest(turns, kinds, distance, turns.size)
+    takes_earliest([], turns, kinds, distance, turns.size)
   require not is_in_stretches(turns, kinds, turns.size)
   claim is_uneven_at(items, key, distance)
 
   places = range_list(0, turns.size).map(at => item_for(items, kinds, turns, at))
   dealing_keeps_items(places, items, key, kinds, turns)
-  earliest_turns_give_earliest(places, items, key, kinds, turns, distance)
+  earliest_turns_give_earliest([], List<K?>(), places, items, key, kinds, turns, distance)
   prove every wider: List<T> {
     if wider.size == items.size
         and is_solution(as_places(wider), items, key, distance)
