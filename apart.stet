@@ -15,14 +15,16 @@ import ./kinds {
   Kind, are_in_order, deal, dealing_keeps_items, group, is_grouping, key_of, without_blanks,
 }
 import ./past {
-  has_room_after, is_past, last_turns, length_after, room_is_needed, too_recent, widest_after,
+  has_room_after, is_late, late_is_too_recent, nothing_limits, room_up_to_widest, some_turn_is_late,
+  is_past, last_turns, length_after, room_is_needed, too_recent, widest_after,
 }
 import ./place { Place }
 import ./proofs/unchanged { good_order_stays }
 import ./rules {
   appears_first, as_places, has_room_for, has_shortest_runs, has_ties_in_order, indexes_of,
-  is_apart, is_clear_of, is_earliest, is_earliest_after, needs_length_after, is_even,
-  is_padded_apart, is_possible, is_uneven_at, items_in, keeps_items, needs_length, with_key,
+  is_apart, is_clear_of, is_solution_after, is_too_recent, keys_in, last_played, is_earliest,
+  is_earliest_after, needs_length_after, is_even, is_padded_apart, is_possible, is_uneven_at,
+  items_in, keeps_items, needs_length, with_key,
 }
 import ./spacing { earliest_turns_give_earliest, space_out, spaced_turns_are_clear }
 import ./spreading {

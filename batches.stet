@@ -39,6 +39,43 @@ fn too_recent_text<K: Shown + Owned>(keys: [RecentKey<K>]) -> Text {
   "Too recent: {names.join(", ")}"
 }
 
+// If there are any keys, they're those that the items alone are refused for.
+spec fn are_too_common<T, K: Key + Owned>(
+  keys: [KeyCount<K>],
+  items: [T],
+  key: pure fn(T) -> K,
+  distance: Int,
+) -> Bool {
+  opaque
+
+  keys.size == 0 or (is_true_tally(keys, items, key) and are_at_fault(keys, items, key, distance))
+}
+
+// These are all the keys that are too recent and no others, with true numbers, most recent first.
+spec fn are_too_recent<T, K: Key + Owned>(
+  keys: [RecentKey<K>],
+  played: [K?],
+  items: [T],
+  key: pure fn(T) -> K,
+  distance: Int,
+) -> Bool {
+  opaque
+
+  every each in keys {
+    is_too_recent(played, items, key, distance, each.key)
+      and each.count == with_key(items, key, each.key).size
+      and each.back == played.size - last_played(played, each.key)
+  }
+    and every later in 0..keys.size {
+      every earlier in 0..later { keys[earlier].back < keys[later].back }
+    }
+    and every item in items {
+      if is_too_recent(played, items, key, distance, key(item)) {
+        any each in keys { each.key == key(item) }
+      }
+    }
+}
+
 pub data Batch<T> {
   order: List<T>,
   // The items that had no place, in their input order.
@@ -52,13 +89,47 @@ pub fn arrange_after<T: Copy, K: Key + Copy + Owned>(
   key: pure fn(T) -> K,
   distance: Int,
 ) -> List<T> fails Refusal<K> uses nothing {
+  spec keys = keys_in(played, key)
+
   from items
+  claim if succeeds {
+    keeps_items(result, items, key)
+      and is_apart(result, key, distance)
+      and is_clear_of(keys, as_places(result), key, distance)
+  }
+
+  claim if succeeds {
+    is_earliest_after(keys, as_places(result), items, key, distance)
+  }
+
+  // Any order would need a blank.
+  claim if fails {
+    needs_length_after(keys, items, key, distance, items.size + 1)
+  }
+
+  claim fails == (widest_distance_after(played, items, key) is some(widest) and distance > widest)
+  claim if fails Refusal { widest, .. } { widest_distance_after(played, items, key) == widest }
+  claim if fails Refusal { too_common: common, too_recent: recent, distance: asked, .. } {
+    asked == distance
+      and common.size + recent.size > 0
+      and are_too_common(common, items, key, distance)
+      and are_too_recent(recent, keys, items, key, distance)
+  }
+
+  claim if fails Refusal { too_common: common, .. } {
+    (common.size > 0) == (widest_distance(items, key) is some(widest) and distance > widest)
+  }
+
+  claim never panics
+  claim terminates
 
   kinds = group(items, key)
   heard = keys_played(played, key)
   past = last_turns(heard, items, key, kinds)
-  check_kinds_after(past, items, key, kinds, distance)
-  without_blanks(place(past, heard, items, key, kinds, distance, items.size))
+  check_kinds_after(past, heard, items, key, kinds, distance)
+  places = place(past, heard, items, key, kinds, distance, items.size)
+  order = without_blanks(places)
+  order
 }
 
 // Like `check`, for items that follow `played`.
@@ -68,10 +139,32 @@ pub fn check_after<T, K: Key + Copy + Owned>(
   key: pure fn(T) -> K,
   distance: Int,
 ) fails Refusal<K> uses nothing {
+  spec keys = keys_in(played, key)
+
+  claim if fails {
+    needs_length_after(keys, items, key, distance, items.size + 1)
+  }
+
+  claim fails == (widest_distance_after(played, items, key) is some(widest) and distance > widest)
+  claim if fails Refusal { widest, .. } { widest_distance_after(played, items, key) == widest }
+  claim if fails Refusal { too_common: common, too_recent: recent, distance: asked, .. } {
+    asked == distance
+      and common.size + recent.size > 0
+      and are_too_common(common, items, key, distance)
+      and are_too_recent(recent, keys, items, key, distance)
+  }
+
+  claim if fails Refusal { too_common: common, .. } {
+    (common.size > 0) == (widest_distance(items, key) is some(widest) and distance > widest)
+  }
+
+  claim never panics
+  claim terminates
+
   kinds = group(items, key)
   heard = keys_played(played, key)
   past = last_turns(heard, items, key, kinds)
-  check_kinds_after(past, items, key, kinds, distance)
+  check_kinds_after(past, heard, items, key, kinds, distance)
 }
 
 // Like `widest_distance`, for items that follow `played`. It's none if no key repeats among the
@@ -81,8 +174,20 @@ pub fn widest_distance_after<T, K: Key + Copy>(
   items: [T],
   key: pure fn(T) -> K,
 ) -> Int? uses nothing {
+  spec keys = keys_in(played, key)
+
+  claim (result is none) == every item in items {
+    with_key(items, key, key(item)).size == 1 and last_played(keys, key(item)) < 0
+  }
+
+  claim never panics
+  claim terminates
+
   kinds = group(items, key)
-  widest_after(last_turns(keys_played(played, key), items, key, kinds), kinds, items.size)
+  heard = keys_played(played, key)
+  past = last_turns(heard, items, key, kinds)
+  proof nothing_limits(past, heard, items, key, kinds)
+  widest_after(past, kinds, items.size)
 }
 
 // Like `pad`, for items that follow `played`. It returns only the new places, which may start with
@@ -93,7 +198,27 @@ pub fn pad_after<T: Copy, K: Key + Copy>(
   key: pure fn(T) -> K,
   distance: Int,
 ) -> List<T?> fails TooLong uses nothing {
+  spec keys = keys_in(played, key)
+
   from items
+  claim if succeeds {
+    is_solution_after(keys, result, items, key, distance)
+      and is_earliest_after(keys, result, items, key, distance)
+  }
+
+  claim if succeeds {
+    needs_length_after(keys, items, key, distance, result.size)
+      and result.size == items.size + blanks_needed_after(played, items, key, distance)
+  } else {
+    needs_length_after(keys, items, key, distance, (1 << 48) + 1)
+  }
+
+  claim if fails TooLong { distance: asked } {
+    asked == distance and not (blanks_needed_after(played, items, key, distance) returns _)
+  }
+
+  claim never panics
+  claim terminates
 
   kinds = group(items, key)
   heard = keys_played(played, key)
@@ -109,6 +234,20 @@ pub fn blanks_needed_after<T, K: Key + Copy>(
   key: pure fn(T) -> K,
   distance: Int,
 ) -> Size fails TooLong uses nothing {
+  spec keys = keys_in(played, key)
+
+  claim if succeeds {
+    needs_length_after(keys, items, key, distance, items.size + result)
+      and items.size + result <= 1 << 48
+  }
+
+  claim if fails TooLong { distance: asked } {
+    asked == distance and needs_length_after(keys, items, key, distance, (1 << 48) + 1)
+  }
+
+  claim never panics
+  claim terminates
+
   kinds = group(items, key)
   heard = keys_played(played, key)
   past = last_turns(heard, items, key, kinds)
@@ -149,24 +288,87 @@ fn arrange_all<T: Copy, K: Key + Copy>(
 }
 
 fn keys_played<T, K: Key + Copy>(played: [any Place of T], key: pure fn(T) -> K) -> List<K?> {
+  claim result == keys_in(played, key)
+
   played.map(place => place.item().map(item => key(item)))
 }
 
 fn check_kinds_after<T, K: Key + Owned>(
   past: [Size?],
+  played: [K?],
   items: [T],
   key: pure fn(T) -> K,
   kinds: [Kind],
   distance: Int,
 ) fails Refusal<K> {
-  widest = widest_after(past, kinds, items.size) else return
+  proved require is_grouping(kinds, items, key), are_in_order(kinds)
+  proved require is_past(past, played, items, key, kinds)
+  claim fails == (widest_after(past, kinds, items.size) is some(widest) and distance > widest)
+  claim if fails Refusal { widest, .. } { widest_after(past, kinds, items.size) == widest }
+  claim if fails Refusal { too_common: common, too_recent: recent, distance: asked, .. } {
+    asked == distance
+      and common.size + recent.size > 0
+      and are_too_common(common, items, key, distance)
+      and are_too_recent(recent, played, items, key, distance)
+      and (common.size > 0)
+        == (peak_of(kinds).widest_in(items.size) is some(widest) and distance > widest)
+  }
+
+  claim if fails {
+    needs_length_after(played, items, key, distance, items.size + 1)
+  } else {
+    has_room_after(past, kinds, max(distance, 1), items.size)
+  }
+
+  claim never panics
+
+  limit = widest_after(past, kinds, items.size)
+  proof room_up_to_widest(limit, past, kinds, items.size, distance)
+  widest = limit else return
   if distance <= widest { return }
+  proof room_is_needed(past, played, items, key, kinds, distance, items.size + 1)
 
   var common = List<KeyCount<K>>()
   check_kinds(items, key, kinds, distance) catch e { common = e.keys }
-  recent = too_recent(past, kinds, items.size, distance).map(((number, back)) => {
+  proof some_turn_is_late(past, kinds, items.size, distance)
+  recent = recent_keys(past, played, items, key, kinds, distance)
+  fail Refusal { too_common: common, too_recent: recent, distance, widest }
+}
+
+fn recent_keys<T, K: Key + Owned>(
+  past: [Size?],
+  played: [K?],
+  items: [T],
+  key: pure fn(T) -> K,
+  kinds: [Kind],
+  distance: Int,
+) -> List<RecentKey<K>> {
+  proved require is_grouping(kinds, items, key), is_past(past, played, items, key, kinds)
+  claim are_too_recent(result, played, items, key, distance)
+  claim if any at in 0..past.size { is_late(past, kinds, items.size, distance, at) } {
+    result.size > 0
+  }
+
+  claim never panics
+
+  proof late_is_too_recent(past, played, items, key, kinds, distance)
+  late = too_recent(past, kinds, items.size, distance)
+  keys = late.map(((number, back)) => {
     RecentKey { key: key(items[kinds[number][0]]), count: kinds[number].size, back }
   })
 
-  fail Refusal { too_common: common, too_recent: recent, distance, widest }
+  prove every at, each in late {
+    keys[at].key == key_of(kinds[each.0], items, key)
+      and keys[at].count == with_key(items, key, keys[at].key).size
+      and keys[at].back == each.1
+      and keys[at].back == played.size - last_played(played, keys[at].key)
+  }
+
+  prove every kind in kinds {
+    if is_too_recent(played, items, key, distance, key_of(kind, items, key)) {
+      any at in 0..keys.size { keys[at].key == key_of(kind, items, key) }
+    }
+  }
+
+  keys
 }

@@ -7,9 +7,11 @@
 
 part proofs/past
 
-import ./counting { has_room, last_is_late, last_place, order_has_room, peak_of }
+import ./counting { has_room, last_is_late, last_place, order_has_room, peak_of, room_at_one }
 import ./kinds { Kind, are_in, is_grouping, key_of, total }
-import ./rules { is_clear_of, is_padded_apart, items_in, last_played, needs_length_after, with_key }
+import ./rules {
+  is_clear_of, is_padded_apart, is_too_recent, items_in, last_played, needs_length_after, with_key,
+}
 
 // Each kind that has played has one turn, in the place where its key last did.
 pub spec fn is_past<T, K: Key>(
@@ -55,6 +57,60 @@ pub spec fn has_room_after(past: [Size?], kinds: [Kind], distance: Int, length: 
   has_room(kinds, distance, length) and waits_fit(past, kinds, distance, length)
 }
 
+// The kind that last played here is still waiting, and its items don't fit after that.
+pub spec fn is_late(past: [Size?], kinds: [Kind], length: Int, distance: Int, at: Int) -> Bool {
+  0 <= at < past.size
+    and past.size - at < distance
+    and past[at] is some(number)
+    and number < kinds.size
+    and kinds[number].size * distance - (past.size - at) >= length
+}
+
+// These are the late turns from `start` on, as kinds with how far back they are, latest first.
+pub spec fn are_late_turns(
+  found: [(Size, Size)],
+  past: [Size?],
+  kinds: [Kind],
+  length: Int,
+  distance: Int,
+  start: Int,
+) -> Bool {
+  every each in found {
+    at = past.size - each.1
+    at >= start and is_late(past, kinds, length, distance, at) and past[at] == each.0
+  }
+    and every later in 0..found.size {
+      every earlier in 0..later { found[earlier].1 < found[later].1 }
+    }
+    and every at in start..past.size {
+      if is_late(past, kinds, length, distance, at) {
+        any each in found { each.1 == past.size - at }
+      }
+    }
+}
+
+// The counts, and each wait before `end`, allow the distance `widest`. One of them allows no more.
+pub spec fn is_least_limit(
+  widest: Int?,
+  past: [Size?],
+  kinds: [Kind],
+  length: Size,
+  end: Int,
+) -> Bool {
+  require 0 <= end <= past.size
+
+  alone = peak_of(kinds).widest_in(length)
+  limit = widest else return true
+  limit >= 1
+    and limit <= (alone else limit)
+    and (alone == limit or not waits_fit(past, kinds, limit + 1, length))
+    and every at in 0..end {
+      if past[at] is some(number) {
+        number < kinds.size and kinds[number].size * limit - (past.size - at) < length
+      }
+    }
+}
+
 // Returns the *past*, which has a turn for each played place. That's the kind that last played
 // there, or none if no kind did.
 pub fn last_turns<T, K: Key + Copy>(
@@ -98,8 +154,20 @@ pub fn last_turns<T, K: Key + Copy>(
 // Returns the widest distance at which these kinds fit in a list of this length, or none if they
 // fit at any.
 pub fn widest_after(past: [Size?], kinds: [Kind], length: Size) -> Int? {
+  spec alone = peak_of(kinds).widest_in(length)
+
+  proved require has_one_turn_each(past, kinds), are_in(kinds, length), total(kinds) == length
+  claim (result is none) == (alone is none and every turn in past { turn is none })
+  claim is_least_limit(result, past, kinds, length, past.size)
+  claim never panics
+
+  proof room_at_one(kinds)
   var widest = peak_of(kinds).widest_in(length)
   for at, turn in past {
+    invariant (widest is none)
+      == (alone is none and every earlier in 0..at { past[earlier] is none })
+    invariant is_least_limit(widest, past, kinds, length, at)
+
     number = turn else continue
     own = widest_for(kinds[number].size, past.size - at, length)
     widest = min(own, widest else own)
@@ -137,8 +205,14 @@ pub fn length_after(past: [Size?], kinds: [Kind], distance: Int) -> i128 {
 // Returns each kind that still has to wait, and can't fit in a list of this length after that, with
 // how far back it last played. The most recent come first.
 pub fn too_recent(past: [Size?], kinds: [Kind], length: Size, distance: Int) -> List<(Size, Size)> {
+  proved require has_one_turn_each(past, kinds), are_in(kinds, length)
+  claim are_late_turns(result, past, kinds, length, distance, 0)
+  claim never panics
+
   var found = List<(Size, Size)>()
   for at, turn in reverse past {
+    invariant are_late_turns(found, past, kinds, length, distance, at)
+
     number = turn else continue
     back = past.size - at
     if back < distance and distance > widest_for(kinds[number].size, back, length) {
@@ -150,4 +224,9 @@ pub fn too_recent(past: [Size?], kinds: [Kind], length: Size, distance: Int) -> 
 }
 
 // Returns the widest distance at which one kind's items fit after its wait.
-fn widest_for(count: Size, back: Size, length: Size) -> Int { (length + back - 1) / count }
+fn widest_for(count: Size, back: Size, length: Size) -> Int {
+  proved require count >= 1, back >= 1
+  claim count * result - back < length <= count * (result + 1) - back
+
+  (length + back - 1) / count
+}

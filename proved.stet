@@ -1,8 +1,11 @@
 // Rules about one call's result being passed to another.
 
-import ./apart { arrange, spread, widest_distance }
+import ./apart {
+  arrange, arrange_after, blanks_needed_after, check_after, pad_after, spread, widest_distance,
+  widest_distance_after,
+}
 import ./proofs/permutation { same_items }
-import ./rules { is_even, is_possible, keeps_items }
+import ./rules { is_apart, is_even, is_padded_apart, items_in, is_possible, keeps_items }
 
 // A spread can always be arranged at the widest distance. That either changes nothing, or makes it
 // uneven.
@@ -31,6 +34,52 @@ pub fn arrange_or_settle(items: [Int], key: pure fn(Int) -> Int, distance: Int) 
   claim if succeeds { is_permutation(result, items) }
 
   order = arrange(items, key, distance) catch e { arrange(items, key, e.widest) }
+  proof same_items(order, items, key)
+  order
+}
+
+// A schedule that meets the distance still does when a batch is arranged after it. So it does
+// however it's cut into batches.
+pub fn add_arranged(
+  played: [Int],
+  items: [Int],
+  key: pure fn(Int) -> Int,
+  distance: Int,
+) -> List<Int> {
+  claim if succeeds and is_apart(played, key, distance) { is_apart(played + result, key, distance) }
+  claim fails == not (check_after(played, items, key, distance) returns _)
+
+  arrange_after(played, items, key, distance)
+}
+
+// The same for a padded schedule.
+pub fn add_padded(
+  played: [Int?],
+  items: [Int],
+  key: pure fn(Int) -> Int,
+  distance: Int,
+) -> List<Int?> {
+  claim if succeeds and is_padded_apart(played, key, distance) {
+    is_padded_apart(played + result, key, distance)
+  }
+
+  pad_after(played, items, key, distance)
+}
+
+// After what has played too, settling for a refusal's widest distance always works.
+pub fn arrange_after_or_settle(
+  played: [Int?],
+  items: [Int],
+  key: pure fn(Int) -> Int,
+  distance: Int,
+) -> List<Int> {
+  claim succeeds
+  claim if succeeds { is_permutation(result, items) }
+
+  order = arrange_after(played, items, key, distance) catch e {
+    arrange_after(played, items, key, e.widest)
+  }
+
   proof same_items(order, items, key)
   order
 }

@@ -1,5 +1,7 @@
 // The words in which the package's claims are stated. They speak only of the caller's items and
-// keys, and call none of the package's code.
+// keys, and call none of the package's code, except to see whether a played place is a blank.
+
+import ./place { Place }
 
 pub spec fn with_key<T, K: Key>(items: [T], key: pure fn(T) -> K, wanted: K) -> [T] {
   items.filter(item => key(item) == wanted)
@@ -240,6 +242,10 @@ pub spec fn is_uneven_at<T, K: Key>(order: [T], key: pure fn(T) -> K, distance: 
 // The words below are about new items that follow what has played. `played` has the key of each
 // played place, oldest first, and none for a blank.
 
+pub spec fn keys_in<T, K: Key>(played: [any Place of T], key: pure fn(T) -> K) -> [K?] {
+  played.map(place => if place.item() is some(item) { some(key(item)) } else { none })
+}
+
 // Where in `played` this key last was, or -1.
 pub spec fn last_played<K: Key>(played: [K?], wanted: K) -> Int {
   claim -1 <= result < played.size
@@ -313,4 +319,23 @@ pub spec fn needs_length_after<T, K: Key>(
       places.size >= length
     }
   }
+}
+
+// The key still has to wait, and after that its last new item would be past the last new place.
+pub spec fn is_too_recent<T, K: Key>(
+  played: [K?],
+  items: [T],
+  key: pure fn(T) -> K,
+  distance: Int,
+  wanted: K,
+) -> Bool {
+  count = with_key(items, key, wanted).size
+  wait = wait_for(played, wanted, distance)
+  count > 0 and wait > 0 and wait + (count - 1) * distance >= items.size
+}
+
+// How many new places have to go by before one can have this key.
+pub spec fn wait_for<K: Key>(played: [K?], wanted: K, distance: Int) -> Int {
+  at = last_played(played, wanted)
+  if at < 0 { 0 } else { max(distance - (played.size - at), 0) }
 }

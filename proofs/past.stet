@@ -82,3 +82,78 @@ pub proof fn last_is_late_after<T, K: Key>(
     last_is_late(places[..places.size - 1], key, wanted, distance)
   }
 }
+
+// There's room at each distance up to the widest, and at none beyond it.
+pub proof fn room_up_to_widest(
+  widest: Int?,
+  past: [Size?],
+  kinds: [Kind],
+  length: Size,
+  distance: Int,
+) {
+  spec alone = peak_of(kinds).widest_in(length)
+
+  require has_one_turn_each(past, kinds), are_in(kinds, length), total(kinds) == length
+  require is_least_limit(widest, past, kinds, length, past.size)
+  require (widest is none) == (alone is none and every turn in past { turn is none })
+
+  claim has_room_after(past, kinds, max(distance, 1), length)
+    == (distance <= (widest else distance))
+
+  if widest is some(limit) {
+    if distance <= limit {
+      waits_fit_closer(past, kinds, limit, max(distance, 1), length)
+    } else {
+      waits_fit_closer(past, kinds, distance, limit + 1, length)
+    }
+  }
+}
+
+proof fn waits_fit_closer(past: [Size?], kinds: [Kind], wide: Int, close: Int, length: Int) {
+  require close <= wide
+  claim if waits_fit(past, kinds, wide, length) { waits_fit(past, kinds, close, length) }
+}
+
+// A kind that has waited long enough can only fail to fit by having too many items.
+pub proof fn some_turn_is_late(past: [Size?], kinds: [Kind], length: Int, distance: Int) {
+  require has_one_turn_each(past, kinds), every kind in kinds { kind.size > 0 }, distance >= 1
+  claim if has_room(kinds, distance, length) and not waits_fit(past, kinds, distance, length) {
+    any at in 0..past.size { is_late(past, kinds, length, distance, at) }
+  }
+
+  if has_room(kinds, distance, length) {
+    prove every kind in kinds { (kind.size - 1) * distance < length }
+  }
+}
+
+// A key is too recent just if its last turn is late.
+pub proof fn late_is_too_recent<T, K: Key>(
+  past: [Size?],
+  played: [K?],
+  items: [T],
+  key: pure fn(T) -> K,
+  kinds: [Kind],
+  distance: Int,
+) {
+  require is_grouping(kinds, items, key), is_past(past, played, items, key, kinds)
+  claim every kind in kinds {
+    wanted = key_of(kind, items, key)
+    is_too_recent(played, items, key, distance, wanted)
+      == is_late(past, kinds, items.size, distance, last_played(played, wanted))
+  }
+}
+
+// No distance is too wide just if each key has one new item, and none has played.
+pub proof fn nothing_limits<T, K: Key>(
+  past: [Size?],
+  played: [K?],
+  items: [T],
+  key: pure fn(T) -> K,
+  kinds: [Kind],
+) {
+  require is_grouping(kinds, items, key), is_past(past, played, items, key, kinds)
+  claim (every turn in past { turn is none })
+    == every item in items { last_played(played, key(item)) < 0 }
+  claim (every kind in kinds { kind.size == 1 })
+    == every item in items { with_key(items, key, key(item)).size == 1 }
+}
