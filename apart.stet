@@ -10,7 +10,9 @@ part batches
 import ./counting {
   crowded_has_no_room, has_room, is_crowded, peak_of, possible_has_room, room_at_one, too_common,
 }
-import ./holding { choose_items, split_items }
+import ./holding {
+  all_fit, best_choice_keeps_rules, fitting_items_have_room, choose_items, split_items,
+}
 import ./kinds {
   Kind, are_in_order, deal, dealing_keeps_items, group, is_grouping, key_of, without_blanks,
 }
@@ -22,9 +24,9 @@ import ./place { Place }
 import ./proofs/unchanged { good_order_stays }
 import ./rules {
   appears_first, as_places, has_room_for, has_shortest_runs, has_ties_in_order, indexes_of,
-  is_apart, is_clear_of, is_solution_after, is_too_recent, keys_in, last_played, is_earliest,
-  is_earliest_after, needs_length_after, is_even, is_padded_apart, is_possible, is_uneven_at,
-  items_in, keeps_items, needs_length, with_key,
+  is_apart, is_clear_of, is_earliest_partial, is_most_placed, left_over, is_solution_after,
+  is_too_recent, keys_in, last_played, is_earliest, is_earliest_after, needs_length_after, is_even,
+  is_padded_apart, is_possible, is_uneven_at, items_in, keeps_items, needs_length, with_key,
 }
 import ./spacing { earliest_turns_give_earliest, space_out, spaced_turns_are_clear }
 import ./spreading {

@@ -264,13 +264,26 @@ pub fn hold_back<T: Copy, K: Key + Copy>(
   key: pure fn(T) -> K,
   distance: Int,
 ) -> Batch<T> uses nothing {
+  spec keys = keys_in(played, key)
+
   from items
+  claim keeps_items(result.order + result.held, items, key)
+  claim identical(result.held, left_over(items, key, result.order))
+  claim is_apart(result.order, key, distance)
+  claim is_clear_of(keys, as_places(result.order), key, distance)
+  claim is_most_placed(keys, result.order.size, items, key, distance)
+  claim is_earliest_partial(keys, result.order, items, key, distance)
+  claim never panics
+  claim terminates
 
   heard = keys_played(played, key)
   kinds = group(items, key)
   past = last_turns(heard, items, key, kinds)
-  (placed, held) = split_items(items, choose_items(past, kinds, max(distance, 1), items.size))
-  Batch { order: arrange_all(heard, placed, key, distance), held }
+  chosen = choose_items(past, heard, items, key, kinds, max(distance, 1))
+  (placed, held) = split_items(items, chosen)
+  order = arrange_all(heard, placed, key, distance)
+  proof best_choice_keeps_rules(order, chosen, heard, items, key, distance)
+  Batch { order, held }
 }
 
 // Arranges items that are known to fit.
@@ -281,10 +294,18 @@ fn arrange_all<T: Copy, K: Key + Copy>(
   distance: Int,
 ) -> List<T> {
   from items
+  proved require all_fit(played, items, key, max(distance, 1))
+  claim result.size == items.size and keeps_items(result, items, key)
+  claim is_apart(result, key, distance) and is_clear_of(played, as_places(result), key, distance)
+  claim is_earliest_after(played, as_places(result), items, key, distance)
+  claim never panics
 
   kinds = group(items, key)
   past = last_turns(played, items, key, kinds)
-  without_blanks(place(past, played, items, key, kinds, distance, items.size))
+  proof fitting_items_have_room(past, played, items, key, kinds, max(distance, 1))
+  places = place(past, played, items, key, kinds, distance, items.size)
+  order = without_blanks(places)
+  order
 }
 
 fn keys_played<T, K: Key + Copy>(played: [any Place of T], key: pure fn(T) -> K) -> List<K?> {

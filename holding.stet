@@ -4,38 +4,103 @@
 // order, each kind has all that there's room for, or else one more place could be filled. So every
 // longest order has the same items, and they only have to be arranged.
 
-import ./kinds { Kind }
+part proofs/choosing, proofs/holding
+
+import ./counting { common_kinds_add_up, has_room, last_is_late, last_place, peak_of }
+import ./kinds { Kind, are_in, is_grouping, key_of, kind_is_found, kind_with, total }
+import ./past { has_one_turn_each, has_room_after, is_past, last_is_late_after, waits_fit }
+import ./proofs/unchanged { indexes_are_ranked }
+import ./rules {
+  as_places, has_first_items, indexes_of, is_apart, is_clear_of, is_earliest_after,
+  is_earliest_partial, is_most_placed, is_padded_apart, is_partial_order, is_solution_after,
+  items_in, keeps_items, last_played, left_over, rank_of, source_of, wait_for, with_key,
+}
 
 // A kind has `count` items, and the first can't go before position `wait`.
 data Supply { count: Size, wait: Int }
 
 // Says of each item whether a longest order has it.
-pub fn choose_items(past: [Size?], kinds: [Kind], distance: Int, item_count: Size) -> List<Bool> {
+pub fn choose_items<T, K: Key>(
+  past: [Size?],
+  played: [K?],
+  items: [T],
+  key: pure fn(T) -> K,
+  kinds: [Kind],
+  distance: Int,
+) -> List<Bool> {
   require distance >= 1
+  proved require is_grouping(kinds, items, key), is_past(past, played, items, key, kinds)
+  claim result.size == items.size and is_best_choice(result, played, items, key, distance)
+  claim never panics
 
   supplies = supplies_of(past, kinds, distance)
-  length = longest_length(supplies, distance, item_count)
-  var chosen = List.filled(item_count, false)
-  for number, kind in kinds {
-    for index in kind[..supplies[number].fitting(distance, length)] { chosen[index] = true }
-  }
-
+  length = longest_length(supplies, distance, items.size)
+  counts = supplies.map(supply => supply.fitting(distance, length))
+  proof kinds_are_ranked(items, key, kinds)
+  chosen = first_of_each(kinds, counts, items.size)
+  proof supplies_are_true(supplies, past, played, items, key, kinds, distance)
+  proof choice_is_best(chosen, supplies, played, items, key, kinds, distance, length)
   chosen
 }
 
 // Returns the items that are chosen and those that aren't, each in their order.
 pub fn split_items<T: Copy>(items: [T], chosen: [Bool]) -> (List<T>, List<T>) {
+  from items
+  proved require chosen.size == items.size
+  claim identical(result.0, marked(items, chosen, true))
+  claim identical(result.1, marked(items, chosen, false))
+  claim never panics
+
   var placed = List<T>(), held = List<T>()
   for index, item in items {
+    invariant identical(placed, marked(items[..index], chosen, true))
+    invariant identical(held, marked(items[..index], chosen, false))
+
     if chosen[index] { placed.push(item) } else { held.push(item) }
   }
 
   (placed, held)
 }
 
+// Marks the first few items of each kind.
+fn first_of_each(kinds: [Kind], counts: [Size], item_count: Size) -> List<Bool> {
+  proved require counts.size == kinds.size, are_in(kinds, item_count), are_disjoint(kinds)
+  claim result.size == item_count and every number, kind in kinds {
+    every rank, index in kind { result[index] == (rank < counts[number]) }
+  }
+
+  claim never panics
+
+  var chosen = List.filled(item_count, false)
+  for number, kind in kinds {
+    invariant chosen.size == item_count and every other in 0..number {
+      every rank, index in kinds[other] { chosen[index] == (rank < counts[other]) }
+    }
+
+    for at, own in kind {
+      invariant chosen.size == item_count and every other in 0..number {
+        every rank, index in kinds[other] { chosen[index] == (rank < counts[other]) }
+      }
+
+      invariant every rank in 0..at { chosen[kind[rank]] == (rank < counts[number]) }
+
+      chosen[own] = at < counts[number]
+    }
+  }
+
+  chosen
+}
+
 fn supplies_of(past: [Size?], kinds: [Kind], distance: Int) -> List<Supply> {
+  proved require has_one_turn_each(past, kinds), distance >= 1
+  claim follow_past(result, past, kinds, distance, past.size)
+  claim result.sum(supply => supply.count) == total(kinds)
+  claim never panics
+
   var supplies = kinds.map(kind => Supply { count: kind.size, wait: 0 })
   for at, turn in past {
+    invariant follow_past(supplies, past, kinds, distance, at)
+
     if turn is some(number) { supplies[number].wait = max(distance - (past.size - at), 0) }
   }
 
@@ -44,8 +109,20 @@ fn supplies_of(past: [Size?], kinds: [Kind], distance: Int) -> List<Supply> {
 
 // Every opening part of an order is an order too, so this can be a binary search.
 fn longest_length(supplies: [Supply], distance: Int, item_count: Size) -> Size {
+  proved require distance >= 1, supplies.sum(supply => supply.count) == item_count <= 1 << 48
+  proved require every supply in supplies { 0 <= supply.wait < distance }
+  claim is_fillable(supplies, distance, result) and not is_fillable(supplies, distance, result + 1)
+  claim never panics
+  claim terminates
+
+  proof fitting_is_bounded(supplies, distance, 0)
+  proof fitting_is_bounded(supplies, distance, item_count + 1)
   var longest: Size = 0, too_long: Size = item_count + 1
   while longest + 1 < too_long {
+    invariant longest < too_long <= item_count + 1
+    invariant is_fillable(supplies, distance, longest)
+    invariant not is_fillable(supplies, distance, too_long)
+
     middle = (longest + too_long) / 2
     if can_fill(supplies, distance, middle) { longest = middle } else { too_long = middle }
   }
@@ -57,17 +134,29 @@ fn longest_length(supplies: [Supply], distance: Int, item_count: Size) -> Size {
 // and for the whole rounds alone, since an item that only fits after those can't fill a gap in
 // them.
 fn can_fill(supplies: [Supply], distance: Int, length: Size) -> Bool {
+  proved require distance >= 1, supplies.sum(supply => supply.count) <= 1 << 48
+  claim result == is_fillable(supplies, distance, length)
+  claim never panics
+
   in_whole_rounds = length - length % distance
   all_fitting(supplies, distance, length) >= length
     and all_fitting(supplies, distance, in_whole_rounds) >= in_whole_rounds
 }
 
 fn all_fitting(supplies: [Supply], distance: Int, length: Size) -> Int {
+  proved require distance >= 1, supplies.sum(supply => supply.count) <= 1 << 48
+  claim result == total_fitting(supplies, distance, length)
+  claim never panics
+
+  proof fitting_is_bounded(supplies, distance, length)
   supplies.sum(supply => supply.fitting(distance, length))
 }
 
 // How many of a kind's items a list of this length has room for. One fits in each whole round, and
 // one in the rest if that reaches past the wait.
 fn Supply.fitting(self, distance: Int, length: Size) -> Size {
+  require distance >= 1
+  claim result == min(@count, room_for(@wait, distance, length))
+
   min(@count, length / distance + Int(@wait < length % distance))
 }

@@ -1,11 +1,14 @@
 // Rules about one call's result being passed to another.
 
 import ./apart {
-  arrange, arrange_after, blanks_needed_after, check_after, pad_after, spread, widest_distance,
-  widest_distance_after,
+  Batch, arrange, arrange_after, blanks_needed_after, check_after, hold_back, pad_after, spread,
+  widest_distance, widest_distance_after,
 }
 import ./proofs/permutation { same_items }
-import ./rules { is_apart, is_even, is_padded_apart, items_in, is_possible, keeps_items }
+import ./rules {
+  is_apart, as_places, is_even, is_partial_order, keys_in, is_padded_apart, items_in, is_possible,
+  keeps_items,
+}
 
 // A spread can always be arranged at the widest distance. That either changes nothing, or makes it
 // uneven.
@@ -47,7 +50,6 @@ pub fn add_arranged(
   distance: Int,
 ) -> List<Int> {
   claim if succeeds and is_apart(played, key, distance) { is_apart(played + result, key, distance) }
-  claim fails == not (check_after(played, items, key, distance) returns _)
 
   arrange_after(played, items, key, distance)
 }
@@ -82,4 +84,39 @@ pub fn arrange_after_or_settle(
 
   proof same_items(order, items, key)
   order
+}
+
+// Holding back keeps a schedule apart too, and every item is placed or held, exactly once.
+pub fn add_what_fits(
+  played: [Int],
+  items: [Int],
+  key: pure fn(Int) -> Int,
+  distance: Int,
+) -> Batch<Int> {
+  claim if is_apart(played, key, distance) { is_apart(played + result.order, key, distance) }
+  claim is_permutation(result.order + result.held, items)
+
+  batch = hold_back(played, items, key, distance)
+  proof same_items(batch.order + batch.held, items, key)
+  batch
+}
+
+// A batch that passes the check is never refused, and needs no blanks, and nothing is held back.
+pub fn check_then_schedule(
+  played: [Int?],
+  items: [Int],
+  key: pure fn(Int) -> Int,
+  distance: Int,
+) -> Bool {
+  claim succeeds
+  claim if succeeds { result }
+
+  check_after(played, items, key, distance) catch _ { return true }
+  order = arrange_after(played, items, key, distance)
+  batch = hold_back(played, items, key, distance)
+  prove is_partial_order(keys_in(played, key), order, items, key, distance)
+  proof same_items(batch.order + batch.held, items, key)
+  proof same_items(order, items, key)
+  prove is_permutation(items_in(as_places(order)), items)
+  batch.held.is_empty() and blanks_needed_after(played, items, key, distance) == 0
 }

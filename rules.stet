@@ -339,3 +339,80 @@ pub spec fn wait_for<K: Key>(played: [K?], wanted: K, distance: Int) -> Int {
   at = last_played(played, wanted)
   if at < 0 { 0 } else { max(distance - (played.size - at), 0) }
 }
+
+// How many earlier items have the same key as this one.
+pub spec fn rank_of<T, K: Key>(items: [T], key: pure fn(T) -> K, index: Int) -> Int {
+  require 0 <= index < items.size
+
+  with_key(items[..index], key, key(items[index])).size
+}
+
+// The items that are left, in their order, when each key loses as many as `order` has from its
+// start.
+pub spec fn left_over<T, K: Key>(items: [T], key: pure fn(T) -> K, order: [T]) -> [T] {
+  last = items.last() else return []
+  before = left_over(items[..items.size - 1], key, order)
+  is_left = rank_of(items, key, items.size - 1) >= with_key(order, key, key(last)).size
+  if is_left { before + [last] } else { before }
+}
+
+// `order` meets the distance with no blanks, and has no more of any key than `items` has.
+pub spec fn is_partial_order<T, K: Key>(
+  played: [K?],
+  order: [T],
+  items: [T],
+  key: pure fn(T) -> K,
+  distance: Int,
+) -> Bool {
+  is_apart(order, key, distance)
+    and is_clear_of(played, as_places(order), key, distance)
+    and every wanted: K {
+      with_key(order, key, wanted).size <= with_key(items, key, wanted).size
+    }
+}
+
+// No order of any of the items is longer, whichever of each key it has.
+pub spec fn is_most_placed<T, K: Key>(
+  played: [K?],
+  count: Int,
+  items: [T],
+  key: pure fn(T) -> K,
+  distance: Int,
+) -> Bool {
+  opaque
+
+  every other: List<T> {
+    if is_partial_order(played, other, items, key, distance) { other.size <= count }
+  }
+}
+
+// Of each key, `order` has the earliest items, in order.
+pub spec fn has_first_items<T, K: Key>(order: [T], items: [T], key: pure fn(T) -> K) -> Bool {
+  every wanted: K {
+    own = with_key(order, key, wanted)
+    own.size <= with_key(items, key, wanted).size
+      and identical(own, with_key(items, key, wanted)[..own.size])
+  }
+}
+
+// No order that's as long starts in the same way, and then has an earlier item.
+pub spec fn is_earliest_partial<T, K: Key>(
+  played: [K?],
+  order: [T],
+  items: [T],
+  key: pure fn(T) -> K,
+  distance: Int,
+) -> Bool {
+  opaque
+
+  every other: List<T> {
+    every at in 0..order.size {
+      if other.size == order.size
+          and is_partial_order(played, other, items, key, distance)
+          and has_first_items(other, items, key)
+          and identical(other[..at], order[..at]) {
+        source_of(as_places(order), at, items, key) <= source_of(as_places(other), at, items, key)
+      }
+    }
+  }
+}

@@ -118,7 +118,7 @@ proof fn rarer_kinds_fit(kinds: [Kind], count: Int, distance: Int, length: Int) 
   }
 }
 
-proof fn common_kinds_add_up(kinds: [Kind], count: Int) {
+pub proof fn common_kinds_add_up(kinds: [Kind], count: Int) {
   claim count * count_as_common(kinds, count) <= total(kinds)
 
   if kinds.size > 0 { common_kinds_add_up(kinds[..kinds.size - 1], count) }

@@ -1,0 +1,408 @@
+part of holding
+
+// The proof that the counts which the search finds are those of every longest order, and fit.
+
+spec fn room_for(wait: Int, distance: Int, length: Int) -> Int {
+  require distance >= 1
+
+  length / distance + Int(wait < length % distance)
+}
+
+spec fn total_fitting(supplies: [Supply], distance: Int, length: Int) -> Int {
+  require distance >= 1
+
+  supplies.sum(supply => min(supply.count, room_for(supply.wait, distance, length)))
+}
+
+spec fn is_fillable(supplies: [Supply], distance: Int, length: Int) -> Bool {
+  require distance >= 1
+
+  in_whole_rounds = length - length % distance
+  total_fitting(supplies, distance, length) >= length
+    and total_fitting(supplies, distance, in_whole_rounds) >= in_whole_rounds
+}
+
+// Each kind has its count, and a wait only if it has a turn before `end`.
+spec fn follow_past(
+  supplies: [Supply],
+  past: [Size?],
+  kinds: [Kind],
+  distance: Int,
+  end: Int,
+) -> Bool {
+  require 0 <= end <= past.size
+
+  supplies.size == kinds.size
+    and every number, supply in supplies {
+      supply.count == kinds[number].size
+        and 0 <= supply.wait < distance
+        and (supply.wait == 0 or any at in 0..end { past[at] is some(taken) and taken == number })
+    }
+    and every at in 0..end {
+      if past[at] is some(number) {
+        number < supplies.size and supplies[number].wait == max(distance - (past.size - at), 0)
+      }
+    }
+}
+
+spec fn are_supplies<T, K: Key>(
+  supplies: [Supply],
+  played: [K?],
+  items: [T],
+  key: pure fn(T) -> K,
+  kinds: [Kind],
+  distance: Int,
+) -> Bool {
+  require are_in(kinds, items.size)
+
+  supplies.size == kinds.size and every number, kind in kinds {
+    supplies[number].count == with_key(items, key, key_of(kind, items, key)).size
+      and supplies[number].wait == wait_for(played, key_of(kind, items, key), distance)
+  }
+}
+
+proof fn supplies_are_true<T, K: Key>(
+  supplies: [Supply],
+  past: [Size?],
+  played: [K?],
+  items: [T],
+  key: pure fn(T) -> K,
+  kinds: [Kind],
+  distance: Int,
+) {
+  require is_grouping(kinds, items, key), is_past(past, played, items, key, kinds)
+  require follow_past(supplies, past, kinds, distance, past.size)
+  claim are_supplies(supplies, played, items, key, kinds, distance)
+}
+
+proof fn fitting_is_bounded(supplies: [Supply], distance: Int, length: Int) {
+  require distance >= 1, length >= 0
+  claim 0 <= total_fitting(supplies, distance, length) <= supplies.sum(supply => supply.count)
+}
+
+proof fn room_grows(wait: Int, distance: Int, length: Int) {
+  require distance >= 1, length >= 0
+  claim 0 <= room_for(wait, distance, length) <= room_for(wait, distance, length + 1)
+
+  next_length(distance, length)
+}
+
+proof fn next_length(distance: Int, length: Int) {
+  require distance >= 1, length >= 0
+  claim if length % distance == distance - 1 {
+    (length + 1) / distance == length / distance + 1 and (length + 1) % distance == 0
+  } else {
+    (length + 1) / distance == length / distance
+      and (length + 1) % distance == length % distance + 1
+  }
+}
+
+// At the longest length, all that fits is needed, and no more would fit in one more place.
+proof fn longest_is_full(supplies: [Supply], distance: Int, length: Int) {
+  require distance >= 1, length >= 0
+  require is_fillable(supplies, distance, length), not is_fillable(supplies, distance, length + 1)
+  claim total_fitting(supplies, distance, length) == length
+  claim total_fitting(supplies, distance, length + 1) == length
+
+  next_length(distance, length)
+  prove every supply in supplies {
+    room_for(supply.wait, distance, length) <= room_for(supply.wait, distance, length + 1)
+  } by {
+    room_grows(supply.wait, distance, length)
+  }
+
+  prove total_fitting(supplies, distance, length) <= total_fitting(supplies, distance, length + 1)
+}
+
+// How many items come after the first `count` of their keys.
+spec fn count_beyond<T, K: Key>(items: [T], key: pure fn(T) -> K, count: Int) -> Int {
+  if items.size == 0 { return 0 }
+  count_beyond(items[..items.size - 1], key, count)
+    + Int(rank_of(items, key, items.size - 1) >= count)
+}
+
+// `counts` says how many items `order` has of each kind, and it has no others.
+spec fn are_counts<T, K: Key>(
+  counts: [Int],
+  order: [T],
+  items: [T],
+  key: pure fn(T) -> K,
+  kinds: [Kind],
+) -> Bool {
+  require are_in(kinds, items.size)
+
+  counts.size == kinds.size
+    and every number, kind in kinds {
+      counts[number] == with_key(order, key, key_of(kind, items, key)).size
+    }
+    and every item in order { with_key(items, key, key(item)).size > 0 }
+}
+
+proof fn counts_add_up<T, K: Key>(
+  counts: [Int],
+  order: [T],
+  items: [T],
+  key: pure fn(T) -> K,
+  kinds: [Kind],
+  first: Int,
+) {
+  require is_grouping(kinds, items, key), are_counts(counts, order, items, key, kinds), first >= 0
+  decreases order.size
+  claim counts.sum() == order.size
+  claim counts.sum(count => max(count - first, 0)) == count_beyond(order, key, first)
+
+  if order.last() is some(last) {
+    kind_is_found(kinds, items, key, key(last))
+    number = kind_with(kinds, items, key, key(last))
+    fewer = counts.with_item_at(number, counts[number] - 1)
+    counts_add_up(fewer, order[..order.size - 1], items, key, kinds, first)
+  }
+}
+
+proof fn has_own_key<T, K: Key>(order: [T], key: pure fn(T) -> K) {
+  claim every item in order { with_key(order, key, key(item)).size > 0 }
+}
+
+// No order has more of a key than there's room for.
+proof fn key_is_in_room<T, K: Key>(
+  played: [K?],
+  order: [T],
+  key: pure fn(T) -> K,
+  wanted: K,
+  distance: Int,
+) {
+  spec count = with_key(order, key, wanted).size
+  spec wait = wait_for(played, wanted, distance)
+
+  require distance >= 1, is_apart(order, key, distance)
+  require is_clear_of(played, as_places(order), key, distance)
+
+  claim count <= room_for(wait, distance, order.size)
+
+  if count > 0 {
+    last_is_late(as_places(order), key, wanted, distance)
+    last_is_late_after(played, as_places(order), key, wanted, distance)
+    room_is_exact(count, wait, distance, order.size)
+  }
+}
+
+proof fn room_is_exact(count: Int, wait: Int, distance: Int, length: Int) {
+  require 0 <= wait < distance, length >= 0, count >= 1
+  claim (count <= room_for(wait, distance, length)) == (wait + (count - 1) * distance < length)
+}
+
+// How many of a key's items a list of this length has room for.
+spec fn quota<T, K: Key>(
+  played: [K?],
+  items: [T],
+  key: pure fn(T) -> K,
+  distance: Int,
+  length: Int,
+  wanted: K,
+) -> Int {
+  require distance >= 1
+
+  room = room_for(wait_for(played, wanted, distance), distance, length)
+  min(with_key(items, key, wanted).size, room)
+}
+
+spec fn has_quotas<T, K: Key>(
+  order: [T],
+  played: [K?],
+  items: [T],
+  key: pure fn(T) -> K,
+  distance: Int,
+  length: Int,
+) -> Bool {
+  require distance >= 1
+
+  every wanted: K {
+    with_key(order, key, wanted).size == quota(played, items, key, distance, length, wanted)
+  }
+}
+
+spec fn counts_in<T, K: Key>(order: [T], items: [T], key: pure fn(T) -> K, kinds: [Kind]) -> [Int] {
+  require are_in(kinds, items.size)
+  claim result.size == kinds.size
+  claim every number, kind in kinds {
+    result[number] == with_key(order, key, key_of(kind, items, key)).size
+  }
+
+  last = kinds.last() else return []
+  counts_in(order, items, key, kinds[..kinds.size - 1])
+    + [with_key(order, key, key_of(last, items, key)).size]
+}
+
+// An order is no longer than what fits, and if it's as long, it has all that fits.
+proof fn order_is_what_fits<T, K: Key>(
+  order: [T],
+  supplies: [Supply],
+  played: [K?],
+  items: [T],
+  key: pure fn(T) -> K,
+  kinds: [Kind],
+  distance: Int,
+) {
+  require distance >= 1, is_grouping(kinds, items, key)
+  require are_supplies(supplies, played, items, key, kinds, distance)
+  require is_partial_order(played, order, items, key, distance)
+  claim order.size <= total_fitting(supplies, distance, order.size)
+  claim if order.size == total_fitting(supplies, distance, order.size) {
+    has_quotas(order, played, items, key, distance, order.size)
+  }
+
+  counts = counts_in(order, items, key, kinds)
+  limits = supplies.map(supply => min(supply.count, room_for(supply.wait, distance, order.size)))
+  has_own_key(order, key)
+  counts_add_up(counts, order, items, key, kinds, 0)
+  prove every number, kind in kinds { counts[number] <= limits[number] } by {
+    key_is_in_room(played, order, key, key_of(kind, items, key), distance)
+  }
+
+  sums_are_ordered(counts, limits)
+  prove limits.sum() == total_fitting(supplies, distance, order.size)
+  if order.size == total_fitting(supplies, distance, order.size) {
+    prove every wanted: K {
+      with_key(order, key, wanted).size == quota(played, items, key, distance, order.size, wanted)
+    } by {
+      if with_key(items, key, wanted).size > 0 { kind_is_found(kinds, items, key, wanted) }
+    }
+  }
+}
+
+proof fn sums_are_ordered(low: [Int], high: [Int]) {
+  require low.size == high.size, every at, each in low { each <= high[at] }
+  claim low.sum() <= high.sum()
+  claim if low.sum() == high.sum() {
+    every at, each in low { each == high[at] }
+  }
+
+  if low.size > 0 { sums_are_ordered(low[..low.size - 1], high[..high.size - 1]) }
+}
+
+proof fn opening_is_order<T, K: Key>(
+  played: [K?],
+  order: [T],
+  items: [T],
+  key: pure fn(T) -> K,
+  distance: Int,
+  end: Int,
+) {
+  require is_partial_order(played, order, items, key, distance), 0 <= end <= order.size
+  claim is_partial_order(played, order[..end], items, key, distance)
+
+  prove every wanted: K {
+    with_key(order[..end], key, wanted).size <= with_key(order, key, wanted).size
+  }
+}
+
+// Each key fits after its wait, and the places after the whole rounds suffice for what has to go
+// there.
+pub spec fn all_fit<T, K: Key>(
+  played: [K?],
+  items: [T],
+  key: pure fn(T) -> K,
+  distance: Int,
+) -> Bool {
+  opaque
+
+  require distance >= 1
+
+  count_beyond(items, key, items.size / distance) <= items.size % distance and every wanted: K {
+    with_key(items, key, wanted).size
+      <= room_for(wait_for(played, wanted, distance), distance, items.size)
+  }
+}
+
+proof fn quotas_fit<T, K: Key>(
+  placed: [T],
+  supplies: [Supply],
+  played: [K?],
+  items: [T],
+  key: pure fn(T) -> K,
+  kinds: [Kind],
+  distance: Int,
+  length: Int,
+) {
+  require distance >= 1, length >= 0, is_grouping(kinds, items, key)
+  require are_supplies(supplies, played, items, key, kinds, distance)
+  require is_fillable(supplies, distance, length),
+    total_fitting(supplies, distance, length) == length
+  require has_quotas(placed, played, items, key, distance, length)
+  claim placed.size == length and all_fit(played, placed, key, distance)
+
+  counts = supplies.map(supply => min(supply.count, room_for(supply.wait, distance, length)))
+  has_own_key(placed, key)
+  counts_add_up(counts, placed, items, key, kinds, length / distance)
+  beyond_whole_rounds(supplies, distance, length)
+}
+
+proof fn beyond_whole_rounds(supplies: [Supply], distance: Int, length: Int) {
+  spec counts = supplies.map(supply => min(supply.count, room_for(supply.wait, distance, length)))
+  spec rounds = length / distance
+
+  require distance >= 1, length >= 0, every supply in supplies { supply.wait >= 0 }
+
+  claim counts.sum() == total_fitting(supplies, distance, length)
+  claim counts.sum(count => max(count - rounds, 0))
+    == counts.sum() - total_fitting(supplies, distance, length - length % distance)
+
+  prove (length - length % distance) / distance == rounds
+  prove (length - length % distance) % distance == 0
+  if supplies.size > 0 {
+    beyond_whole_rounds(supplies[..supplies.size - 1], distance, length)
+  }
+}
+
+pub proof fn fitting_items_have_room<T, K: Key>(
+  past: [Size?],
+  played: [K?],
+  items: [T],
+  key: pure fn(T) -> K,
+  kinds: [Kind],
+  distance: Int,
+) {
+  require distance >= 1, is_grouping(kinds, items, key), is_past(past, played, items, key, kinds)
+  require all_fit(played, items, key, distance)
+  claim has_room_after(past, kinds, distance, items.size)
+
+  prove every kind in kinds {
+    wait = wait_for(played, key_of(kind, items, key), distance)
+    kind.size <= items.size / distance + 1 and wait + (kind.size - 1) * distance < items.size
+  } by {
+    room_is_exact(
+      kind.size,
+      wait_for(played, key_of(kind, items, key), distance),
+      distance,
+      items.size,
+    )
+  }
+
+  prove waits_fit(past, kinds, distance, items.size)
+
+  has_own_key(items, key)
+  counts_add_up(kinds.map(kind => Int(kind.size)), items, items, key, kinds, items.size / distance)
+  short_last_round_has_room(kinds, distance, items.size)
+}
+
+proof fn short_last_round_has_room(kinds: [Kind], distance: Int, length: Int) {
+  require distance >= 1, length >= 0, total(kinds) == length
+
+  spec rounds = length / distance
+
+  require every kind in kinds { kind.size <= rounds + 1 }
+  require kinds.map(kind => Int(kind.size)).sum(count => max(count - rounds, 0))
+    <= length % distance
+
+  claim has_room(kinds, distance, length)
+
+  peak = peak_of(kinds)
+  if peak.count > rounds {
+    prove peak.count == rounds + 1
+    prove peak.kinds <= kinds.sum(kind => max(kind.size - rounds, 0))
+  } else if peak.count > 0 {
+    common_kinds_add_up(kinds, peak.count)
+    prove peak.count * peak.kinds <= length and peak.count * distance <= length
+    prove (peak.count - 1) * distance + peak.kinds <= length by { cases peak.kinds <= distance }
+  }
+}
