@@ -62,6 +62,47 @@ key.
 - An order of n places with k keys takes O(n log k) time. A million items take up to about two
   seconds, and the most when they have many keys in no order.
 
+## Scheduling in batches
+To keep the distance across a join, pass in what has played. This loop schedules a station an hour
+at a time, and puts the songs that didn't fit at the front of the next hour:
+
+```stet
+var played = List<Song>(), held = List<Song>()
+for songs in hours {
+  batch = apart.hold_back(played, held + songs, each => each.band, 3)
+  Console.print(batch.order.map(each => each.title).join(", "))
+  played += batch.order
+  held = batch.held
+}
+```
+
+demo/station.stet has the whole program. In these examples, the distance is 3.
+
+| Call | What it returns | Example |
+|-|-|-|
+| `hold_back(played, items, key, distance)` | A `Batch`, with the longest `order` that has no blanks, and the items `held` back | After `ba`, `abbac` places `cba` and holds `ba` |
+| `arrange_after(played, items, key, distance)` | An order, or it fails with `Refusal` | After `cab`, `abcd` is `cabd` |
+| `check_after(played, items, key, distance)` | Nothing. It fails just as `arrange_after` would | After `ab`, `ab` fails |
+| `widest_distance_after(played, items, key)` | The widest distance that works, or none if no key repeats or has played | After `cab`, `abcd` gives 4 |
+| `pad_after(played, items, key, distance)` | An order with the fewest blanks, which may come first | After `ab`, `ab` is `_ab` |
+| `blanks_needed_after(played, items, key, distance)` | How many blanks `pad_after` would add | After `ab`, `ab` gives 1 |
+
+- `played` is a list of places, oldest first, and its last is 1 back from the first new place. A
+  blank counts as a place. Results have only the new places, and only those count toward 2^48.
+- Pass an earlier result as it is, padded or not, and for nothing played pass `List<Song>()`. But if
+  your items are themselves optionals, write an unpadded list as `order.map(item => some(item))`.
+- A batch can be shorter than the distance, so pass all that has played, and not only the last batch.
+  You can drop what's `distance` or more back, which changes only the widest distance.
+- `hold_back` never fails. Of each key it places the earliest items, and the held ones stay in their
+  input order. It may place nothing, and then the same items won't fit until others have played.
+- `Refusal` has the `distance` that you asked for, the `widest` that works after what has played, and
+  two lists, of which one may be empty. A key can be in both.
+  - `too_common` has the keys that the new items alone would be refused for, as `TooCommon` does.
+  - `too_recent` has each key that last played less than the distance back, and whose own new items
+    can't fit after that wait. Each has its `count` and how far `back` it played, most recent first.
+- A million items after a million played take about as long as arranging the two million at once,
+  and less if most are held back.
+
 ## What's proved
 - `arrange`, `pad` and `spread` return exactly your items, and those that share a key keep their
   order.
@@ -81,6 +122,20 @@ key.
 - In `spread`, keys that are equally common take turns, in the order in which they first appear.
 - The result of `spread` meets the widest distance, unless `arrange` would make it uneven by moving
   it there.
+- `arrange_after` and `pad_after` return exactly the new items, in order within each key. No new item
+  is too close to one with its key, played or new, so a schedule that meets the distance still does
+  with the batch added. Each place gets the earliest item that can go there.
+- `arrange_after` and `check_after` fail only if no order works, which is just at the distances
+  beyond `widest_distance_after`. That's none just when no new item's key repeats or has played.
+- A `Refusal` reports that distance, and names at least one key. Its keys that are too common are
+  those that `check` would name. Those that are too recent are exactly the ones whose wait, plus the
+  distance for each new item but one, leaves no place for the last. Their numbers and order are right.
+- No order meets the distance after what has played with fewer blanks than `pad_after` adds, and
+  `blanks_needed_after` is that number. The two fail together, exactly when more than 2^48 new places
+  are needed.
+- `hold_back` places or holds each item exactly once, and its order meets the distance, from played
+  items too. No order of any of the items is longer. It holds the latest of each key, in their input
+  order, and each place gets the earliest item that can go there without making the order shorter.
 - Every call finishes without a panic, if your key function does and the memory doesn't run out.
 - The same input always gives the same result, since the compiler lets no call use random numbers,
   the clock or anything else outside.
@@ -101,10 +156,14 @@ one that it started from, which is proved to be.
 
 ## What's only tested
 - The messages of the failures, and that a log which cuts one short still shows the widest distance.
+- That with nothing played, the calls for batches give the answers of the others.
+- That `hold_back` gives the order of `arrange_after` if everything fits, and that a batch that
+  already meets the distance comes back unchanged.
 - Which order `spread` picks when several keep all the rules above. A table has some examples.
 - That `spread` reaches the widest distance for every list of up to seven items.
 
 The tests compare the package with a plain search of the orders of every list of up to six or seven
 items. They check the refusals for every mix of up to 14, and the spreads for every mix of up to 22.
-They also try generated lists, and lists of a million. The time for a million was measured:
-test/large.stet prints it, but doesn't fail if it grows.
+They search every batch of up to four or five items, after up to three played places. They also try
+generated lists, and lists of a million. The times for a million were measured: test/large.stet and
+test/batches.stet print them, but don't fail if they grow.
