@@ -6,8 +6,8 @@ import ./apart {
 }
 import ./proofs/permutation { same_items }
 import ./rules {
-  is_apart, as_places, is_even, is_partial_order, keys_in, is_padded_apart, items_in, is_possible,
-  keeps_items,
+  is_apart, as_places, is_even, is_partial_order, keys_in, needs_length_after, is_padded_apart,
+  items_in, is_possible, keeps_items,
 }
 
 // A spread can always be arranged at the widest distance. That either changes nothing, or makes it
@@ -119,4 +119,16 @@ pub fn check_then_schedule(
   proof same_items(order, items, key)
   prove is_permutation(items_in(as_places(order)), items)
   batch.held.is_empty() and blanks_needed_after(played, items, key, distance) == 0
+}
+
+// The widest distance after what has played works, and nothing wider would.
+pub fn arrange_at_widest(played: [Int], items: [Int], key: pure fn(Int) -> Int) -> List<Int>? {
+  claim succeeds
+  claim if widest_distance_after(played, items, key) is some(widest) {
+    needs_length_after(keys_in(played, key), items, key, widest + 1, items.size + 1)
+  }
+
+  widest = try widest_distance_after(played, items, key)
+  check_after(played, items, key, widest + 1) catch _ {}
+  arrange_after(played, items, key, widest)
 }
