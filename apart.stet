@@ -11,24 +11,25 @@ import ./counting {
   crowded_has_no_room, has_room, is_crowded, peak_of, possible_has_room, room_at_one, too_common,
 }
 import ./holding {
-  all_fit, best_choice_keeps_rules, fitting_items_have_room, choose_items, split_items,
+  all_fit, best_choice_keeps_rules, choose_items, fitting_items_have_room, split_items,
 }
 import ./kinds {
   Kind, are_in_order, deal, dealing_keeps_items, group, is_grouping, key_of, without_blanks,
 }
 import ./past {
-  has_room_after, is_late, late_is_too_recent, nothing_limits, room_up_to_widest, some_turn_is_late,
-  is_past, last_turns, length_after, room_is_needed, too_recent, widest_after,
+  has_room_after, is_late, is_past, last_turns, late_is_too_recent, length_after, nothing_limits,
+  room_is_needed, room_up_to_widest, some_turn_is_late, too_recent, widest_after,
 }
 import ./place { Place }
 import ./proofs/unchanged { good_order_stays }
 import ./rules {
   appears_first, as_places, has_room_for, has_shortest_runs, has_ties_in_order, indexes_of,
-  is_apart, is_clear_of, is_earliest_partial, is_most_placed, left_over, is_solution_after,
-  is_too_recent, keys_in, last_played, is_earliest, is_earliest_after, needs_length_after, is_even,
-  is_padded_apart, is_possible, is_uneven_at, items_in, keeps_items, needs_length, with_key,
+  is_apart, is_clear_of, is_earliest, is_earliest_after, is_earliest_partial, is_even,
+  is_most_placed, is_padded_apart, is_possible, is_solution_after, is_too_recent, is_uneven_at,
+  items_in, keeps_items, keys_in, last_played, left_over, needs_length, needs_length_after,
+  with_key,
 }
-import ./spacing { earliest_turns_give_earliest, space_out, spaced_turns_are_clear }
+import ./spacing { earliest_turns_give_earliest, space_out }
 import ./spreading {
   short_runs_are_shortest, spread_out, stretches_are_even, tied_keys_take_turns, widest_is_tried,
 }
@@ -232,7 +233,6 @@ pub fn pad<T: Copy, K: Key + Copy>(items: [T], key: pure fn(T) -> K, distance: I
   claim terminates
 
   kinds = group(items, key)
-  prove if is_apart(items, key, distance) { is_possible(items, key, distance) }
   proof possible_has_room(items, key, kinds, max(distance, 1))
   place([], [], items, key, kinds, distance, padded_length([], [], items, key, kinds, distance))
 }
@@ -284,7 +284,6 @@ fn place<T: Copy, K: Key>(
   turns = space_out(past, kinds, max(distance, 1), length)
   places = deal(items, kinds, turns)
   proof dealing_keeps_items(places, items, key, kinds, turns)
-  proof spaced_turns_are_clear(past, played, places, items, key, kinds, turns, distance)
   proof earliest_turns_give_earliest(past, played, places, items, key, kinds, turns, distance)
   proof good_order_stays(places, items, key, distance)
   places

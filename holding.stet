@@ -6,14 +6,14 @@
 
 part proofs/choosing, proofs/holding
 
-import ./counting { common_kinds_add_up, has_room, last_is_late, last_place, peak_of }
+import ./counting { common_kinds_add_up, has_room, last_is_late, peak_of }
 import ./kinds { Kind, are_in, is_grouping, key_of, kind_is_found, kind_with, total }
-import ./past { has_one_turn_each, has_room_after, is_past, last_is_late_after, waits_fit }
+import ./past { has_one_turn_each, has_room_after, is_past, last_is_late_after }
 import ./proofs/unchanged { indexes_are_ranked }
 import ./rules {
   as_places, has_first_items, indexes_of, is_apart, is_clear_of, is_earliest_after,
-  is_earliest_partial, is_most_placed, is_padded_apart, is_partial_order, is_solution_after,
-  items_in, keeps_items, last_played, left_over, rank_of, source_of, wait_for, with_key,
+  is_earliest_partial, is_most_placed, is_partial_order, is_solution_after, keeps_items, left_over,
+  rank_of, source_of, wait_for, with_key,
 }
 
 // A kind has `count` items, and the first can't go before position `wait`.
@@ -73,19 +73,7 @@ fn first_of_each(kinds: [Kind], counts: [Size], item_count: Size) -> List<Bool> 
 
   var chosen = List.filled(item_count, false)
   for number, kind in kinds {
-    invariant chosen.size == item_count and every other in 0..number {
-      every rank, index in kinds[other] { chosen[index] == (rank < counts[other]) }
-    }
-
-    for at, own in kind {
-      invariant chosen.size == item_count and every other in 0..number {
-        every rank, index in kinds[other] { chosen[index] == (rank < counts[other]) }
-      }
-
-      invariant every rank in 0..at { chosen[kind[rank]] == (rank < counts[number]) }
-
-      chosen[own] = at < counts[number]
-    }
+    for rank, index in kind { chosen[index] = rank < counts[number] }
   }
 
   chosen
@@ -99,8 +87,6 @@ fn supplies_of(past: [Size?], kinds: [Kind], distance: Int) -> List<Supply> {
 
   var supplies = kinds.map(kind => Supply { count: kind.size, wait: 0 })
   for at, turn in past {
-    invariant follow_past(supplies, past, kinds, distance, at)
-
     if turn is some(number) { supplies[number].wait = max(distance - (past.size - at), 0) }
   }
 
@@ -115,12 +101,8 @@ fn longest_length(supplies: [Supply], distance: Int, item_count: Size) -> Size {
   claim never panics
   claim terminates
 
-  proof fitting_is_bounded(supplies, distance, 0)
-  proof fitting_is_bounded(supplies, distance, item_count + 1)
   var longest: Size = 0, too_long: Size = item_count + 1
   while longest + 1 < too_long {
-    invariant longest < too_long <= item_count + 1
-    invariant is_fillable(supplies, distance, longest)
     invariant not is_fillable(supplies, distance, too_long)
 
     middle = (longest + too_long) / 2
@@ -148,7 +130,6 @@ fn all_fitting(supplies: [Supply], distance: Int, length: Size) -> Int {
   claim result == total_fitting(supplies, distance, length)
   claim never panics
 
-  proof fitting_is_bounded(supplies, distance, length)
   supplies.sum(supply => supply.fitting(distance, length))
 }
 

@@ -7,7 +7,7 @@
 
 part proofs/past
 
-import ./counting { has_room, last_is_late, last_place, order_has_room, peak_of, room_at_one }
+import ./counting { has_room, last_is_late, last_place, order_has_room, peak_of }
 import ./kinds { Kind, are_in, is_grouping, key_of, total }
 import ./rules {
   is_clear_of, is_padded_apart, is_too_recent, items_in, last_played, needs_length_after, with_key,
@@ -161,7 +161,6 @@ pub fn widest_after(past: [Size?], kinds: [Kind], length: Size) -> Int? {
   claim is_least_limit(result, past, kinds, length, past.size)
   claim never panics
 
-  proof room_at_one(kinds)
   var widest = peak_of(kinds).widest_in(length)
   for at, turn in past {
     invariant (widest is none)
@@ -193,8 +192,6 @@ pub fn length_after(past: [Size?], kinds: [Kind], distance: Int) -> i128 {
       }
     }
 
-    invariant length == alone or not waits_fit(past, kinds, distance, length - 1)
-
     number = turn else continue
     length = max(length, i128(kinds[number].size) * distance - (past.size - at) + 1)
   }
@@ -211,8 +208,6 @@ pub fn too_recent(past: [Size?], kinds: [Kind], length: Size, distance: Int) -> 
 
   var found = List<(Size, Size)>()
   for at, turn in reverse past {
-    invariant are_late_turns(found, past, kinds, length, distance, at)
-
     number = turn else continue
     back = past.size - at
     if back < distance and distance > widest_for(kinds[number].size, back, length) {

@@ -6,8 +6,8 @@ import ./apart {
 }
 import ./proofs/permutation { same_items }
 import ./rules {
-  is_apart, as_places, is_even, is_partial_order, keys_in, needs_length_after, is_padded_apart,
-  items_in, is_possible, keeps_items,
+  as_places, is_apart, is_even, is_padded_apart, is_possible, items_in, keeps_items, keys_in,
+  needs_length_after,
 }
 
 // A spread can always be arranged at the widest distance. That either changes nothing, or makes it
@@ -114,9 +114,7 @@ pub fn check_then_schedule(
   check_after(played, items, key, distance) catch _ { return true }
   order = arrange_after(played, items, key, distance)
   batch = hold_back(played, items, key, distance)
-  prove is_partial_order(keys_in(played, key), order, items, key, distance)
   proof same_items(batch.order + batch.held, items, key)
-  proof same_items(order, items, key)
   prove is_permutation(items_in(as_places(order)), items)
   batch.held.is_empty() and blanks_needed_after(played, items, key, distance) == 0
 }

@@ -8,7 +8,7 @@
 
 part proofs/earliest, proofs/spacing
 
-import ./counting { items_in_joined, last_items_need_room, peak_of }
+import ./counting { last_items_need_room, peak_of }
 import ./kinds {
   Kind, dealing_keeps_items, dealt_so_far, is_dealt, is_grouping, is_plan, key_of, kind_is_found,
   kind_with, total, turns_of,
@@ -17,8 +17,8 @@ import ./past { has_one_turn_each, has_room_after, is_past }
 import ./proofs/pigeonhole { few_fit }
 import ./queue { Queue }
 import ./rules {
-  is_clear_of, is_earliest, is_earliest_after, is_solution, is_solution_after, items_in,
-  last_played, source_of, with_key,
+  is_clear_of, is_earliest, is_earliest_after, is_solution, is_solution_after, items_in, source_of,
+  with_key,
 }
 
 // The kinds that have an item left, and have waited long enough to go next.

@@ -204,12 +204,6 @@ pub proof fn best_choice_keeps_rules<T, K: Key>(
   }
 
   prove every other: List<T> {
-    if is_partial_order(played, other, items, key, distance) {
-      is_partial_order(played, other, items, key, max(distance, 1))
-    }
-  }
-
-  prove every other: List<T> {
     every at in 0..order.size {
       if other.size == order.size
           and is_partial_order(played, other, items, key, distance)
@@ -219,7 +213,6 @@ pub proof fn best_choice_keeps_rules<T, K: Key>(
       }
     }
   } by {
-    prove has_same_counts(other, placed, key)
     first_items_are_chosen(other, chosen, items, key)
     earliest_of_chosen(order, other, played, placed, key, distance, at)
     source_keeps_its_rank(order, chosen, items, key, at)

@@ -78,11 +78,8 @@ proof fn nothing_earlier_fits<T, K: Key>(
     count_around(other, key, key(item), at)
     rival = kind_with(kinds, items, key, key(item))
     kind_is_found(kinds, items, key, key(item))
-    prove left_after(kinds, turns[..at])[rival] > 0
     due_kinds_go_first(other, items, key, kinds, turns[..at], distance, rival)
-    prove free_from(past, rival, distance) <= past.size + at
     prove free_from(turns[..at], rival, distance) <= at
-    free_after_both(past, turns[..at], rival, distance)
     prove may_go(past, kinds, turns[..at], distance, turns.size, rival)
     prove source_of(other, at, items, key) == next_index(kinds, turns[..at], rival)
     prove turns[at] is some(number)
@@ -135,41 +132,4 @@ proof fn count_around<T, K: Key>(places: [T?], key: pure fn(T) -> K, wanted: K, 
     == with_key(items_in(places[..at]), key, wanted).size
       + Int(places[at] is some(item) and key(item) == wanted)
       + with_key(items_in(places[at + 1..]), key, wanted).size
-}
-
-proof fn free_after_both(past: [Size?], turns: [Size?], number: Int, distance: Int) {
-  require distance >= 1
-  claim free_from(past + turns, number, distance)
-    <= max(free_from(past, number, distance), past.size + free_from(turns, number, distance))
-}
-
-// Turns that keep their distance from the past give items that keep it from what has played.
-pub proof fn spaced_turns_are_clear<T, K: Key>(
-  past: [Size?],
-  played: [K?],
-  places: [T?],
-  items: [T],
-  key: pure fn(T) -> K,
-  kinds: [Kind],
-  turns: [Size?],
-  distance: Int,
-) {
-  require is_grouping(kinds, items, key),
-    is_plan(turns, kinds),
-    is_dealt(places, items, kinds, turns)
-  require is_past(past, played, items, key, kinds), is_spaced(past + turns, max(distance, 1))
-  claim is_clear_of(played, places, key, distance)
-
-  dealing_keeps_items(places, items, key, kinds, turns)
-  prove every later, place in places {
-    if place is some(item) and last_played(played, key(item)) >= 0 {
-      played.size + later - last_played(played, key(item)) >= distance
-    }
-  } by {
-    if place is some(placed) {
-      at = last_played(played, key(placed))
-      prove turns[later] is not none and past[at] == turns[later]
-      prove (past + turns)[at] == (past + turns)[past.size + later]
-    }
-  }
 }

@@ -75,43 +75,12 @@ proof fn supplies_are_true<T, K: Key>(
   claim are_supplies(supplies, played, items, key, kinds, distance)
 }
 
-proof fn fitting_is_bounded(supplies: [Supply], distance: Int, length: Int) {
-  require distance >= 1, length >= 0
-  claim 0 <= total_fitting(supplies, distance, length) <= supplies.sum(supply => supply.count)
-}
-
-proof fn room_grows(wait: Int, distance: Int, length: Int) {
-  require distance >= 1, length >= 0
-  claim 0 <= room_for(wait, distance, length) <= room_for(wait, distance, length + 1)
-
-  next_length(distance, length)
-}
-
-proof fn next_length(distance: Int, length: Int) {
-  require distance >= 1, length >= 0
-  claim if length % distance == distance - 1 {
-    (length + 1) / distance == length / distance + 1 and (length + 1) % distance == 0
-  } else {
-    (length + 1) / distance == length / distance
-      and (length + 1) % distance == length % distance + 1
-  }
-}
-
 // At the longest length, all that fits is needed, and no more would fit in one more place.
 proof fn longest_is_full(supplies: [Supply], distance: Int, length: Int) {
   require distance >= 1, length >= 0
   require is_fillable(supplies, distance, length), not is_fillable(supplies, distance, length + 1)
   claim total_fitting(supplies, distance, length) == length
   claim total_fitting(supplies, distance, length + 1) == length
-
-  next_length(distance, length)
-  prove every supply in supplies {
-    room_for(supply.wait, distance, length) <= room_for(supply.wait, distance, length + 1)
-  } by {
-    room_grows(supply.wait, distance, length)
-  }
-
-  prove total_fitting(supplies, distance, length) <= total_fitting(supplies, distance, length + 1)
 }
 
 // How many items come after the first `count` of their keys.
@@ -152,15 +121,10 @@ proof fn counts_add_up<T, K: Key>(
   claim counts.sum(count => max(count - first, 0)) == count_beyond(order, key, first)
 
   if order.last() is some(last) {
-    kind_is_found(kinds, items, key, key(last))
     number = kind_with(kinds, items, key, key(last))
     fewer = counts.with_item_at(number, counts[number] - 1)
     counts_add_up(fewer, order[..order.size - 1], items, key, kinds, first)
   }
-}
-
-proof fn has_own_key<T, K: Key>(order: [T], key: pure fn(T) -> K) {
-  claim every item in order { with_key(order, key, key(item)).size > 0 }
 }
 
 // No order has more of a key than there's room for.
@@ -182,13 +146,7 @@ proof fn key_is_in_room<T, K: Key>(
   if count > 0 {
     last_is_late(as_places(order), key, wanted, distance)
     last_is_late_after(played, as_places(order), key, wanted, distance)
-    room_is_exact(count, wait, distance, order.size)
   }
-}
-
-proof fn room_is_exact(count: Int, wait: Int, distance: Int, length: Int) {
-  require 0 <= wait < distance, length >= 0, count >= 1
-  claim (count <= room_for(wait, distance, length)) == (wait + (count - 1) * distance < length)
 }
 
 // How many of a key's items a list of this length has room for.
@@ -253,14 +211,12 @@ proof fn order_is_what_fits<T, K: Key>(
 
   counts = counts_in(order, items, key, kinds)
   limits = supplies.map(supply => min(supply.count, room_for(supply.wait, distance, order.size)))
-  has_own_key(order, key)
   counts_add_up(counts, order, items, key, kinds, 0)
   prove every number, kind in kinds { counts[number] <= limits[number] } by {
     key_is_in_room(played, order, key, key_of(kind, items, key), distance)
   }
 
   sums_are_ordered(counts, limits)
-  prove limits.sum() == total_fitting(supplies, distance, order.size)
   if order.size == total_fitting(supplies, distance, order.size) {
     prove every wanted: K {
       with_key(order, key, wanted).size == quota(played, items, key, distance, order.size, wanted)
@@ -332,7 +288,6 @@ proof fn quotas_fit<T, K: Key>(
   claim placed.size == length and all_fit(played, placed, key, distance)
 
   counts = supplies.map(supply => min(supply.count, room_for(supply.wait, distance, length)))
-  has_own_key(placed, key)
   counts_add_up(counts, placed, items, key, kinds, length / distance)
   beyond_whole_rounds(supplies, distance, length)
 }
@@ -347,8 +302,6 @@ proof fn beyond_whole_rounds(supplies: [Supply], distance: Int, length: Int) {
   claim counts.sum(count => max(count - rounds, 0))
     == counts.sum() - total_fitting(supplies, distance, length - length % distance)
 
-  prove (length - length % distance) / distance == rounds
-  prove (length - length % distance) % distance == 0
   if supplies.size > 0 {
     beyond_whole_rounds(supplies[..supplies.size - 1], distance, length)
   }
@@ -369,18 +322,8 @@ pub proof fn fitting_items_have_room<T, K: Key>(
   prove every kind in kinds {
     wait = wait_for(played, key_of(kind, items, key), distance)
     kind.size <= items.size / distance + 1 and wait + (kind.size - 1) * distance < items.size
-  } by {
-    room_is_exact(
-      kind.size,
-      wait_for(played, key_of(kind, items, key), distance),
-      distance,
-      items.size,
-    )
   }
 
-  prove waits_fit(past, kinds, distance, items.size)
-
-  has_own_key(items, key)
   counts_add_up(kinds.map(kind => Int(kind.size)), items, items, key, kinds, items.size / distance)
   short_last_round_has_room(kinds, distance, items.size)
 }
@@ -397,12 +340,5 @@ proof fn short_last_round_has_room(kinds: [Kind], distance: Int, length: Int) {
   claim has_room(kinds, distance, length)
 
   peak = peak_of(kinds)
-  if peak.count > rounds {
-    prove peak.count == rounds + 1
-    prove peak.kinds <= kinds.sum(kind => max(kind.size - rounds, 0))
-  } else if peak.count > 0 {
-    common_kinds_add_up(kinds, peak.count)
-    prove peak.count * peak.kinds <= length and peak.count * distance <= length
-    prove (peak.count - 1) * distance + peak.kinds <= length by { cases peak.kinds <= distance }
-  }
+  if 0 < peak.count <= rounds { common_kinds_add_up(kinds, peak.count) }
 }

@@ -47,7 +47,6 @@ proof fn order_fits_waits<T, K: Key>(
   } by {
     if turn is some(taken) {
       wanted = key_of(kinds[taken], items, key)
-      prove with_key(items, key, wanted).size == kinds[taken].size
       as_many_with_key(items_in(places), items, key, wanted)
       last_is_late_after(played, places, key, wanted, distance)
     }
@@ -99,19 +98,6 @@ pub proof fn room_up_to_widest(
 
   claim has_room_after(past, kinds, max(distance, 1), length)
     == (distance <= (widest else distance))
-
-  if widest is some(limit) {
-    if distance <= limit {
-      waits_fit_closer(past, kinds, limit, max(distance, 1), length)
-    } else {
-      waits_fit_closer(past, kinds, distance, limit + 1, length)
-    }
-  }
-}
-
-proof fn waits_fit_closer(past: [Size?], kinds: [Kind], wide: Int, close: Int, length: Int) {
-  require close <= wide
-  claim if waits_fit(past, kinds, wide, length) { waits_fit(past, kinds, close, length) }
 }
 
 // A kind that has waited long enough can only fail to fit by having too many items.
@@ -119,10 +105,6 @@ pub proof fn some_turn_is_late(past: [Size?], kinds: [Kind], length: Int, distan
   require has_one_turn_each(past, kinds), every kind in kinds { kind.size > 0 }, distance >= 1
   claim if has_room(kinds, distance, length) and not waits_fit(past, kinds, distance, length) {
     any at in 0..past.size { is_late(past, kinds, length, distance, at) }
-  }
-
-  if has_room(kinds, distance, length) {
-    prove every kind in kinds { (kind.size - 1) * distance < length }
   }
 }
 

@@ -60,8 +60,6 @@ spec fn last_is_among(past: [Size?], number: Int, distance: Int, from: Int, coun
 proof fn rest_is_spaced(past: [Size?], turns: [Size?], distance: Int) {
   require is_spaced(past + turns, distance)
   claim is_spaced(turns, distance)
-
-  prove every at, turn in turns { (past + turns)[past.size + at] == turn }
 }
 
 spec fn rounds_in(places: Int, distance: Int) -> Int {

@@ -51,7 +51,6 @@ proof fn positions_are_grouping<T, K: Key>(
 
   dealing_keeps_items(places, items, key, kinds, turns)
   prove every number, kind in kinds { positions[number].size == kind.size }
-  prove total(positions) == total(kinds)
   prove are_in(positions, order.size)
   prove every number, kind in kinds {
     key_of(positions[number], order, key) == key_of(kind, items, key)
