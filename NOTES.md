@@ -2,9 +2,9 @@
 
 ## Open questions
 - **How is an unpadded list of optional items passed as what has played?** Its `none` could be an
-  item or a blank, so such a call doesn't compile, and the caller passes
-  `order.map(item => some(item))`. Every other result is passed as it is. The alternative is a second
-  set of calls for unpadded lists.
+  item or a blank, so such a call doesn't compile, and the caller passes `order.map(item =>
+  some(item))`. Every other result is passed as it is. The alternative is a second set of calls for
+  unpadded lists.
 
 ## Rules that must always hold
 1. I get back exactly the items that I passed in, and those that share a key are still in order.
@@ -24,8 +24,8 @@
 - A distance doesn't wrap around from the end of a list to its start.
 - Keys that tie are too common together, even if each would fit alone, and a key isn't too common
   just because a commoner one doesn't fit.
-- `spread` also tries moving its order out to the widest distance, and keeps that if it's still even.
-  It doesn't search for another even order that reaches it.
+- `spread` also tries moving its order out to the widest distance, and keeps that if it's still
+  even. It doesn't search for another even order that reaches it.
 - When keys tie, which means that they have the same count, `spread` and a refusal's list of keys
   that are too common take them in the order in which they first appear.
 - A refusal's message gives both distances, then the keys that are too common, and then those that

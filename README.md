@@ -91,12 +91,12 @@ demo/station.stet has the whole program. In these examples, the distance is 3.
   blank counts as a place. Results have only the new places, and only those count toward 2^48.
 - Pass an earlier result as it is, padded or not, and for nothing played pass `List<Song>()`. But if
   your items are themselves optionals, write an unpadded list as `order.map(item => some(item))`.
-- A batch can be shorter than the distance, so pass all that has played, and not only the last batch.
-  You can drop what's `distance` or more back, which changes only the widest distance.
+- A batch can be shorter than the distance, so pass all that has played, and not only the last
+  batch. You can drop what's `distance` or more back, which changes only the widest distance.
 - `hold_back` never fails. Of each key it places the earliest items, and the held ones stay in their
   input order. It may place nothing, and then the same items won't fit until others have played.
-- `Refusal` has the `distance` that you asked for, the `widest` that works after what has played, and
-  two lists, of which one may be empty. A key can be in both.
+- `Refusal` has the `distance` that you asked for, the `widest` that works after what has played,
+  and two lists, of which one may be empty. A key can be in both.
   - `too_common` has the keys that the new items alone would be refused for, as `TooCommon` does.
   - `too_recent` has each key that last played less than the distance back, and whose own new items
     can't fit after that wait. Each has its `count` and how far `back` it played, most recent first.
@@ -122,17 +122,18 @@ demo/station.stet has the whole program. In these examples, the distance is 3.
 - In `spread`, keys that are equally common take turns, in the order in which they first appear.
 - The result of `spread` meets the widest distance, unless `arrange` would make it uneven by moving
   it there.
-- `arrange_after` and `pad_after` return exactly the new items, in order within each key. No new item
-  is too close to one with its key, played or new, so a schedule that meets the distance still does
-  with the batch added. Each place gets the earliest item that can go there.
+- `arrange_after` and `pad_after` return exactly the new items, in order within each key. No new
+  item is too close to one with its key, played or new, so a schedule that meets the distance still
+  does with the batch added. Each place gets the earliest item that can go there.
 - `arrange_after` and `check_after` fail only if no order works, which is just at the distances
   beyond `widest_distance_after`. That's none just when no new item's key repeats or has played.
 - A `Refusal` reports that distance, and names at least one key. Its keys that are too common are
   those that `check` would name. Those that are too recent are exactly the ones whose wait, plus the
-  distance for each new item but one, leaves no place for the last. Their numbers and order are right.
+  distance for each new item but one, leaves no place for the last. Their numbers and order are
+  right.
 - No order meets the distance after what has played with fewer blanks than `pad_after` adds, and
-  `blanks_needed_after` is that number. The two fail together, exactly when more than 2^48 new places
-  are needed.
+  `blanks_needed_after` is that number. The two fail together, exactly when more than 2^48 new
+  places are needed.
 - `hold_back` places or holds each item exactly once, and its order meets the distance, from played
   items too. No order of any of the items is longer. It holds the latest of each key, in their input
   order, and each place gets the earliest item that can go there without making the order shorter.
