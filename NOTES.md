@@ -1,10 +1,13 @@
 # Notes
 
 ## Open questions
-- **How is an unpadded list of optional items passed as what has played?** Its `none` could be an
-  item or a blank, so such a call doesn't compile, and the caller passes `order.map(item =>
-  some(item))`. Every other result is passed as it is. The alternative is a second set of calls for
-  unpadded lists.
+- **With a limit, what comes first if one key has both an item that's cut off and one that the
+  distance held back?** The ticket puts the distance's item first, but that's the later of the two,
+  so it would break rule 1, and they'd play out of order in the next hour. Rule 1 is kept. The held
+  list has its keys just where the ticket puts them, so the hardest keys still get first pick, and
+  each key's items fill its spots in their input order. After `ba`, `abbac` at distance 3 with limit
+  1 holds the first b, the first a, the second b and the second a. The alternative is the ticket's
+  order to the letter, with the second b and a first, and an exception to rule 1.
 
 ## Rules that must always hold
 1. I get back exactly the items that I passed in, and those that share a key are still in order.
@@ -19,6 +22,9 @@
 6. When I spread a list, no key is ever a whole item ahead of its fair share, or behind it. Equal
    keys touch only if they have to.
 7. The same input always gives me the same order.
+8. I never get more places than my limit, and I get fewer only if no longer order meets the
+   distance. A limit of 0 or less places nothing.
+9. If the order that holding back gives is within my limit, the limit changes nothing.
 
 ## Other rules
 - A distance doesn't wrap around from the end of a list to its start.
