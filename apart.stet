@@ -11,7 +11,7 @@ import ./counting {
   crowded_has_no_room, has_room, is_crowded, peak_of, possible_has_room, room_at_one, too_common,
 }
 import ./holding {
-  all_fit, best_choice_keeps_rules, choose_items, fitting_items_have_room, split_items,
+  all_fit, best_choice_keeps_rules, choose_items, fitting_items_have_room, hold_too, split_items,
 }
 import ./kinds {
   Kind, are_in_order, deal, dealing_keeps_items, group, is_grouping, key_of, without_blanks,

@@ -78,7 +78,7 @@ spec fn are_too_recent<T, K: Key + Owned>(
 
 pub data Batch<T> {
   order: List<T>,
-  // The items that had no place, in their input order.
+  // The items that had no place. They're in their input order, unless a limit cut some off.
   held: List<T>,
 }
 
@@ -284,6 +284,25 @@ pub fn hold_back<T: Copy, K: Key + Copy>(
   order = arrange_all(heard, placed, key, distance)
   proof best_choice_keeps_rules(order, chosen, heard, items, key, distance)
   Batch { order, held }
+}
+
+// Like `hold_back`, but cuts its order off after `limit` new places. A limit of 0 or less places
+// nothing.
+//
+// The held list has what the distance held back, and then what was cut off, in the order in which
+// it would have played. If a key has both, its items trade spots so that they stay in order.
+pub fn hold_back_with_limit<T: Copy, K: Key + Copy>(
+  played: [any Place of T],
+  items: [T],
+  key: pure fn(T) -> K,
+  distance: Int,
+  limit: Int,
+) -> Batch<T> uses nothing {
+  from items
+
+  var batch = hold_back(played, items, key, distance)
+  cut = batch.order.split_off(limit.clamp(0, batch.order.size))
+  Batch { order: batch.order, held: hold_too(batch.held, cut, key) }
 }
 
 // Arranges items that are known to fit.

@@ -7,7 +7,9 @@
 part proofs/choosing, proofs/holding
 
 import ./counting { common_kinds_add_up, has_room, last_is_late, peak_of }
-import ./kinds { Kind, are_in, is_grouping, key_of, kind_is_found, kind_with, total }
+import ./kinds {
+  Kind, are_in, deal, group, is_grouping, key_of, kind_is_found, kind_with, total, without_blanks,
+}
 import ./past { has_one_turn_each, has_room_after, is_past, last_is_late_after }
 import ./proofs/unchanged { indexes_are_ranked }
 import ./rules {
@@ -60,6 +62,35 @@ pub fn split_items<T: Copy>(items: [T], chosen: [Bool]) -> (List<T>, List<T>) {
   }
 
   (placed, held)
+}
+
+// Adds the items that a limit cut off to the end of those that are held. They came before any held
+// item with their key, so each key's spots are dealt out again, to keep its items in order.
+pub fn hold_too<T: Copy, K: Key + Copy>(
+  take held: List<T>,
+  take cut: List<T>,
+  key: pure fn(T) -> K,
+) -> List<T> {
+  from held, cut
+
+  if held.is_empty() { return cut }
+  if cut.is_empty() { return held }
+
+  count = cut.size
+  items = cut + held
+  kinds = group(items, key)
+  turns = turns_taken(kinds, items.size)
+  without_blanks(deal(items, kinds, turns[count..] + turns[..count]))
+}
+
+// The number of each item's kind.
+fn turns_taken(kinds: [Kind], item_count: Size) -> List<Size?> {
+  var turns = List<Size?>.filled(item_count, none)
+  for number, kind in kinds {
+    for index in kind { turns[index] = number }
+  }
+
+  turns
 }
 
 // Marks the first few items of each kind.

@@ -93,6 +93,22 @@ pub fn longest_after(played: [Song?], songs: [Song], distance: Int) -> List<Song
   longest
 }
 
+// What's held when `order`, which is an order of some of the songs, is cut off after `count`
+// places. Those that had no place come first, and then any two of one band that are out of order
+// swap.
+pub fn held_after_cut(songs: [Song], order: [Song], count: Int) -> List<Song> {
+  var held = songs.filter(song => not order.has(song)) + order[count..]
+  for first in 0..held.size {
+    for second in first + 1..held.size {
+      if held[first].band == held[second].band and held[first].id > held[second].id {
+        held.swap(first, second)
+      }
+    }
+  }
+
+  held
+}
+
 // A few bands, each with a run of songs. Runs make common bands, which random songs seldom do.
 pub type Band = Int where 0 <= it < 12
 pub type RunLength = Int where 1 <= it <= 12

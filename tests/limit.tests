@@ -1,0 +1,106 @@
+import apart
+import random
+import ./model {
+  Heard, Runs, Song, band_of, every_batch, held_after_cut, is_apart, keeps_songs, longest_after,
+  places_in, played_in, songs_by, songs_in,
+}
+
+// `a`, `A` and `á` are three items with the same key. What's held back comes after the bar.
+fn limited(played: Str, letters: Str, distance: Int, limit: Int) -> Text {
+  batch = apart.hold_back_with_limit(
+    places_in(played),
+    letters.char_list(),
+    letter => if letter == 'á' { 'a' } else { letter.lower_ascii() },
+    distance,
+    limit,
+  )
+  [batch.order, batch.held].map(part => part.map(letter => "{letter}").join("")).join("|")
+}
+
+test limited {
+  "", "aAbBcC", 3, 4                => "abcA|BC"
+  "", "aAbBcC", 3, 6                => "abcABC|"
+  "", "aAbBcC", 3, 7                => "abcABC|"
+  "", "aAbBcC", 3, Int.max_value()  => "abcABC|"
+  "cab", "abcd", 3, 1               => "c|abd"
+  "cab", "abcd", 3, 0               => "|cabd"
+  "cab", "abcd", 3, -2              => "|cabd"
+  "cab", "abcd", 3, Int.min_value() => "|cabd"
+  "a_b", "cdaeb", 9, 3              => "cde|ab"
+  "a_b", "cdaeb", 9, 1              => "c|abde"
+  "", "bcaAá", 2, 2                 => "ab|Acá"
+  "ba", "abBAc", 3, 3               => "cba|BA"
+  "ba", "abBAc", 3, 5               => "cba|BA"
+  "", "aAbBc", 3, 3                 => "abc|AB"
+  "abc", "ABdD", 3, 3               => "dAB|D"
+  "abac", "", 3, 2                  => "|"
+}
+
+test "a song that's cut off stays ahead of a later one by its band that the distance held back" {
+  expect limited("ba", "abBAc", 3, 1) == "c|baBA"
+  expect limited("ba", "abBAc", 3, 2) == "cb|BaA"
+
+  // The a's still get first pick, and the c stays where it would have played.
+  expect limited("", "aAábc", 3, 2) == "ab|Acá"
+}
+
+test "every short batch gets the start of the order that a search finds, at every limit" {
+  for batch in every_batch(2, 5) {
+    for distance in 1..=5 {
+      longest = longest_after(batch.played, batch.songs, distance)
+      for limit in -1..=6 {
+        apart.Batch { order, held } =
+          apart.hold_back_with_limit(batch.played, batch.songs, band_of, distance, limit)
+        expect order == longest.first_items(max(limit, 0))
+        expect held == held_after_cut(batch.songs, longest, order.size)
+      }
+    }
+  }
+}
+
+type Distance = Int where 1 <= it <= 13
+type Limit = Int where 0 <= it <= 40
+
+test "a long batch is cut off at its limit, and keeps each band's songs in order" (
+  heard: Heard,
+  runs: Runs,
+  distance: Distance,
+  limit: Limit,
+) {
+  played = played_in(heard)
+  songs = songs_in(runs)
+  whole = apart.hold_back(played, songs, band_of, distance)
+  apart.Batch { order, held } = apart.hold_back_with_limit(played, songs, band_of, distance, limit)
+  expect order == whole.order.first_items(limit)
+  expect held == held_after_cut(songs, whole.order, order.size)
+  expect keeps_songs(order + held, songs)
+  expect apart.hold_back_with_limit(played, songs, band_of, distance, whole.order.size) == whole
+}
+
+test "no hour of a week is too long, and each band's songs play in order" (seed: u64) {
+  var rng = random.new(seed)
+  songs = songs_by(List.filled_by(168 * 15, _ => rng.below(6)))
+  var played = List<Song>(), held = List<Song>()
+  for fresh in songs.chunks(15) {
+    batch = apart.hold_back_with_limit(played, held + fresh, band_of, 4, 15)
+    expect batch.order.size <= 15
+    played += batch.order
+    held = batch.held
+  }
+
+  expect is_apart(played.map(song => some(song)), 4) and keeps_songs(played + held, songs)
+}
+
+test "borrowed items can be cut off, by a borrowed key" {
+  words = "ant ape asp bee".words().list()
+  batch = apart.hold_back_with_limit(words[..1], words[1..], word => word[..1], 3, 0)
+  expect batch.order.is_empty() and batch.held == ["ape", "asp", "bee"]
+}
+
+test "optional items are passed as what has played by wrapping them" {
+  items: List<Int?> = [none, 1, none, 2]
+  first = apart.hold_back_with_limit(List<Int??>(), items, item => item, 3, 1)
+  second =
+    apart.hold_back_with_limit(first.order.map(item => some(item)), first.held, item => item, 3, 2)
+  expect first.order == [none] and second.order == [1, 2] and second.held == [none]
+}
