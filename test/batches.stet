@@ -35,6 +35,16 @@ fn timed<R, E>(name: Str, call: fn() -> R fails E) -> R {
   answer
 }
 
+// `whole` is what holding back gives with no limit.
+fn try_limit(name: Str, played: [Item], items: [Item], distance: Int, whole: apart.Batch<Item>) {
+  hour = timed(name, () => apart.hold_back_with_limit(played, items, key_of, distance, 15))
+  confirm(hour.order == whole.order.first_items(15), "the order isn't cut off at the limit")
+  confirm_items(hour.order + hour.held, items)
+
+  waiting = whole.held + whole.order[hour.order.size..]
+  confirm(hour.held.map(key_of) == waiting.map(key_of), "the held keys are out of order")
+}
+
 // Most items have to be held back at `too_far`.
 fn try_mix(name: Str, too_far: Int, key_at: fn(Int) -> Int) {
   played = List.filled_by(size, id => Item { key: key_at(id), id })
@@ -62,6 +72,11 @@ fn try_mix(name: Str, too_far: Int, key_at: fn(Int) -> Int) {
   confirm(few.held.size > size / 2, "too few were held")
   confirm_items(few.order + few.held, items)
   confirm_apart(played, few.order.map(item => some(item)), too_far)
+
+  some_held = timed("hold some", () => apart.hold_back(played, items, key_of, widest + 1))
+  try_limit("hold none, cut to 15", played, items, widest, all)
+  try_limit("hold some, cut to 15", played, items, widest + 1, some_held)
+  try_limit("hold most, cut to 15", played, items, too_far, few)
 
   var reported: Int? = none
   timed("refuse", () => apart.check_after(played, items, key_of, too_far) catch e {
