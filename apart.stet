@@ -11,7 +11,8 @@ import ./counting {
   crowded_has_no_room, has_room, is_crowded, peak_of, possible_has_room, room_at_one, too_common,
 }
 import ./holding {
-  all_fit, best_choice_keeps_rules, choose_items, fitting_items_have_room, hold_too, split_items,
+  all_fit, best_choice_keeps_rules, choose_items, cutting_keeps_items, fitting_items_have_room,
+  hold_too, split_items,
 }
 import ./kinds {
   Kind, are_in_order, deal, dealing_keeps_items, group, is_grouping, key_of, without_blanks,
@@ -21,10 +22,11 @@ import ./past {
   room_is_needed, room_up_to_widest, some_turn_is_late, too_recent, widest_after,
 }
 import ./place { Place }
+import ./proofs/permutation { same_items }
 import ./proofs/unchanged { good_order_stays }
 import ./rules {
-  appears_first, as_places, has_room_for, has_shortest_runs, has_ties_in_order, indexes_of,
-  is_apart, is_clear_of, is_earliest, is_earliest_after, is_earliest_partial, is_even,
+  appears_first, as_places, has_room_for, has_same_keys, has_shortest_runs, has_ties_in_order,
+  indexes_of, is_apart, is_clear_of, is_earliest, is_earliest_after, is_earliest_partial, is_even,
   is_most_placed, is_padded_apart, is_possible, is_solution_after, is_too_recent, is_uneven_at,
   items_in, keeps_items, keys_in, last_played, left_over, needs_length, needs_length_after,
   with_key,

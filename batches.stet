@@ -298,11 +298,34 @@ pub fn hold_back_with_limit<T: Copy, K: Key + Copy>(
   distance: Int,
   limit: Int,
 ) -> Batch<T> uses nothing {
+  spec keys = keys_in(played, key)
+  spec whole = hold_back(played, items, key, distance)
+  spec count = min(max(limit, 0), whole.order.size)
+  spec waiting = whole.held + whole.order[count..]
+
   from items
+  claim identical(result.order, whole.order[..count])
+  claim has_same_keys(result.held, waiting, key)
+  claim if keeps_items(result.order + waiting, items, key) { identical(result.held, waiting) }
+  claim if whole.order.size <= limit { identical(result, whole) }
+
+  claim keeps_items(result.order + result.held, items, key)
+  claim is_apart(result.order, key, distance)
+  claim is_clear_of(keys, as_places(result.order), key, distance)
+  claim result.order.size <= max(limit, 0)
+  claim if result.order.size < limit {
+    is_most_placed(keys, result.order.size, items, key, distance)
+  }
+
+  claim never panics
+  claim terminates
 
   var batch = hold_back(played, items, key, distance)
+  proof same_items(batch.order + batch.held, items, key)
   cut = batch.order.split_off(limit.clamp(0, batch.order.size))
-  Batch { order: batch.order, held: hold_too(batch.held, cut, key) }
+  held = hold_too(batch.held, cut, key)
+  proof cutting_keeps_items(whole.order, whole.held, count, held, items, key)
+  Batch { order: batch.order, held }
 }
 
 // Arranges items that are known to fit.

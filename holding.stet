@@ -4,16 +4,17 @@
 // order, each kind has all that there's room for, or else one more place could be filled. So every
 // longest order has the same items, and they only have to be arranged.
 
-part proofs/choosing, proofs/holding
+part proofs/choosing, proofs/cutting, proofs/holding
 
 import ./counting { common_kinds_add_up, has_room, last_is_late, peak_of }
 import ./kinds {
-  Kind, are_in, deal, group, is_grouping, key_of, kind_is_found, kind_with, total, without_blanks,
+  Kind, are_in, deal, dealing_keeps_items, group, is_grouping, is_plan, key_of, kind_is_found,
+  kind_with, total, turns_of, without_blanks,
 }
 import ./past { has_one_turn_each, has_room_after, is_past, last_is_late_after }
 import ./proofs/unchanged { indexes_are_ranked }
 import ./rules {
-  as_places, has_first_items, indexes_of, is_apart, is_clear_of, is_earliest_after,
+  as_places, has_first_items, has_same_keys, indexes_of, is_apart, is_clear_of, is_earliest_after,
   is_earliest_partial, is_most_placed, is_partial_order, is_solution_after, keeps_items, left_over,
   rank_of, source_of, wait_for, with_key,
 }
@@ -72,6 +73,10 @@ pub fn hold_too<T: Copy, K: Key + Copy>(
   key: pure fn(T) -> K,
 ) -> List<T> {
   from held, cut
+  proved require held.size + cut.size <= 1 << 48
+  claim has_same_keys(result, old held + old cut, key)
+  claim keeps_items(result, old cut + old held, key)
+  claim never panics
 
   if held.is_empty() { return cut }
   if cut.is_empty() { return held }
@@ -79,12 +84,25 @@ pub fn hold_too<T: Copy, K: Key + Copy>(
   count = cut.size
   items = cut + held
   kinds = group(items, key)
-  turns = turns_taken(kinds, items.size)
-  without_blanks(deal(items, kinds, turns[count..] + turns[..count]))
+  proof kinds_are_ranked(items, key, kinds)
+  taken = turns_taken(kinds, items.size)
+  proof taken_turns_are_plan(taken, items, key, kinds)
+  turns = taken[count..] + taken[..count]
+  proof rotated_plan(taken, kinds, count)
+  places = deal(items, kinds, turns)
+  proof dealing_keeps_items(places, items, key, kinds, turns)
+  without_blanks(places)
 }
 
 // The number of each item's kind.
 fn turns_taken(kinds: [Kind], item_count: Size) -> List<Size?> {
+  proved require are_in(kinds, item_count), are_disjoint(kinds)
+  claim result.size == item_count and every number, kind in kinds {
+    every index in kind { result[index] == number }
+  }
+
+  claim never panics
+
   var turns = List<Size?>.filled(item_count, none)
   for number, kind in kinds {
     for index in kind { turns[index] = number }

@@ -1,8 +1,8 @@
 // Rules about one call's result being passed to another.
 
 import ./apart {
-  Batch, arrange, arrange_after, blanks_needed_after, check_after, hold_back, pad_after, spread,
-  widest_distance, widest_distance_after,
+  Batch, arrange, arrange_after, blanks_needed_after, check_after, hold_back, hold_back_with_limit,
+  pad_after, spread, widest_distance, widest_distance_after,
 }
 import ./proofs/permutation { same_items }
 import ./rules {
@@ -97,6 +97,22 @@ pub fn add_what_fits(
   claim is_permutation(result.order + result.held, items)
 
   batch = hold_back(played, items, key, distance)
+  proof same_items(batch.order + batch.held, items, key)
+  batch
+}
+
+// So does holding back with a limit, whatever the limit is.
+pub fn add_up_to_limit(
+  played: [Int],
+  items: [Int],
+  key: pure fn(Int) -> Int,
+  distance: Int,
+  limit: Int,
+) -> Batch<Int> {
+  claim if is_apart(played, key, distance) { is_apart(played + result.order, key, distance) }
+  claim is_permutation(result.order + result.held, items)
+
+  batch = hold_back_with_limit(played, items, key, distance, limit)
   proof same_items(batch.order + batch.held, items, key)
   batch
 }

@@ -33,6 +33,11 @@ pub spec fn keeps_items<T, K: Key>(order: [T], items: [T], key: pure fn(T) -> K)
   }
 }
 
+// The two lists have the same key in each position.
+pub spec fn has_same_keys<T, K: Key>(a: [T], b: [T], key: pure fn(T) -> K) -> Bool {
+  a.size == b.size and every at in 0..a.size { key(a[at]) == key(b[at]) }
+}
+
 // The items of a list that may have blanks.
 pub spec fn items_in<T>(places: [T?]) -> [T] {
   claim result.size <= places.size

@@ -1,0 +1,128 @@
+part of holding
+
+// The proof that cutting an order off, and holding the rest too, keeps each key's items in order.
+
+// Each turn is that of the kind which has the key of the item in its position.
+spec fn follow_items<T, K: Key>(
+  turns: [Size?],
+  items: [T],
+  key: pure fn(T) -> K,
+  kinds: [Kind],
+) -> Bool {
+  require are_in(kinds, items.size)
+
+  turns.size == items.size and every at, turn in turns {
+    turn is some(number)
+      and number < kinds.size
+      and key_of(kinds[number], items, key) == key(items[at])
+  }
+}
+
+proof fn taken_turns_are_plan<T, K: Key>(
+  turns: [Size?],
+  items: [T],
+  key: pure fn(T) -> K,
+  kinds: [Kind],
+) {
+  require is_grouping(kinds, items, key), turns.size == items.size
+  require every number, kind in kinds {
+    every index in kind { turns[index] == number }
+  }
+
+  claim follow_items(turns, items, key, kinds) and is_plan(turns, kinds)
+
+  prove every at, turn in turns {
+    turn is some(number)
+      and number < kinds.size
+      and key_of(kinds[number], items, key) == key(items[at])
+  } by {
+    index_is_listed(items, key, at)
+    kind_is_found(kinds, items, key, key(items[at]))
+    prove kinds[kind_with(kinds, items, key, key(items[at]))][rank_of(items, key, at)] == at
+  }
+
+  prove every number, kind in kinds { turns_of(turns, number) == kind.size } by {
+    turns_count_items(turns, items, key, kinds, number, items.size)
+  }
+}
+
+proof fn turns_count_items<T, K: Key>(
+  turns: [Size?],
+  items: [T],
+  key: pure fn(T) -> K,
+  kinds: [Kind],
+  number: Int,
+  end: Int,
+) {
+  require is_grouping(kinds, items, key), follow_items(turns, items, key, kinds)
+  require 0 <= number < kinds.size, 0 <= end <= items.size
+  decreases end
+  claim turns_of(turns[..end], number)
+    == with_key(items[..end], key, key_of(kinds[number], items, key)).size
+
+  if end > 0 { turns_count_items(turns, items, key, kinds, number, end - 1) }
+}
+
+proof fn rotated_plan(turns: [Size?], kinds: [Kind], count: Int) {
+  require is_plan(turns, kinds), 0 <= count <= turns.size
+  claim is_plan(turns[count..] + turns[..count], kinds)
+
+  prove identical(turns[..count] + turns[count..], turns)
+}
+
+// `dealt` is what's held once `order` is cut off after `count` places. If the items could have kept
+// their spots and stayed in order, they did.
+pub proof fn cutting_keeps_items<T, K: Key>(
+  order: [T],
+  held: [T],
+  count: Int,
+  dealt: [T],
+  items: [T],
+  key: pure fn(T) -> K,
+) {
+  require 0 <= count <= order.size, keeps_items(order + held, items, key)
+
+  spec waiting = held + order[count..]
+
+  require keeps_items(dealt, order[count..] + held, key), has_same_keys(dealt, waiting, key)
+
+  claim keeps_items(order[..count] + dealt, items, key)
+  claim if keeps_items(order[..count] + waiting, items, key) { identical(dealt, waiting) }
+
+  prove identical(order[..count] + (order[count..] + held), order + held)
+  same_start(order[..count], dealt, order[count..] + held, key)
+  if keeps_items(order[..count] + waiting, items, key) {
+    same_start(order[..count], dealt, waiting, key)
+    keys_fix_order(dealt, waiting, key)
+  }
+}
+
+proof fn same_start<T, K: Key>(start: [T], a: [T], b: [T], key: pure fn(T) -> K) {
+  claim keeps_items(start + a, start + b, key) == keeps_items(a, b, key)
+
+  prove every wanted: K {
+    identical(with_key(start + a, key, wanted), with_key(start + b, key, wanted))
+      == identical(with_key(a, key, wanted), with_key(b, key, wanted))
+  } by {
+    filter_join(start, a, item => key(item) == wanted)
+    filter_join(start, b, item => key(item) == wanted)
+    size = with_key(start, key, wanted).size
+    prove identical(with_key(start + a, key, wanted)[size..], with_key(a, key, wanted))
+    prove identical(with_key(start + b, key, wanted)[size..], with_key(b, key, wanted))
+  }
+}
+
+// Only one order of the items has these keys, and keeps each key's items in order.
+proof fn keys_fix_order<T, K: Key>(a: [T], b: [T], key: pure fn(T) -> K) {
+  require has_same_keys(a, b, key), keeps_items(a, b, key)
+  decreases a.size
+  claim identical(a, b)
+
+  if a.size > 0 {
+    prove identical(with_key(a, key, key(a[0]))[0], a[0])
+    prove identical(with_key(b, key, key(a[0]))[0], b[0])
+    prove identical(a[..1] + a[1..], a) and identical(a[..1] + b[1..], b)
+    same_start(a[..1], a[1..], b[1..], key)
+    keys_fix_order(a[1..], b[1..], key)
+  }
+}
