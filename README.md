@@ -64,12 +64,12 @@ key.
 
 ## Scheduling in batches
 To keep the distance across a join, pass in what has played. This loop schedules a station an hour
-at a time, and puts the songs that didn't fit at the front of the next hour:
+at a time, stops when the hour is full, and puts the songs that didn't fit at the front of the next:
 
 ```stet
 var played = List<Song>(), held = List<Song>()
 for songs in hours {
-  batch = apart.hold_back(played, held + songs, each => each.band, 3)
+  batch = apart.hold_back_with_limit(played, held + songs, each => each.band, 3, songs_per_hour)
   Console.print(batch.order.map(each => each.title).join(", "))
   played += batch.order
   held = batch.held
@@ -81,6 +81,7 @@ demo/station.stet has the whole program. In these examples, the distance is 3.
 | Call | What it returns | Example |
 |-|-|-|
 | `hold_back(played, items, key, distance)` | A `Batch`, with the longest `order` that has no blanks, and the items `held` back | After `ba`, `abbac` places `cba` and holds `ba` |
+| `hold_back_with_limit(played, items, key, distance, limit)` | The same, with the `order` cut off after `limit` new places, and the rest held too | After `cab`, `abcd` with limit 1 places `c` and holds `abd` |
 | `arrange_after(played, items, key, distance)` | An order, or it fails with `Refusal` | After `cab`, `abcd` is `cabd` |
 | `check_after(played, items, key, distance)` | Nothing. It fails just as `arrange_after` would | After `ab`, `ab` fails |
 | `widest_distance_after(played, items, key)` | The widest distance that works, or none if no key repeats or has played | After `cab`, `abcd` gives 4 |
@@ -95,13 +96,17 @@ demo/station.stet has the whole program. In these examples, the distance is 3.
   batch. You can drop what's `distance` or more back, which changes only the widest distance.
 - `hold_back` never fails. Of each key it places the earliest items, and the held ones stay in their
   input order. It may place nothing, and then the same items won't fit until others have played.
+- `hold_back_with_limit` never fails either, and a limit of 0 or less places nothing. It holds the
+  items that the distance held back, and then those that were cut off, in the order in which they
+  would have played. If a key has both, its items trade spots so that they stay in order. So after
+  `ba`, `abbac` with limit 1 places `c`, and holds `baba` with the first b and the first a in front.
 - `Refusal` has the `distance` that you asked for, the `widest` that works after what has played,
   and two lists, of which one may be empty. A key can be in both.
   - `too_common` has the keys that the new items alone would be refused for, as `TooCommon` does.
   - `too_recent` has each key that last played less than the distance back, and whose own new items
     can't fit after that wait. Each has its `count` and how far `back` it played, most recent first.
 - A million items after a million played take about as long as arranging the two million at once,
-  and less if most are held back.
+  and less if most are held back. A limit adds up to about 0.3 seconds.
 
 ## What's proved
 - `arrange`, `pad` and `spread` return exactly your items, and those that share a key keep their
@@ -137,6 +142,13 @@ demo/station.stet has the whole program. In these examples, the distance is 3.
 - `hold_back` places or holds each item exactly once, and its order meets the distance, from played
   items too. No order of any of the items is longer. It holds the latest of each key, in their input
   order, and each place gets the earliest item that can go there without making the order shorter.
+- `hold_back_with_limit` gives the order of `hold_back`, cut off at the limit. It meets the
+  distance, and is shorter than the limit only if no order of any of the items is longer. If the
+  order of `hold_back` is within the limit, the limit changes nothing.
+- With a limit too, each item is placed or held exactly once, and the placed items followed by the
+  held ones keep each key's order. The held list has the keys of what the distance held back, and
+  then of what was cut off. It has those very items in that order, unless that would put a key's
+  items out of order.
 - Every call finishes without a panic, if your key function does and the memory doesn't run out.
 - The same input always gives the same result, since the compiler lets no call use random numbers,
   the clock or anything else outside.
@@ -165,6 +177,7 @@ one that it started from, which is proved to be.
 
 The tests compare the package with a plain search of the orders of every list of up to six or seven
 items. They check the refusals for every mix of up to 14, and the spreads for every mix of up to 22.
-They search every batch of up to four or five items, after up to three played places. They also try
-generated lists, and lists of a million. The times for a million were measured: test/large.stet and
-test/batches.stet print them, but don't fail if they grow.
+They search every batch of up to four or five items, after up to three played places, and try every
+limit after up to two. They also try generated lists, and lists of a million. The times for a
+million were measured: test/large.stet and test/batches.stet print them, but don't fail if they
+grow.

@@ -1,6 +1,8 @@
 // Schedules a station an hour at a time, as README.md shows.
 import apart
 
+const songs_per_hour = 3
+
 data Song { band: Text, title: Text }
 
 fn song(band: Str, title: Str) -> Song { Song { band, title } }
@@ -20,7 +22,7 @@ fn main() {
 
   var played = List<Song>(), held = List<Song>()
   for songs in hours {
-    batch = apart.hold_back(played, held + songs, each => each.band, 3)
+    batch = apart.hold_back_with_limit(played, held + songs, each => each.band, 3, songs_per_hour)
     Console.print(batch.order.map(each => each.title).join(", "))
     played += batch.order
     held = batch.held
