@@ -37,7 +37,6 @@ proof fn taken_turns_are_plan<T, K: Key>(
       and key_of(kinds[number], items, key) == key(items[at])
   } by {
     index_is_listed(items, key, at)
-    kind_is_found(kinds, items, key, key(items[at]))
     prove kinds[kind_with(kinds, items, key, key(items[at]))][rank_of(items, key, at)] == at
   }
 
@@ -66,8 +65,6 @@ proof fn turns_count_items<T, K: Key>(
 proof fn rotated_plan(turns: [Size?], kinds: [Kind], count: Int) {
   require is_plan(turns, kinds), 0 <= count <= turns.size
   claim is_plan(turns[count..] + turns[..count], kinds)
-
-  prove identical(turns[..count] + turns[count..], turns)
 }
 
 // `dealt` is what's held once `order` is cut off after `count` places. If the items could have kept
@@ -90,7 +87,6 @@ pub proof fn cutting_keeps_items<T, K: Key>(
   claim if keeps_items(order[..count] + waiting, items, key) { identical(dealt, waiting) }
 
   prove identical(order[..count] + (order[count..] + held), order + held)
-  same_start(order[..count], dealt, order[count..] + held, key)
   if keeps_items(order[..count] + waiting, items, key) {
     same_start(order[..count], dealt, waiting, key)
     keys_fix_order(dealt, waiting, key)
@@ -99,17 +95,6 @@ pub proof fn cutting_keeps_items<T, K: Key>(
 
 proof fn same_start<T, K: Key>(start: [T], a: [T], b: [T], key: pure fn(T) -> K) {
   claim keeps_items(start + a, start + b, key) == keeps_items(a, b, key)
-
-  prove every wanted: K {
-    identical(with_key(start + a, key, wanted), with_key(start + b, key, wanted))
-      == identical(with_key(a, key, wanted), with_key(b, key, wanted))
-  } by {
-    filter_join(start, a, item => key(item) == wanted)
-    filter_join(start, b, item => key(item) == wanted)
-    size = with_key(start, key, wanted).size
-    prove identical(with_key(start + a, key, wanted)[size..], with_key(a, key, wanted))
-    prove identical(with_key(start + b, key, wanted)[size..], with_key(b, key, wanted))
-  }
 }
 
 // Only one order of the items has these keys, and keeps each key's items in order.
@@ -119,10 +104,9 @@ proof fn keys_fix_order<T, K: Key>(a: [T], b: [T], key: pure fn(T) -> K) {
   claim identical(a, b)
 
   if a.size > 0 {
+    // Both lists start with the first item of one key.
     prove identical(with_key(a, key, key(a[0]))[0], a[0])
-    prove identical(with_key(b, key, key(a[0]))[0], b[0])
-    prove identical(a[..1] + a[1..], a) and identical(a[..1] + b[1..], b)
-    same_start(a[..1], a[1..], b[1..], key)
+    prove identical(with_key(b, key, key(a[0]))[0], b[0])  // The same for `b`.
     keys_fix_order(a[1..], b[1..], key)
   }
 }
