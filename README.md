@@ -121,47 +121,53 @@ demo/station.stet has the whole program. In these examples, the distance is 3.
   with its true count. The commonest come first, and ties are in order of first appearance.
 - No order meets the distance with fewer blanks than `pad` adds, and `blanks_needed` is that number.
   The two fail together, exactly when more than 2^48 places are needed.
-- Wherever you cut the result of `spread`, the part before the cut has each key's fair share,
-  rounded up or down. Equal keys don't touch if any order keeps them from touching. If they have to,
-  no order has a shorter longest run.
+- `spread` is even: wherever you cut its result, the part before the cut has each key's fair share,
+  rounded up or down. So the first third of the list has a third of each key's items.
+- In `spread`, equal keys touch only if they do in every order. Then the longest run of one key is
+  as short as it can be.
 - In `spread`, keys that are equally common take turns, in the order in which they first appear.
-- The result of `spread` meets the widest distance, unless `arrange` would make it uneven by moving
-  it there.
+- The result of `spread` meets the widest distance, unless calling `arrange` on it at that distance
+  would give an uneven order.
 - `arrange_after` and `pad_after` return exactly the new items, in order within each key. No new
   item is too close to one with its key, played or new, so a schedule that meets the distance still
-  does with the batch added. Each place gets the earliest item that can go there.
-- `arrange_after` and `check_after` fail only if no order works, which is just at the distances
-  beyond `widest_distance_after`. That's none just when no new item's key repeats or has played.
-- A `Refusal` reports that distance, and names at least one key. Its keys that are too common are
-  those that `check` would name. Those that are too recent are exactly the ones whose wait, plus the
-  distance for each new item but one, leaves no place for the last. Their numbers and order are
-  right.
+  does with the batch added. Each place gets the earliest item that can go there without making the
+  rest impossible.
+- `arrange_after` and `check_after` fail only if no order works. They succeed at every distance up
+  to `widest_distance_after`, and at none beyond it. It's none just when no new item's key repeats
+  or has played.
+- A `Refusal` reports that widest distance, and names at least one key. `too_common` has the keys
+  that `check` would name. `too_recent` has exactly the keys that still have to wait, and whose new
+  items would then run past the end of the batch. Each `count` and `back` is right, and the most
+  recent key comes first.
 - No order meets the distance after what has played with fewer blanks than `pad_after` adds, and
   `blanks_needed_after` is that number. The two fail together, exactly when more than 2^48 new
   places are needed.
 - `hold_back` places or holds each item exactly once, and its order meets the distance, from played
-  items too. No order of any of the items is longer. It holds the latest of each key, in their input
-  order, and each place gets the earliest item that can go there without making the order shorter.
+  items too. No order that meets the distance places more items. It holds the last items of each
+  key, in their input order. Each place gets the earliest item that can go there without making the
+  order shorter.
 - `hold_back_with_limit` gives the order of `hold_back`, cut off at the limit. It meets the
-  distance, and is shorter than the limit only if no order of any of the items is longer. If the
-  order of `hold_back` is within the limit, the limit changes nothing.
+  distance, and is shorter than the limit only if no longer order does. If the order of `hold_back`
+  is within the limit, the limit changes nothing.
 - With a limit too, each item is placed or held exactly once, and the placed items followed by the
-  held ones keep each key's order. The held list has the keys of what the distance held back, and
-  then of what was cut off. It has those very items in that order, unless that would put a key's
-  items out of order.
+  held ones keep each key's order. The held list has what the distance held back, and then what was
+  cut off. If that would put a key's items out of order, they trade spots with each other.
 - Every call finishes without a panic, if your key function does and the memory doesn't run out.
 - The same input always gives the same result, since the compiler lets no call use random numbers,
   the clock or anything else outside.
 
 rules.stet defines the words that the claims use. No rule relies on a check at run time that could
-make a call panic. `spread` does check whether its widened order is even, and otherwise returns the
-one that it started from, which is proved to be.
+make a call panic. `spread` does make one check: it builds an order that's proved to be even, tries
+moving it out to the widest distance, and keeps the change only if it's still even.
 
 ## Where the proofs stop
-- They're checked for items and keys that are Ints, with any key function, and for the records and
-  keys in demo/ and test/. Other types run the same generic code.
+- **A program that calls `hold_back` or `hold_back_with_limit` fails `stet prove` and
+  `stet release`.** Those commands check some of the package's proofs again, and one that passes
+  here fails there. `stet build` works. This is bug 1 in REVIEWS.md.
+- The proofs are checked for items and keys that are Ints, with any key function, and for the
+  records and keys in demo/ and test/. Other types run the same generic code.
 - They take the standard library's claims as given, and a few of those are assumed and not proved.
-- A caller can prove `claim never panics` of its own function that calls the package. But
+- A caller can prove `claim never panics` of its own function, unless it holds items back. But
   `must not panic` doesn't accept the package's claims, so use `must only panic explicitly`.
 - `spread` often falls short of the widest distance when another even order would reach it, since it
   tries only the one. If the distance matters most, call `arrange` with `widest_distance`.
@@ -179,5 +185,5 @@ The tests compare the package with a plain search of the orders of every list of
 items. They check the refusals for every mix of up to 14, and the spreads for every mix of up to 22.
 They search every batch of up to four or five items, after up to three played places, and try every
 limit after up to two. They also try generated lists, and lists of a million. The times for a
-million were measured: test/large.stet and test/batches.stet print them, but don't fail if they
-grow.
+million were measured with Int keys, and Text keys can take twice as long. test/large.stet and
+test/batches.stet print those times, but don't fail if they grow.
