@@ -48,3 +48,10 @@ expect_lines() {
   printf '%s\n' "$@" | diff - printed >&2 || fail "it printed the wrong lines"
   [ $code = 0 ] || fail "it exited with $code: $(cat logged)"
 }
+
+# The released program stops with a panic that says this, before it prints anything.
+expect_panic() {
+  release_and_run
+  [ $code != 0 ] && [ ! -s printed ] || fail "it didn't stop"
+  grep -q "$1" logged || fail "it stopped for another reason: $(cat logged)"
+}
