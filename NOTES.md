@@ -25,6 +25,9 @@
 8. I never get more places than my limit, and I get fewer only if no longer order meets the
    distance. A limit of 0 or less places nothing.
 9. If the order that holding back gives is within my limit, the limit changes nothing.
+10. A program that makes no claim of its own can be released whichever calls it makes, even if its
+    key function could panic.
+11. My released program gives the same answers as the one that I built.
 
 ## Other rules
 - A distance doesn't wrap around from the end of a list to its start.

@@ -50,6 +50,8 @@ key.
 - A key can be an integer, a Text, an optional, a tuple or a record, but can't hold a float.
   `arrange` and `check` put keys in their failure, so give them a borrowed key as a copy, as in
   `line => Text(line.cut(':').0)`.
+- A key function may do things that could panic, as `song => song.artists[0]` does. If it does
+  panic, your program stops with that panic.
 - `TooCommon` has the `keys` that are too common, each with its `count`, commonest first. It also
   has the `distance` that you asked for, and the `widest` that works. A key with n items is too
   common if the list has no room for n items of every key that has n or more.
@@ -161,9 +163,6 @@ make a call panic. `spread` does make one check: it builds an order that's prove
 moving it out to the widest distance, and keeps the change only if it's still even.
 
 ## Where the proofs stop
-- **A program that calls `hold_back` or `hold_back_with_limit` fails `stet prove` and
-  `stet release`.** Those commands check some of the package's proofs again, and one that passes
-  here fails there. `stet build` works. This is bug 1 in REVIEWS.md.
 - The proofs are checked for items and keys that are Ints, with any key function, and for the
   records and keys in demo/ and test/. Other types run the same generic code.
 - They take the standard library's claims as given, and a few of those are assumed and not proved.
@@ -174,6 +173,8 @@ moving it out to the widest distance, and keeps the change only if it's still ev
 - A fair share doesn't mean equal gaps. Two items of a rare key can be much closer than its average.
 
 ## What's only tested
+- That a program with no claim of its own is released whichever calls it makes, even if its key
+  function could panic, and then gives the same answers as its build.
 - The messages of the failures, and that a log which cuts one short still shows the widest distance.
 - That with nothing played, the calls for batches give the answers of the others.
 - That `hold_back` gives the order of `arrange_after` if everything fits, and that a batch that

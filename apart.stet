@@ -2,6 +2,9 @@
 //
 // A distance is the difference between two positions. Neighbors are 1 apart, so a distance of 2
 // keeps equal keys from touching, and every order meets a distance of 1 or less.
+//
+// A function with a `proved require` is private or `internal`, in every module. If one were `pub`,
+// each caller's release would have to prove it again, for a key function that may panic.
 
 pub module
 

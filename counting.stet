@@ -65,7 +65,7 @@ pub fn Peak.length_at(self, distance: Int) -> i128 {
 
 // Returns the numbers of the kinds that can't fit in a list of this length together with those that
 // are at least as common. The commonest come first.
-pub fn too_common(kinds: [Kind], length: Size, distance: Int) -> List<Size> {
+internal fn too_common(kinds: [Kind], length: Size, distance: Int) -> List<Size> {
   proved require total(kinds) <= length
   claim is_ranked(result, kinds)
   claim every number, kind in kinds {

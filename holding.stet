@@ -23,7 +23,7 @@ import ./rules {
 data Supply { count: Size, wait: Int }
 
 // Says of each item whether a longest order has it.
-pub fn choose_items<T, K: Key>(
+internal fn choose_items<T, K: Key>(
   past: [Size?],
   played: [K?],
   items: [T],
@@ -47,7 +47,7 @@ pub fn choose_items<T, K: Key>(
 }
 
 // Returns the items that are chosen and those that aren't, each in their order.
-pub fn split_items<T: Copy>(items: [T], chosen: [Bool]) -> (List<T>, List<T>) {
+internal fn split_items<T: Copy>(items: [T], chosen: [Bool]) -> (List<T>, List<T>) {
   from items
   proved require chosen.size == items.size
   claim identical(result.0, marked(items, chosen, true))
@@ -67,7 +67,7 @@ pub fn split_items<T: Copy>(items: [T], chosen: [Bool]) -> (List<T>, List<T>) {
 
 // Adds the items that a limit cut off to the end of those that are held. They came before any held
 // item with their key, so each key's spots are dealt out again, to keep its items in order.
-pub fn hold_too<T: Copy, K: Key + Copy>(
+internal fn hold_too<T: Copy, K: Key + Copy>(
   take held: List<T>,
   take cut: List<T>,
   key: pure fn(T) -> K,

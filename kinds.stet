@@ -101,7 +101,7 @@ pub fn group<T, K: Key + Copy>(items: [T], key: pure fn(T) -> K) -> List<Kind> {
 }
 
 // Gives each turn the next item of its kind. A turn that's none stays a blank.
-pub fn deal<T: Copy>(items: [T], kinds: [Kind], turns: [Size?]) -> List<T?> {
+internal fn deal<T: Copy>(items: [T], kinds: [Kind], turns: [Size?]) -> List<T?> {
   proved require are_in(kinds, items.size), is_plan(turns, kinds)
   claim is_dealt(result, items, kinds, turns)
   claim never panics
@@ -122,7 +122,7 @@ pub fn deal<T: Copy>(items: [T], kinds: [Kind], turns: [Size?]) -> List<T?> {
 }
 
 // Unwraps a list that has no blanks.
-pub fn without_blanks<T>(take places: List<T?>) -> List<T> {
+internal fn without_blanks<T>(take places: List<T?>) -> List<T> {
   proved require every place in places { place is not none }
   claim identical(result, items_in(old places))
   claim never panics

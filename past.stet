@@ -113,7 +113,7 @@ pub spec fn is_least_limit(
 
 // Returns the *past*, which has a turn for each played place. That's the kind that last played
 // there, or none if no kind did.
-pub fn last_turns<T, K: Key + Copy>(
+internal fn last_turns<T, K: Key + Copy>(
   played: [K?],
   items: [T],
   key: pure fn(T) -> K,
@@ -153,7 +153,7 @@ pub fn last_turns<T, K: Key + Copy>(
 
 // Returns the widest distance at which these kinds fit in a list of this length, or none if they
 // fit at any.
-pub fn widest_after(past: [Size?], kinds: [Kind], length: Size) -> Int? {
+internal fn widest_after(past: [Size?], kinds: [Kind], length: Size) -> Int? {
   spec alone = peak_of(kinds).widest_in(length)
 
   proved require has_one_turn_each(past, kinds), are_in(kinds, length), total(kinds) == length
@@ -176,7 +176,7 @@ pub fn widest_after(past: [Size?], kinds: [Kind], length: Size) -> Int? {
 }
 
 // Returns the length of the shortest list in which these kinds are `distance` apart.
-pub fn length_after(past: [Size?], kinds: [Kind], distance: Int) -> i128 {
+internal fn length_after(past: [Size?], kinds: [Kind], distance: Int) -> i128 {
   spec alone = peak_of(kinds).length_at(distance)
 
   proved require has_one_turn_each(past, kinds)
@@ -201,7 +201,12 @@ pub fn length_after(past: [Size?], kinds: [Kind], distance: Int) -> i128 {
 
 // Returns each kind that still has to wait, and can't fit in a list of this length after that, with
 // how far back it last played. The most recent come first.
-pub fn too_recent(past: [Size?], kinds: [Kind], length: Size, distance: Int) -> List<(Size, Size)> {
+internal fn too_recent(
+  past: [Size?],
+  kinds: [Kind],
+  length: Size,
+  distance: Int,
+) -> List<(Size, Size)> {
   proved require has_one_turn_each(past, kinds), are_in(kinds, length)
   claim are_late_turns(result, past, kinds, length, distance, 0)
   claim never panics

@@ -116,7 +116,7 @@ pub spec fn takes_earliest(
 // Returns the number of the kind for each place, or none for a blank. The places follow `past`, in
 // which a kind has at most one turn. The counts and the waits have to allow the distance in a list
 // of this length.
-pub fn space_out(past: [Size?], kinds: [Kind], distance: Int, length: Size) -> List<Size?> {
+internal fn space_out(past: [Size?], kinds: [Kind], distance: Int, length: Size) -> List<Size?> {
   require distance >= 1
   proved require has_room_after(past, kinds, distance, length), has_one_turn_each(past, kinds)
   proved require every kind in kinds { kind.size > 0 }

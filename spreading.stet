@@ -116,7 +116,7 @@ spec fn is_failed_widening(
 }
 
 // Returns the number of the kind for each place, with no blanks. `length` counts all the items.
-pub fn spread_out(kinds: [Kind], length: Size) -> List<Size?> {
+internal fn spread_out(kinds: [Kind], length: Size) -> List<Size?> {
   proved require are_in(kinds, length), total(kinds) == length
   claim result.size == length
   claim is_plan(result, kinds) and is_in_stretches(result, kinds, length)
