@@ -166,8 +166,10 @@ moving it out to the widest distance, and keeps the change only if it's still ev
 - The proofs are checked for items and keys that are Ints, with any key function, and for the
   records and keys in demo/ and test/. Other types run the same generic code.
 - They take the standard library's claims as given, and a few of those are assumed and not proved.
-- A caller can prove `claim never panics` of its own function, unless it holds items back. But
-  `must not panic` doesn't accept the package's claims, so use `must only panic explicitly`.
+- A caller can prove `claim never panics` of its own function, if its key function can't panic for
+  any item of that type. Stet then proves the package's claims again for the caller's types, which
+  takes about a minute the first time. But `must not panic` doesn't accept the package's claims, so
+  use `must only panic explicitly`.
 - `spread` often falls short of the widest distance when another even order would reach it, since it
   tries only the one. If the distance matters most, call `arrange` with `widest_distance`.
 - A fair share doesn't mean equal gaps. Two items of a rare key can be much closer than its average.
@@ -175,6 +177,8 @@ moving it out to the widest distance, and keeps the change only if it's still ev
 ## What's only tested
 - That a program with no claim of its own is released whichever calls it makes, even if its key
   function could panic, and then gives the same answers as its build.
+- That a caller's proof of `claim never panics` goes through. slow/never_panics.sh tries every call
+  with six kinds of item and key.
 - The messages of the failures, and that a log which cuts one short still shows the widest distance.
 - That with nothing played, the calls for batches give the answers of the others.
 - That `hold_back` gives the order of `arrange_after` if everything fits, and that a batch that

@@ -299,15 +299,19 @@ pub fn hold_back_with_limit<T: Copy, K: Key + Copy>(
   limit: Int,
 ) -> Batch<T> uses nothing {
   spec keys = keys_in(played, key)
-  spec whole = hold_back(played, items, key, distance)
-  spec count = min(max(limit, 0), whole.order.size)
-  spec waiting = whole.held + whole.order[count..]
 
   from items
-  claim identical(result.order, whole.order[..count])
-  claim has_same_keys(result.held, waiting, key)
-  claim if keeps_items(result.order + waiting, items, key) { identical(result.held, waiting) }
-  claim if whole.order.size <= limit { identical(result, whole) }
+
+  // `hold_back` returns whenever this does. But if a claim just calls it, a caller whose key
+  // function divides can't prove anything.
+  claim if hold_back(played, items, key, distance) returns whole {
+    count = min(max(limit, 0), whole.order.size)
+    waiting = whole.held + whole.order[count..]
+    identical(result.order, whole.order[..count])
+      and has_same_keys(result.held, waiting, key)
+      and (if keeps_items(result.order + waiting, items, key) { identical(result.held, waiting) })
+      and (if whole.order.size <= limit { identical(result, whole) })
+  }
 
   claim keeps_items(result.order + result.held, items, key)
   claim is_apart(result.order, key, distance)
@@ -321,10 +325,12 @@ pub fn hold_back_with_limit<T: Copy, K: Key + Copy>(
   claim terminates
 
   var batch = hold_back(played, items, key, distance)
+  spec uncut = batch
   proof same_items(batch.order + batch.held, items, key)
   cut = batch.order.split_off(limit.clamp(0, batch.order.size))
   held = hold_too(batch.held, cut, key)
-  proof cutting_keeps_items(whole.order, whole.held, count, held, items, key)
+  spec placed = min(max(limit, 0), uncut.order.size)
+  proof cutting_keeps_items(uncut.order, uncut.held, placed, held, items, key)
   Batch { order: batch.order, held }
 }
 

@@ -15,6 +15,13 @@ import ./rules {
 // The commonest kinds: how many items each has, and how many such kinds there are.
 pub data Peak { count: Size, kinds: Size }
 
+// `peak_of` is ordinary code, so it only takes kinds that fit in Lists, and a proof's kinds
+// needn't. A lemma that calls it has to require this, or it passes here but not in a caller's
+// project.
+pub spec fn fit_in_lists(kinds: [Kind]) -> Bool {
+  kinds.size <= 1 << 48 and every kind in kinds { kind.size <= 1 << 48 }
+}
+
 // The counts allow the distance in a list of this length.
 pub spec fn has_room(kinds: [Kind], distance: Int, length: Int) -> Bool {
   peak = peak_of(kinds)

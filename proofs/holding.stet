@@ -329,7 +329,7 @@ pub proof fn fitting_items_have_room<T, K: Key>(
 }
 
 proof fn short_last_round_has_room(kinds: [Kind], distance: Int, length: Int) {
-  require distance >= 1, length >= 0, total(kinds) == length
+  require distance >= 1, length >= 0, fit_in_lists(kinds), total(kinds) == length
 
   spec rounds = length / distance
 

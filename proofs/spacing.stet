@@ -177,9 +177,24 @@ spec fn after_turn(left: [Int], turn: Size?) -> [Int] {
 
 proof fn starts_on_track(past: [Size?], kinds: [Kind], left: [Int], distance: Int, length: Int) {
   require distance >= 1,
+    fit_in_lists(kinds),
     has_room_after(past, kinds, distance, length),
     left == kinds.map(kind => kind.size)
   claim is_on_track(left, past, distance, past.size + length) and left.sum() == total(kinds)
+
+  // Only the commonest kinds can be due, and they have room. Some callers' proofs need these steps.
+  if length > 0 {
+    rounds = rounds_in(length, distance)
+    places = first_round_in(length, distance)
+    peak = peak_of(kinds)
+    prove length == (rounds - 1) * distance + places and 1 <= places <= distance
+    prove peak.count <= rounds
+    prove left.count_of(rounds) == kinds.count(kind => kind.size == rounds)
+    prove left.count_of(rounds) <= places by { cases peak.count == rounds }
+    prove every number, count in left {
+      if count == rounds { free_from(past, number, distance) < past.size + places }
+    }
+  }
 }
 
 pub proof fn each_within_sum(left: [Int]) {
