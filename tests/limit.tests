@@ -91,6 +91,18 @@ test "no hour of a week is too long, and each band's songs play in order" (seed:
   expect is_apart(played.map(song => some(song)), 4) and keeps_songs(played + held, songs)
 }
 
+test "a song waits through hours that are shorter than the distance" {
+  var played = List<Char>(), held = List<Char>(), hours = List<List<Char>>()
+  for fresh in ["a", "b", "a", "c", "d", ""] {
+    batch = apart.hold_back_with_limit(played, held + fresh.char_list(), letter => letter, 4, 1)
+    hours.push(batch.order)
+    played += batch.order
+    held = batch.held
+  }
+
+  expect hours == ["a", "b", "", "c", "d", "a"].map(letters => letters.char_list())
+}
+
 test "borrowed items can be cut off, by a borrowed key" {
   words = "ant ape asp bee".words().list()
   batch = apart.hold_back_with_limit(words[..1], words[1..], word => word[..1], 3, 0)
