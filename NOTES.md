@@ -39,4 +39,6 @@
   that are too common take them in the order in which they first appear.
 - A refusal's message gives both distances, then the keys that are too common, and then those that
   are too recent. It leaves out a list that's empty, so with nothing played it reads as `arrange`'s.
+- Holding back and padding don't call the key function on a played item that's the distance or more
+  back, so it can't panic there.
 - Played items that are too close to each other aren't refused. Only a key's last one counts.

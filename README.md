@@ -96,6 +96,10 @@ demo/station.stet has the whole program. In these examples, the distance is 3.
   your items are themselves optionals, write an unpadded list as `order.map(item => some(item))`.
 - A batch can be shorter than the distance, so pass all that has played, and not only the last
   batch. You can drop what's `distance` or more back, which changes only the widest distance.
+- Holding back, `pad_after` and `blanks_needed_after` don't read those old places, so a late hour of
+  the loop takes no longer than an early one, and dropping them only saves memory.
+- `arrange_after`, `check_after` and `widest_distance_after` read every place, to find the widest
+  distance, so they slow down as `played` grows. In a long loop, pass `played.last_items(distance)`.
 - `hold_back` never fails. Of each key it places the earliest items, and the held ones stay in their
   input order. It may place nothing, and then the same items won't fit until others have played.
 - `hold_back_with_limit` never fails either, and a limit of 0 or less places nothing. It holds the
@@ -179,6 +183,7 @@ moving it out to the widest distance, and keeps the change only if it's still ev
   function could panic, and then gives the same answers as its build.
 - That a caller's proof of `claim never panics` goes through. slow/never_panics.sh tries every call
   with six kinds of item and key.
+- That holding back and padding read no old places, and that the loop keeps its speed for a year.
 - The messages of the failures, and that a log which cuts one short still shows the widest distance.
 - That with nothing played, the calls for batches give the answers of the others.
 - That `hold_back` gives the order of `arrange_after` if everything fits, and that a batch that

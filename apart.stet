@@ -26,6 +26,9 @@ import ./past {
 }
 import ./place { Place }
 import ./proofs/permutation { same_items }
+import ./proofs/recent {
+  is_recent_part, same_length_is_needed, same_order_is_best, same_padding_is_best,
+}
 import ./proofs/unchanged { good_order_stays }
 import ./rules {
   appears_first, as_places, has_room_for, has_same_keys, has_shortest_runs, has_ties_in_order,

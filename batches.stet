@@ -221,10 +221,13 @@ pub fn pad_after<T: Copy, K: Key + Copy>(
   claim terminates
 
   kinds = group(items, key)
-  heard = keys_played(played, key)
+  heard = keys_within(played, key, distance)
   past = last_turns(heard, items, key, kinds)
+  proof same_length_is_needed(keys, heard, items, key, distance)
   length = padded_length(past, heard, items, key, kinds, distance)
-  place(past, heard, items, key, kinds, distance, length)
+  places = place(past, heard, items, key, kinds, distance, length)
+  proof same_padding_is_best(places, keys, heard, items, key, distance)
+  places
 }
 
 // Returns how many blanks `pad_after` would add. It only counts keys, and builds no order.
@@ -249,8 +252,9 @@ pub fn blanks_needed_after<T, K: Key + Copy>(
   claim terminates
 
   kinds = group(items, key)
-  heard = keys_played(played, key)
+  heard = keys_within(played, key, distance)
   past = last_turns(heard, items, key, kinds)
+  proof same_length_is_needed(keys, heard, items, key, distance)
   padded_length(past, heard, items, key, kinds, distance) - items.size
 }
 
@@ -276,13 +280,14 @@ pub fn hold_back<T: Copy, K: Key + Copy>(
   claim never panics
   claim terminates
 
-  heard = keys_played(played, key)
+  heard = keys_within(played, key, distance)
   kinds = group(items, key)
   past = last_turns(heard, items, key, kinds)
   chosen = choose_items(past, heard, items, key, kinds, max(distance, 1))
   (placed, held) = split_items(items, chosen)
   order = arrange_all(heard, placed, key, distance)
   proof best_choice_keeps_rules(order, chosen, heard, items, key, distance)
+  proof same_order_is_best(order, keys, heard, items, key, distance)
   Batch { order, held }
 }
 
@@ -360,6 +365,18 @@ fn keys_played<T, K: Key + Copy>(played: [any Place of T], key: pure fn(T) -> K)
   claim result == keys_in(played, key)
 
   played.map(place => place.item().map(item => key(item)))
+}
+
+// Leaves out the places that are `distance` or more back, which are in no new item's way. Only the
+// widest distance depends on those.
+fn keys_within<T, K: Key + Copy>(
+  played: [any Place of T],
+  key: pure fn(T) -> K,
+  distance: Int,
+) -> List<K?> {
+  claim is_recent_part(result, keys_in(played, key), distance)
+
+  keys_played(played.last_items(max(distance, 1) - 1), key)
 }
 
 fn check_kinds_after<T, K: Key + Owned>(

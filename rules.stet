@@ -248,7 +248,13 @@ pub spec fn is_uneven_at<T, K: Key>(order: [T], key: pure fn(T) -> K, distance: 
 // played place, oldest first, and none for a blank.
 
 pub spec fn keys_in<T, K: Key>(played: [any Place of T], key: pure fn(T) -> K) -> [K?] {
-  played.map(place => if place.item() is some(item) { some(key(item)) } else { none })
+  claim result.size == played.size and every at, place in played {
+    result[at] == if place.item() is some(item) { some(key(item)) } else { none }
+  }
+
+  last = played.last() else return []
+  before = keys_in(played[..played.size - 1], key)
+  before + [if last.item() is some(item) { some(key(item)) } else { none }]
 }
 
 // Where in `played` this key last was, or -1.
