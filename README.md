@@ -94,6 +94,9 @@ demo/station.stet has the whole program. In these examples, the distance is 3.
   blank counts as a place. Results have only the new places, and only those count toward 2^48.
 - Pass an earlier result as it is, padded or not, and for nothing played pass `List<Song>()`. But if
   your items are themselves optionals, write an unpadded list as `order.map(item => some(item))`.
+- A generic function of your own can't tell whether its items are optionals, so it always has to
+  wrap an unpadded list in that way, or it won't compile. Wrapping copies the items, so drop the old
+  places first, as in `played.last_items(distance).map(item => some(item))`.
 - A batch can be shorter than the distance, so pass all that has played, and not only the last
   batch. You can drop what's `distance` or more back, which changes only the widest distance.
 - Holding back, `pad_after` and `blanks_needed_after` don't read those old places, so a late hour of

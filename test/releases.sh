@@ -12,6 +12,20 @@ fn main() {
 END
 expect_lines "[2, 1] []"
 
+new_caller generic <<'END'
+import local/apart
+
+fn next<T: Copy, K: Key + Copy>(played: [T], items: [T], key: pure fn(T) -> K) -> apart.Batch<T> {
+  apart.hold_back(played.map(item => some(item)), items, key, 2)
+}
+
+fn main() {
+  batch = next([1], [1, 2], number => number)
+  Console.print("{batch.order} {batch.held}")
+}
+END
+expect_lines "[2, 1] []"
+
 new_caller station <<END
 $(sed 's|^import apart$|import local/apart|' "$package/demo/station.stet")
 END
