@@ -1,13 +1,7 @@
 # Notes
 
 ## Open questions
-- **With a limit, what comes first if one key has both an item that's cut off and one that the
-  distance held back?** The ticket puts the distance's item first, but that's the later of the two,
-  so it would break rule 1, and they'd play out of order in the next hour. Rule 1 is kept. The held
-  list has its keys just where the ticket puts them, so the hardest keys still get first pick, and
-  each key's items fill its spots in their input order. After `ba`, `abbac` at distance 3 with limit
-  1 holds the first b, the first a, the second b and the second a. The alternative is the ticket's
-  order to the letter, with the second b and a first, and an exception to rule 1.
+None.
 
 ## Rules that must always hold
 1. I get back exactly the items that I passed in, and those that share a key are still in order.
