@@ -152,6 +152,7 @@ fn longest_length(supplies: [Supply], distance: Int, item_count: Size) -> Size {
 
   var longest: Size = 0, too_long: Size = item_count + 1
   while longest + 1 < too_long {
+    // The answer is always below `too_long`.
     invariant not is_fillable(supplies, distance, too_long)
 
     middle = (longest + too_long) / 2

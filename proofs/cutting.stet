@@ -37,7 +37,6 @@ proof fn taken_turns_are_plan<T, K: Key>(
       and key_of(kinds[number], items, key) == key(items[at])
   } by {
     index_is_listed(items, key, at)
-    prove kinds[kind_with(kinds, items, key, key(items[at]))][rank_of(items, key, at)] == at
   }
 
   prove every number, kind in kinds { turns_of(turns, number) == kind.size } by {

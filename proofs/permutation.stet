@@ -8,7 +8,7 @@ pub proof fn same_items<T, K: Key>(a: [T], b: [T], key: pure fn(T) -> K) {
   prove every item in a + b { a.count_of(item) == b.count_of(item) } by {
     // In both lists, every copy of an item is among those with its key.
     counted_with_key(a, key, item)
-    counted_with_key(b, key, item)
+    counted_with_key(b, key, item)  // The same for `b`.
   }
 }
 

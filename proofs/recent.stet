@@ -21,10 +21,6 @@ proof fn old_places_are_clear<T, K: Key>(
 ) {
   require is_recent_part(recent, played, distance)
   claim is_clear_of(played, places, key, distance) == is_clear_of(recent, places, key, distance)
-
-  prove every at in played.size - recent.size..played.size {
-    played[at] == recent[at - (played.size - recent.size)]
-  }
 }
 
 pub proof fn same_length_is_needed<T, K: Key>(
@@ -40,6 +36,7 @@ pub proof fn same_length_is_needed<T, K: Key>(
       == needs_length_after(recent, items, key, distance, length)
   }
 
+  // The same lists are solutions after either past.
   prove every places: List<T?> {
     is_clear_of(played, places, key, distance) == is_clear_of(recent, places, key, distance)
   } by {
@@ -61,6 +58,8 @@ pub proof fn same_padding_is_best<T, K: Key>(
   claim is_earliest_after(played, places, items, key, distance)
 
   old_places_are_clear(places, played, recent, key, distance)
+
+  // It has the same rivals after either past.
   prove every other: List<T?> {
     is_clear_of(played, other, key, distance) == is_clear_of(recent, other, key, distance)
   } by {
@@ -84,11 +83,12 @@ pub proof fn same_order_is_best<T, K: Key>(
   claim is_most_placed(played, order.size, items, key, distance)
   claim is_earliest_partial(played, order, items, key, distance)
 
+  // No old place is in the way of this order, or of any that it's compared with.
   old_places_are_clear(as_places(order), played, recent, key, distance)
   prove every other: List<T> {
     is_partial_order(played, other, items, key, distance)
       == is_partial_order(recent, other, items, key, distance)
   } by {
-    old_places_are_clear(as_places(other), played, recent, key, distance)
+    old_places_are_clear(as_places(other), played, recent, key, distance)  // Likewise.
   }
 }
