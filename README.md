@@ -170,13 +170,16 @@ make a call panic. `spread` does make one check: it builds an order that's prove
 moving it out to the widest distance, and keeps the change only if it's still even.
 
 ## Where the proofs stop
-- The proofs are checked for items and keys that are Ints, with any key function, and for the
-  records and keys in demo/ and test/. Other types run the same generic code.
+- The proofs are checked for items and keys that are Ints, with any key function that can't panic,
+  and for the records and keys in demo/ and test/. Other types run the same generic code.
 - They take the standard library's claims as given, and a few of those are assumed and not proved.
-- A caller can prove `claim never panics` of its own function, if its key function can't panic for
-  any item of that type. Stet then proves the package's claims again for the caller's types, which
-  takes about a minute the first time. But `must not panic` doesn't accept the package's claims, so
-  use `must only panic explicitly`.
+- If your program makes a claim of its own, about anything, Stet proves the package's claims again
+  for your types, which takes about a minute the first time. That needs a key function that can't
+  panic for any item of its type. If yours could, pair each item with its key, and pass
+  `each => each.0`.
+- With such a key, you can prove `claim never panics` of your own function, whichever calls it
+  makes. But `must not panic` doesn't accept the package's claims, so use
+  `must only panic explicitly`.
 - `spread` often falls short of the widest distance when another even order would reach it, since it
   tries only the one. If the distance matters most, call `arrange` with `widest_distance`.
 - A fair share doesn't mean equal gaps. Two items of a rare key can be much closer than its average.

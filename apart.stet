@@ -4,7 +4,7 @@
 // keeps equal keys from touching, and every order meets a distance of 1 or less.
 //
 // A function with a `proved require` is private or `internal`, in every module. If one were `pub`,
-// each caller's release would have to prove it again, for a key function that may panic.
+// even a caller with no claims would have to prove it again, for a key function that may panic.
 
 pub module
 
