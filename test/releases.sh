@@ -26,6 +26,16 @@ fn main() {
 END
 expect_lines "[2, 1] []"
 
+# README.md's first example, as it's shown.
+new_caller readme <<END
+$(awk '/^```/ { fences++; next } fences == 1' "$package/README.md")
+END
+expect_lines \
+  "can't keep equal keys 3 apart. The widest distance that works is 2. Too common: Abba (2 items)" \
+  "Waterloo, Tender, SOS"
+awk '/^```/ { fences++; next } fences == 3' "$package/README.md" | diff - printed >&2 \
+  || fail "README.md shows other lines than it prints"
+
 new_caller station <<END
 $(sed 's|^import apart$|import local/apart|' "$package/demo/station.stet")
 END

@@ -77,6 +77,8 @@ test arranged_after {
   "aa", "abcd", 3             => "bcad"
   "a__", "ab", 3              => "ab"
   "a_", "ab", 3               => "ba"
+  "axyz", "ab", 3             => "ab"
+  "yz", "ab", 3               => "ab"
   "xy", "ab", 9               => "ab"
   "xy", "ab", Int.max_value() => "ab"
   "a", "aab", Int.min_value() => "aab"

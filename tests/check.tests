@@ -119,6 +119,9 @@ test verdict_after {
   "b", "aaabbc", 3            => "common [a3], recent [], widest 2"
   "axyz", "ab", 9             => "common [], recent [a1@4], widest 5"
   "abac", "", 3               => "fits"
+  // Places that are the distance or more back don't change a refusal.
+  "cxba", "acac", 3           => "common [a2 c2], recent [a2@1], widest 2"
+  "ba", "acac", 3             => "common [a2 c2], recent [a2@1], widest 2"
   // A key that has waited long enough isn't too recent, even though its items can't fit.
   "a__", "aa", 3              => "common [a2], recent [], widest 1"
   "a_", "aa", 3               => "common [a2], recent [a2@2], widest 1"

@@ -34,6 +34,9 @@ test limited {
   "", "aAbBc", 3, 3                 => "abc|AB"
   "abc", "ABdD", 3, 3               => "dAB|D"
   "abac", "", 3, 2                  => "|"
+  "ab_", "baBAc", 3, 9              => "abcAB|"
+  "ab_", "baBAc", 3, 2              => "ab|cAB"
+  "a", "aAb", -5, 2                 => "aA|b"
 }
 
 test "a song that's cut off stays ahead of a later one by its band that the distance held back" {

@@ -43,6 +43,7 @@ test widest_after {
   "xy", "ab"     => none
   "xx", "ab"     => none
   "axyz", "ab"   => 5
+  "yz", "ab"     => none
   "a______", "a" => 7
   "abac", ""     => none
   "", "aabcde"   => 5
