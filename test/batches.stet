@@ -2,38 +2,11 @@
 // their times beside that of arranging all two million at once.
 import apart
 import random
+import ./support/checks {
+  Item, confirm, confirm_apart, confirm_items, confirm_order_apart, items_by, key_of, timed,
+}
 
 const size = 1_000_000
-
-data Item { key: Int, id: Int }
-data Wrong { what: Text }
-
-fn key_of(item: Item) -> Int { item.key }
-
-fn confirm(holds: Bool, what: Str) {
-  if not holds { fail Wrong { what } }
-}
-
-fn confirm_items(kept: [Item], items: [Item]) {
-  confirm(kept.group_by(key_of) == items.group_by(key_of), "the items have changed")
-}
-
-fn confirm_apart(played: [Item], places: [Item?], distance: Int) {
-  var last_seen = Map<Int, Int>()
-  for position, item in played { last_seen[item.key] = position - played.size }
-  for position, place in places {
-    item = place else continue
-    if last_seen.get(item.key) is some(last) { confirm(position - last >= distance, "too close") }
-    last_seen[item.key] = position
-  }
-}
-
-fn timed<R, E>(name: Str, call: fn() -> R fails E) -> R {
-  start = Clock.monotonic()
-  answer = call()
-  Console.print("  {name}: {(Clock.monotonic() - start).ms()} ms")
-  answer
-}
 
 // `whole` is what holding back gives with no limit.
 fn try_limit(name: Str, played: [Item], items: [Item], distance: Int, whole: apart.Batch<Item>) {
@@ -47,8 +20,8 @@ fn try_limit(name: Str, played: [Item], items: [Item], distance: Int, whole: apa
 
 // Most items have to be held back at `too_far`.
 fn try_mix(name: Str, too_far: Int, key_at: fn(Int) -> Int) {
-  played = List.filled_by(size, id => Item { key: key_at(id), id })
-  items = List.filled_by(size, id => Item { key: key_at(id), id })
+  played = items_by(size, key_at)
+  items = items_by(size, key_at)
   Console.print(name)
 
   widest = timed("widest", () => apart.widest_distance_after(played, items, key_of)) else size
@@ -57,13 +30,13 @@ fn try_mix(name: Str, too_far: Int, key_at: fn(Int) -> Int) {
 
   order = timed("arrange", () => apart.arrange_after(played, items, key_of, widest))
   confirm_items(order, items)
-  confirm_apart(played, order.map(item => some(item)), widest)
+  confirm_order_apart(order, widest, played)
 
   padded = timed("pad", () => apart.pad_after(played, items, key_of, widest + 1))
   blanks = apart.blanks_needed_after(played, items, key_of, widest + 1)
   confirm(blanks > 0 and padded.size == size + blanks, "the blanks are miscounted")
   confirm_items(padded.filter_map(place => place), items)
-  confirm_apart(played, padded, widest + 1)
+  confirm_apart(padded, widest + 1, played)
 
   all = timed("hold none", () => apart.hold_back(played, items, key_of, widest))
   confirm(all.order == order and all.held.is_empty(), "items that fit were held")
@@ -71,7 +44,7 @@ fn try_mix(name: Str, too_far: Int, key_at: fn(Int) -> Int) {
   few = timed("hold most", () => apart.hold_back(played, items, key_of, too_far))
   confirm(few.held.size > size / 2, "too few were held")
   confirm_items(few.order + few.held, items)
-  confirm_apart(played, few.order.map(item => some(item)), too_far)
+  confirm_order_apart(few.order, too_far, played)
 
   some_held = timed("hold some", () => apart.hold_back(played, items, key_of, widest + 1))
   try_limit("hold none, cut to 15", played, items, widest, all)

@@ -1,29 +1,11 @@
 // Runs each call on a million items, in mixes that strain different parts, and checks the results.
 import apart { KeyCount }
 import random
+import ./support/checks {
+  Item, confirm, confirm_apart, confirm_items, confirm_order_apart, items_by, key_of, timed,
+}
 
 const size = 1_000_000
-
-data Item { key: Int, id: Int }
-data Wrong { what: Text }
-
-fn key_of(item: Item) -> Int { item.key }
-
-fn confirm(holds: Bool, what: Str) {
-  if not holds { fail Wrong { what } }
-}
-
-fn confirm_order(places: [Item?], items: [Item], distance: Int) {
-  kept = places.filter_map(place => place)
-  confirm(kept.group_by(key_of) == items.group_by(key_of), "the items have changed")
-
-  var last_seen = Map<Int, Int>()
-  for position, place in places {
-    item = place else continue
-    if last_seen.get(item.key) is some(last) { confirm(position - last >= distance, "too close") }
-    last_seen[item.key] = position
-  }
-}
 
 fn confirm_even(order: [Item]) {
   var counts = Map<Int, Int>(), seen = Map<Int, Int>()
@@ -45,23 +27,21 @@ fn confirm_short_runs(order: [Item]) {
 }
 
 fn try_mix(name: Str, key_at: fn(Int) -> Int) {
-  items = List.filled_by(size, id => Item { key: key_at(id), id })
+  items = items_by(size, key_at)
   widest = apart.widest_distance(items, key_of) else size
+  Console.print(name)
 
-  start = Clock.monotonic()
-  arranged = apart.arrange(items, key_of, widest)
-  after_arrange = Clock.monotonic()
-  padded = apart.pad(items, key_of, widest + 1)
-  after_pad = Clock.monotonic()
-  spread = apart.spread(items, key_of)
-  Console.print(
-    "{name}: arrange {(after_arrange - start).ms()} ms, pad {(after_pad - after_arrange).ms()} ms, "
-      + "spread {(Clock.monotonic() - after_pad).ms()} ms"
-  )
+  arranged = timed("arrange", () => apart.arrange(items, key_of, widest))
+  confirm_items(arranged, items)
+  confirm_order_apart(arranged, widest)
 
-  confirm_order(arranged.map(item => some(item)), items, widest)
-  confirm_order(padded, items, widest + 1)
-  confirm_order(spread.map(item => some(item)), items, min(widest, 2))
+  padded = timed("pad", () => apart.pad(items, key_of, widest + 1))
+  confirm_items(padded.filter_map(place => place), items)
+  confirm_apart(padded, widest + 1)
+
+  spread = timed("spread", () => apart.spread(items, key_of))
+  confirm_items(spread, items)
+  confirm_order_apart(spread, min(widest, 2))
   confirm_even(spread)
   confirm_short_runs(spread)
 

@@ -1,10 +1,9 @@
 // Runs README.md's loop for a year, and checks that a late hour takes no longer than an early one.
 import apart
+import ./support/checks { confirm }
 
 const songs_per_hour = 15
 const hours = 8760
-
-data Wrong { what: Text }
 
 fn main() {
   var played = List<Int>(), held = List<Int>(), times = List<Duration>()
@@ -17,18 +16,15 @@ fn main() {
     times.push(Clock.monotonic() - start)
   }
 
-  if played != List.filled_by(131_400, song => song) or not held.is_empty() {
-    fail Wrong { what: "the songs didn't all play in order" }
-  }
+  confirm(played == List.filled_by(131_400, song => song), "the songs didn't all play in order")
+  confirm(held.is_empty(), "some songs are still held")
 
   early = usual_time(times.first_items(168))
   late = usual_time(times.last_items(168))
   Console.print("an hour takes {early} in the first week, and {late} in the last")
 
   // This leaves room for a busy machine. Reading the whole year is over 40 times slower.
-  if late > early * 10 {
-    fail Wrong { what: "a late hour takes longer than an early one" }
-  }
+  confirm(late <= early * 10, "a late hour takes longer than an early one")
 }
 
 // The median, which a pause doesn't change.
