@@ -1,14 +1,12 @@
 import apart { KeyCount, RecentKey, Refusal, TooCommon }
 import ./model {
   Batch, Heard, Runs, Song, band_of, every_batch, every_playlist, is_apart, is_apart_after,
-  keeps_songs, places_in, played_in, search, search_after, songs_in,
+  keeps_songs, played_in, search, search_after, songs_in,
 }
+import ./notation { order_text, places_in }
 
 fn arranged(letters: Str, distance: Int) -> Text {
-  apart
-    .arrange(letters.char_list(), letter => letter.lower_ascii(), distance)
-    .map(letter => "{letter}")
-    .join("")
+  order_text(apart.arrange(letters.char_list(), letter => letter.lower_ascii(), distance))
 }
 
 test arranged {
@@ -66,10 +64,9 @@ test "a key can be a record, or a copy of part of a text" {
 }
 
 fn arranged_after(played: Str, letters: Str, distance: Int) -> Text {
-  apart
-    .arrange_after(places_in(played), letters.char_list(), letter => letter, distance)
-    .map(letter => "{letter}")
-    .join("")
+  order_text(
+    apart.arrange_after(places_in(played), letters.char_list(), letter => letter, distance)
+  )
 }
 
 test arranged_after {

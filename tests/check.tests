@@ -1,8 +1,9 @@
 import apart { KeyCount, RecentKey }
 import ./model {
-  Batch, Runs, Song, band_of, every_batch, every_mix, every_playlist, places_in, search,
-  search_after, songs_by, songs_in,
+  Batch, Runs, Song, band_of, every_batch, every_mix, every_playlist, search, search_after,
+  songs_by, songs_in,
 }
+import ./notation { places_in }
 
 fn verdict(letters: Str, distance: Int) -> Text {
   apart.check(letters.char_list(), letter => letter, distance) catch e {

@@ -1,10 +1,11 @@
 import apart
 import ./model {
   Heard, Runs, Song, band_of, every_batch, every_mix, is_apart, is_apart_after, keeps_songs,
-  longest_after, places_in, played_in, songs_in,
+  longest_after, played_in, songs_in,
 }
+import ./notation { batch_text, places_in }
 
-// A capital is another item with the same key. What's held back comes after the bar.
+// A capital is another item with the same key.
 fn held_back(played: Str, letters: Str, distance: Int) -> Text {
   batch = apart.hold_back(
     places_in(played),
@@ -12,7 +13,7 @@ fn held_back(played: Str, letters: Str, distance: Int) -> Text {
     letter => letter.lower_ascii(),
     distance,
   )
-  [batch.order, batch.held].map(part => part.map(letter => "{letter}").join("")).join("|")
+  batch_text(batch)
 }
 
 test held_back {

@@ -2,10 +2,11 @@ import apart
 import random
 import ./model {
   Heard, Runs, Song, band_of, every_batch, held_after_cut, is_apart, keeps_songs, longest_after,
-  places_in, played_in, songs_by, songs_in,
+  played_in, songs_by, songs_in,
 }
+import ./notation { batch_text, places_in }
 
-// `a`, `A` and `á` are three items with the same key. What's held back comes after the bar.
+// `a`, `A` and `á` are three items with the same key.
 fn limited(played: Str, letters: Str, distance: Int, limit: Int) -> Text {
   batch = apart.hold_back_with_limit(
     places_in(played),
@@ -14,7 +15,7 @@ fn limited(played: Str, letters: Str, distance: Int, limit: Int) -> Text {
     distance,
     limit,
   )
-  [batch.order, batch.held].map(part => part.map(letter => "{letter}").join("")).join("|")
+  batch_text(batch)
 }
 
 test limited {

@@ -1,6 +1,6 @@
 import apart { TooCommon }
 import system { FakeLog }
-import ./model { places_in }
+import ./notation { places_in }
 
 fn refusal_of(bands: [Text], distance: Int) -> TooCommon<Text>? {
   apart.check(bands, band => band, distance) catch e { return e }

@@ -40,11 +40,6 @@ pub fn every_batch(longest_played: Int, longest: Int) -> List<Batch> {
   found
 }
 
-// Each letter is an item, and `_` is a blank.
-pub fn places_in(letters: Str) -> List<Char?> {
-  letters.char_list().map(letter => if letter == '_' { none } else { some(letter) })
-}
-
 // Tries the orders one by one, earliest songs first, and returns the first that meets the distance
 // and has this many blanks.
 pub fn search(songs: [Song], distance: Int, blanks: Int = 0) -> List<Song?>? {

@@ -1,14 +1,12 @@
 import apart { TooLong }
 import ./model {
   Batch, Heard, Runs, Song, band_of, every_batch, every_playlist, is_apart, is_apart_after,
-  keeps_songs, places_in, played_in, search, search_after, songs_in,
+  keeps_songs, played_in, search, search_after, songs_in,
 }
+import ./notation { places_in, places_text }
 
 fn padded(letters: Str, distance: Int) -> Text {
-  apart
-    .pad(letters.char_list(), letter => letter, distance)
-    .map(place => "{place else '_'}")
-    .join("")
+  places_text(apart.pad(letters.char_list(), letter => letter, distance))
 }
 
 fn blanks(letters: Str, distance: Int) -> Int {
@@ -83,10 +81,7 @@ test "items can be borrowed" {
 }
 
 fn padded_after(played: Str, letters: Str, distance: Int) -> Text {
-  apart
-    .pad_after(places_in(played), letters.char_list(), letter => letter, distance)
-    .map(place => "{place else '_'}")
-    .join("")
+  places_text(apart.pad_after(places_in(played), letters.char_list(), letter => letter, distance))
 }
 
 fn blanks_after(played: Str, letters: Str, distance: Int) -> Int {

@@ -3,12 +3,10 @@ import ./model {
   Runs, Song, band_of, every_mix, every_playlist, is_apart, is_even, keeps_songs, search, songs_in,
   songs_with_counts,
 }
+import ./notation { order_text }
 
 fn spread(letters: Str) -> Text {
-  apart
-    .spread(letters.char_list(), letter => letter.lower_ascii())
-    .map(letter => "{letter}")
-    .join("")
+  order_text(apart.spread(letters.char_list(), letter => letter.lower_ascii()))
 }
 
 test spread {

@@ -1,5 +1,6 @@
 import apart
-import ./model { band_of, every_batch, every_playlist, places_in, search, search_after }
+import ./model { band_of, every_batch, every_playlist, search, search_after }
+import ./notation { places_in }
 
 fn widest(letters: Str) -> Int? { apart.widest_distance(letters.char_list(), letter => letter) }
 
