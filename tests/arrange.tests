@@ -1,6 +1,6 @@
 import apart { KeyCount, RecentKey, Refusal, TooCommon }
 import ./model {
-  Batch, Heard, Runs, Song, band_of, every_batch, every_playlist, is_apart, is_apart_after,
+  Input, PlayedBands, Runs, Song, band_of, every_input, every_playlist, is_apart, is_apart_after,
   keeps_songs, played_in, search, search_after, songs_in,
 }
 import ./notation { order_text, places_in }
@@ -92,8 +92,8 @@ test "a distance that's impossible after what has played is refused" {
 }
 
 test "every short batch gets the first order that a search finds, or the refusal of a check" {
-  for batch in every_batch(3, 5) {
-    Batch { played, songs } = batch
+  for input in every_input(3, 5) {
+    Input { played, songs } = input
     for distance in 1..=6 {
       order = apart.arrange_after(played, songs, band_of, distance) catch e {
         expect search_after(played, songs, distance) is none
@@ -106,8 +106,8 @@ test "every short batch gets the first order that a search finds, or the refusal
   }
 }
 
-test "a long batch is arranged at each distance up to the widest" (heard: Heard, runs: Runs) {
-  played = played_in(heard)
+test "a long batch is arranged at each distance up to the widest" (bands: PlayedBands, runs: Runs) {
+  played = played_in(bands)
   songs = songs_in(runs)
   for distance in 1..=(apart.widest_distance_after(played, songs, band_of) else songs.size) {
     order = apart.arrange_after(played, songs, band_of, distance)

@@ -1,6 +1,6 @@
 import apart { KeyCount, RecentKey }
 import ./model {
-  Batch, Runs, Song, band_of, every_batch, every_mix, every_playlist, search, search_after,
+  Input, Runs, Song, band_of, every_input, every_mix, every_playlist, search, search_after,
   songs_by, songs_in,
 }
 import ./notation { places_in }
@@ -145,8 +145,8 @@ fn recent_bands(played: [Song?], songs: [Song], distance: Int) -> List<RecentKey
 }
 
 test "after what has played, only an impossible distance is refused, for the right bands" {
-  for batch in every_batch(3, 5) {
-    Batch { played, songs } = batch
+  for input in every_input(3, 5) {
+    Input { played, songs } = input
     for distance in 1..=6 {
       apart.check_after(played, songs, band_of, distance) catch e {
         expect search_after(played, songs, distance) is none

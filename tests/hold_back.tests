@@ -1,6 +1,6 @@
 import apart
 import ./model {
-  Heard, Runs, Song, band_of, every_batch, every_mix, is_apart, is_apart_after, keeps_songs,
+  PlayedBands, Runs, Song, band_of, every_input, every_mix, is_apart, is_apart_after, keeps_songs,
   longest_after, played_in, songs_in,
 }
 import ./notation { batch_text, places_in }
@@ -42,8 +42,8 @@ fn expect_longest(played: [Song?], songs: [Song], distance: Int) {
 }
 
 test "every short batch gets the first of the longest orders that a search finds" {
-  for batch in every_batch(3, 5) {
-    for distance in 1..=5 { expect_longest(batch.played, batch.songs, distance) }
+  for input in every_input(3, 5) {
+    for distance in 1..=5 { expect_longest(input.played, input.songs, distance) }
   }
 }
 
@@ -57,8 +57,11 @@ test "so does every mix of up to seven songs, whichever band has just played" {
   }
 }
 
-test "a long batch loses no song, and holds none that could be added" (heard: Heard, runs: Runs) {
-  played = played_in(heard)
+test "a long batch loses no song, and holds none that could be added" (
+  bands: PlayedBands,
+  runs: Runs,
+) {
+  played = played_in(bands)
   songs = songs_in(runs)
   for distance in 1..=13 {
     apart.Batch { order, held } = apart.hold_back(played, songs, band_of, distance)

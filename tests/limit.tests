@@ -1,8 +1,8 @@
 import apart
 import random
 import ./model {
-  Heard, Runs, Song, band_of, every_batch, held_after_cut, is_apart, keeps_songs, longest_after,
-  played_in, songs_by, songs_in,
+  PlayedBands, Runs, Song, band_of, every_input, held_after_cut, is_apart, keeps_songs,
+  longest_after, played_in, songs_by, songs_in,
 }
 import ./notation { batch_text, places_in }
 
@@ -49,14 +49,14 @@ test "a song that's cut off stays ahead of a later one by its band that the dist
 }
 
 test "every short batch gets the start of the order that a search finds, at every limit" {
-  for batch in every_batch(2, 5) {
+  for input in every_input(2, 5) {
     for distance in 1..=5 {
-      longest = longest_after(batch.played, batch.songs, distance)
+      longest = longest_after(input.played, input.songs, distance)
       for limit in -1..=6 {
         apart.Batch { order, held } =
-          apart.hold_back_with_limit(batch.played, batch.songs, band_of, distance, limit)
+          apart.hold_back_with_limit(input.played, input.songs, band_of, distance, limit)
         expect order == longest.first_items(max(limit, 0))
-        expect held == held_after_cut(batch.songs, longest, order.size)
+        expect held == held_after_cut(input.songs, longest, order.size)
       }
     }
   }
@@ -66,12 +66,12 @@ type Distance = Int where 1 <= it <= 13
 type Limit = Int where 0 <= it <= 40
 
 test "a long batch is cut off at its limit, and keeps each band's songs in order" (
-  heard: Heard,
+  bands: PlayedBands,
   runs: Runs,
   distance: Distance,
   limit: Limit,
 ) {
-  played = played_in(heard)
+  played = played_in(bands)
   songs = songs_in(runs)
   whole = apart.hold_back(played, songs, band_of, distance)
   apart.Batch { order, held } = apart.hold_back_with_limit(played, songs, band_of, distance, limit)

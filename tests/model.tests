@@ -21,17 +21,18 @@ pub fn every_playlist(longest: Int) -> List<List<Song>> {
   found.map(bands => songs_by(bands))
 }
 
-pub data Batch { played: List<Song?>, songs: List<Song> }
+// What a call for a batch is given.
+pub data Input { played: List<Song?>, songs: List<Song> }
 
 // Returns every list of up to `longest` songs, after every list of up to `longest_played` places. A
 // place is a blank or has one of the songs' bands.
-pub fn every_batch(longest_played: Int, longest: Int) -> List<Batch> {
-  var found = every_playlist(longest).map(songs => Batch { played: [], songs }), at = 0
+pub fn every_input(longest_played: Int, longest: Int) -> List<Input> {
+  var found = every_playlist(longest).map(songs => Input { played: [], songs }), at = 0
   while at < found.size and found[at].played.size < longest_played {
-    Batch { played, songs } = copy found[at]
-    found.push(Batch { played: played + [none], songs })
+    Input { played, songs } = copy found[at]
+    found.push(Input { played: played + [none], songs })
     for band in Set.of(songs.map(band_of)) {
-      found.push(Batch { played: played + [some(Song { band, id: -1 })], songs })
+      found.push(Input { played: played + [some(Song { band, id: -1 })], songs })
     }
 
     at += 1
@@ -114,10 +115,10 @@ pub fn songs_in(runs: Runs) -> List<Song> {
 }
 
 // What has played, for a generated test. It may have blanks, and bands that are too close.
-pub type Heard = List<Band?> where it.size <= 30
+pub type PlayedBands = List<Band?> where it.size <= 30
 
-pub fn played_in(heard: Heard) -> List<Song?> {
-  heard.map(place => place.map(band => Song { band, id: -1 }))
+pub fn played_in(bands: PlayedBands) -> List<Song?> {
+  bands.map(place => place.map(band => Song { band, id: -1 }))
 }
 
 // Says whether the order has exactly these songs, with each band's still in order.

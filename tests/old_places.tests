@@ -1,5 +1,5 @@
 import apart
-import ./model { Heard, Runs, Song, band_of, played_in, songs_in }
+import ./model { PlayedBands, Runs, Song, band_of, played_in, songs_in }
 
 // A call that reads an old place gets slower as a schedule grows, so here that's a panic.
 const old_song = Song { band: 0, id: -2 }
@@ -13,14 +13,14 @@ type Distance = Int where -1 <= it <= 13
 type Count = Int where 1 <= it <= 20
 
 test "a call that reports no widest distance reads no place that's the distance or more back" (
-  heard: Heard,
+  bands: PlayedBands,
   old_count: Count,
   runs: Runs,
   distance: Distance,
   limit: Count,
 ) {
   recent_count = max(distance - 1, 0)
-  recent = (List<Song?>.filled(recent_count, none) + played_in(heard)).last_items(recent_count)
+  recent = (List<Song?>.filled(recent_count, none) + played_in(bands)).last_items(recent_count)
   played = List.filled(old_count, some(old_song)) + recent
   songs = songs_in(runs)
 

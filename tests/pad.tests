@@ -1,6 +1,6 @@
 import apart { TooLong }
 import ./model {
-  Batch, Heard, Runs, Song, band_of, every_batch, every_playlist, is_apart, is_apart_after,
+  Input, PlayedBands, Runs, Song, band_of, every_input, every_playlist, is_apart, is_apart_after,
   keeps_songs, played_in, search, search_after, songs_in,
 }
 import ./notation { places_in, places_text }
@@ -124,8 +124,8 @@ test "a played item that is itself none isn't taken for a blank" {
 }
 
 test "every short batch gets the first order that a search finds with the fewest blanks" {
-  for batch in every_batch(3, 4) {
-    Batch { played, songs } = batch
+  for input in every_input(3, 4) {
+    Input { played, songs } = input
     for distance in 1..=4 {
       var fewest = 0
       while search_after(played, songs, distance, fewest) is none { fewest += 1 }
@@ -136,8 +136,8 @@ test "every short batch gets the first order that a search finds with the fewest
   }
 }
 
-test "a long batch is padded to any distance" (heard: Heard, runs: Runs) {
-  played = played_in(heard)
+test "a long batch is padded to any distance" (bands: PlayedBands, runs: Runs) {
+  played = played_in(bands)
   songs = songs_in(runs)
   for distance in 1..=15 {
     order = apart.pad_after(played, songs, band_of, distance)

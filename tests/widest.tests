@@ -1,5 +1,5 @@
 import apart
-import ./model { band_of, every_batch, every_playlist, search, search_after }
+import ./model { band_of, every_input, every_playlist, search, search_after }
 import ./notation { places_in }
 
 fn widest(letters: Str) -> Int? { apart.widest_distance(letters.char_list(), letter => letter) }
@@ -51,12 +51,12 @@ test widest_after {
 }
 
 test "the widest distance after what has played works, and no wider one does" {
-  for batch in every_batch(3, 5) {
-    if apart.widest_distance_after(batch.played, batch.songs, band_of) is some(distance) {
-      expect search_after(batch.played, batch.songs, distance) is not none
-      expect search_after(batch.played, batch.songs, distance + 1) is none
+  for input in every_input(3, 5) {
+    if apart.widest_distance_after(input.played, input.songs, band_of) is some(distance) {
+      expect search_after(input.played, input.songs, distance) is not none
+      expect search_after(input.played, input.songs, distance + 1) is none
     } else {
-      expect search_after(batch.played, batch.songs, 1000) is not none
+      expect search_after(input.played, input.songs, 1000) is not none
     }
   }
 }
