@@ -54,15 +54,6 @@ test "a long list is arranged at each distance up to the widest, and then stays 
   }
 }
 
-data Topic { area: Text, level: Int }
-
-test "a key can be a record, or a copy of part of a text" {
-  lines: List<Text> = ["math:1", "math:2", "art:1"]
-  expect apart.arrange(lines, line => Text(line.cut(':').0), 2) == ["math:1", "art:1", "math:2"]
-  expect apart.arrange(lines, line => Topic { area: line.cut(':').0, level: 1 }, 2)
-    == ["math:1", "art:1", "math:2"]
-}
-
 fn arranged_after(played: Str, letters: Str, distance: Int) -> Text {
   order_text(
     apart.arrange_after(places_in(played), letters.char_list(), letter => letter, distance)

@@ -27,18 +27,6 @@ test verdict {
   "bbaaac", 5            => "a3 b2, widest 2"
 }
 
-test "a refusal reads as a sentence" {
-  bands: List<Text> = ["Muse", "Abba", "Abba", "Muse", "Abba"]
-  apart.check(bands, band => band, 4) catch e {
-    expect "{e}"
-      == "can't keep equal keys 4 apart. The widest distance that works is 2. "
-        + "Too common: Abba (3 items), Muse (2 items)"
-    return
-  }
-
-  expect false
-}
-
 // Returns the songs as they'd be if no band had more than `limit`, and the songs over that limit
 // were by bands of their own.
 fn limited_to(songs: [Song], limit: Int) -> List<Song> {

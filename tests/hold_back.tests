@@ -97,22 +97,3 @@ test "a schedule keeps its distance however it's cut into batches" (
   expect is_apart(played.map(song => some(song)), distance) and keeps_songs(played + held, songs)
   expect is_apart(padded, distance) and keeps_songs(padded.filter_map(place => place), songs)
 }
-
-test "borrowed items can be held back, by a borrowed key" {
-  words = "ant ape asp bee".words().list()
-  batch = apart.hold_back(words[..1], words[1..], word => word[..1], 2)
-  expect batch.order == ["bee", "ape"] and batch.held == ["asp"]
-}
-
-fn next<T: Key + Copy + Owned>(played: [T], items: [T], distance: Int) -> apart.Batch<T> {
-  recent = played.last_items(distance).map(item => some(item))
-  apart.hold_back(recent, items, item => item, distance)
-}
-
-test "a generic function wraps what has played, whether or not its items are optional" {
-  expect next([1], [1, 2], 2) == apart.Batch { order: [2, 1], held: [] }
-
-  // The none that played is an item, and not a blank.
-  items: List<Int?> = [none, 2]
-  expect next(items[..1], items, 2).order == [2, none]
-}

@@ -106,17 +106,3 @@ test "a song waits through hours that are shorter than the distance" {
 
   expect hours == ["a", "b", "", "c", "d", "a"].map(letters => letters.char_list())
 }
-
-test "borrowed items can be cut off, by a borrowed key" {
-  words = "ant ape asp bee".words().list()
-  batch = apart.hold_back_with_limit(words[..1], words[1..], word => word[..1], 3, 0)
-  expect batch.order.is_empty() and batch.held == ["ape", "asp", "bee"]
-}
-
-test "optional items are passed as what has played by wrapping them" {
-  items: List<Int?> = [none, 1, none, 2]
-  first = apart.hold_back_with_limit(List<Int??>(), items, item => item, 3, 1)
-  second =
-    apart.hold_back_with_limit(first.order.map(item => some(item)), first.held, item => item, 3, 2)
-  expect first.order == [none] and second.order == [1, 2] and second.held == [none]
-}

@@ -1,6 +1,18 @@
-import apart { TooCommon }
+import apart { TooCommon, TooLong }
 import system { FakeLog }
 import ./notation { places_in }
+
+test "a refusal reads as a sentence" {
+  bands: List<Text> = ["Muse", "Abba", "Abba", "Muse", "Abba"]
+  apart.check(bands, band => band, 4) catch e {
+    expect "{e}"
+      == "can't keep equal keys 4 apart. The widest distance that works is 2. "
+        + "Too common: Abba (3 items), Muse (2 items)"
+    return
+  }
+
+  expect false
+}
 
 fn refusal_of(bands: [Text], distance: Int) -> TooCommon<Text>? {
   apart.check(bands, band => band, distance) catch e { return e }
@@ -83,4 +95,9 @@ test "a log shows the widest distance when hundreds of bands are too recent" {
   }
 
   expect false
+}
+
+test "a distance that takes too many blanks reads as a sentence" {
+  expect "{TooLong { distance: 9 }}"
+    == "keeping equal keys 9 apart takes more blanks than a list holds"
 }

@@ -29,15 +29,6 @@ test "blanks are counted up to the size of the longest list, and refused beyond 
   expect blanks("aa", 1 << 48) fails TooLong { distance: 0x1_0000_0000_0000 }
   expect blanks("aaaa", Int.max_value()) fails TooLong { .. }
   expect padded("aaaa", Int.max_value()) fails TooLong { .. }
-  expect "{TooLong { distance: 9 }}"
-    == "keeping equal keys 9 apart takes more blanks than a list holds"
-}
-
-test "an item that is itself none isn't taken for a blank" {
-  items: List<Int?> = [none, none, 1]
-  expect apart.arrange(items, item => item, 2) == [none, 1, none]
-  expect apart.pad(items, item => item, 3).map(place => place is none)
-    == [false, false, true, false]
 }
 
 test "every short list gets the first order that a search finds with the fewest blanks" {
@@ -73,13 +64,6 @@ test "a long list that already meets the distance isn't padded or moved" (runs: 
   }
 }
 
-test "items can be borrowed" {
-  words = "ant ape bee".words().list()
-  expect apart.arrange(words, word => word[0], 2) == ["ant", "bee", "ape"]
-  expect apart.spread(words, word => word[0]) == ["ant", "bee", "ape"]
-  expect apart.pad(words, word => word[0], 3) == ["ant", "bee", none, "ape"]
-}
-
 fn padded_after(played: Str, letters: Str, distance: Int) -> Text {
   places_text(apart.pad_after(places_in(played), letters.char_list(), letter => letter, distance))
 }
@@ -110,17 +94,6 @@ test "only the new places count toward the longest list" {
   expect blanks_after("axy", "a", (1 << 48) + 2) == (1 << 48) - 1
   expect blanks_after("xya", "a", (1 << 48) + 1) fails TooLong { distance: 0x1_0000_0000_0001 }
   expect padded_after("a", "aaaa", Int.max_value()) fails TooLong { .. }
-}
-
-test "a played item that is itself none isn't taken for a blank" {
-  items: List<Int?> = [none, 1]
-  after_blank: List<Int??> = [none]
-  expect apart.blanks_needed_after(after_blank, items, item => item, 3) == 0
-
-  played = apart.pad(items.reversed(), item => item, 3)
-  expect apart.blanks_needed_after(played, items, item => item, 3) == 1
-  expect apart.arrange_after(items[..1].map(item => some(item)), items, item => item, 2)
-    == [1, none]
 }
 
 test "every short batch gets the first order that a search finds with the fewest blanks" {

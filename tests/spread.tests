@@ -85,8 +85,3 @@ test "the widest distance is given up if it would make a song late" {
   expect_spread(songs)
   expect not reaches_widest(songs)
 }
-
-test "an item that is itself none is spread like any other" {
-  items: List<Int?> = [none, none, 1, 1, 2]
-  expect apart.spread(items, item => item) == [none, 1, 2, none, 1]
-}

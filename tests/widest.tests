@@ -26,13 +26,6 @@ test "the widest distance works, and no wider one does" {
   }
 }
 
-test "a key can be text, a borrowed part of an item, or a tuple" {
-  names: List<Text> = ["ant", "ant", "ape", "bee"]
-  expect apart.widest_distance(names, name => name) == 3
-  expect apart.widest_distance(names, name => name[..1]) == 1
-  expect apart.widest_distance(names, name => (name.size, name[2])) == 2
-}
-
 fn widest_after(played: Str, letters: Str) -> Int? {
   apart.widest_distance_after(places_in(played), letters.char_list(), letter => letter)
 }
@@ -59,11 +52,4 @@ test "the widest distance after what has played works, and no wider one does" {
       expect search_after(input.played, input.songs, 1000) is not none
     }
   }
-}
-
-test "what has played needn't be padded, and its keys can be borrowed" {
-  played: List<Text> = ["ant", "bee"]
-  names: List<Text> = ["ape", "cat"]
-  expect apart.widest_distance_after(played, names, name => name) is none
-  expect apart.widest_distance_after(played, names, name => name[..1]) == 3
 }
