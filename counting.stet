@@ -7,6 +7,7 @@
 part proofs/counting
 
 import ./kinds { Kind, are_in, is_grouping, key_of, total }
+import ./proofs/list_facts { items_in_joined }
 import ./proofs/pigeonhole { few_fit }
 import ./rules {
   as_places, has_room_for, holds_apart, is_apart, is_padded_apart, is_possible, items_in, with_key,

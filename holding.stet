@@ -12,7 +12,7 @@ import ./kinds {
   kind_with, total, turns_of, without_blanks,
 }
 import ./past { has_one_turn_each, has_room_after, is_past, last_is_late_after }
-import ./proofs/unchanged { indexes_are_ranked }
+import ./proofs/list_facts { index_is_listed, indexes_are_ranked, keys_fix_order, same_start }
 import ./rules {
   as_places, has_first_items, has_same_keys, indexes_of, is_apart, is_clear_of, is_earliest_after,
   is_earliest_partial, is_most_placed, is_partial_order, is_solution_after, keeps_items, left_over,

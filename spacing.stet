@@ -14,6 +14,7 @@ import ./kinds {
   kind_with, total, turns_of,
 }
 import ./past { has_one_turn_each, has_room_after, is_past }
+import ./proofs/list_facts { count_around }
 import ./proofs/pigeonhole { few_fit }
 import ./queue { Queue }
 import ./rules {

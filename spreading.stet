@@ -16,7 +16,8 @@ import ./kinds {
   Kind, are_in, are_in_order, dealing_keeps_items, dealt_so_far, is_dealt, is_grouping, is_plan,
   item_for, key_of, kind_is_found, kind_with, lists, none_dealt, total, turns_of,
 }
-import ./proofs/unchanged { earliest_is_unique, indexes_are_ranked, later_has_more_before }
+import ./proofs/list_facts { indexes_are_ranked, later_has_more_before, opening_is_same }
+import ./proofs/unchanged { earliest_is_unique }
 import ./queue { Queue }
 import ./rules {
   appears_first, as_places, has_run, has_shortest_runs, has_ties_in_order, indexes_of, is_earliest,

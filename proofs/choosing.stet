@@ -74,14 +74,6 @@ proof fn kinds_are_ranked<T, K: Key>(items: [T], key: pure fn(T) -> K, kinds: [K
   }
 }
 
-proof fn index_is_listed<T, K: Key>(items: [T], key: pure fn(T) -> K, index: Int) {
-  require 0 <= index < items.size
-  decreases items.size
-  claim indexes_of(items, key, key(items[index])).get(rank_of(items, key, index)) == index
-
-  if index < items.size - 1 { index_is_listed(items[..items.size - 1], key, index) }
-}
-
 // Choosing a key's first `count` items cuts its list in two there.
 proof fn marks_cut_key<T, K: Key>(
   chosen: [Bool],

@@ -242,12 +242,6 @@ spec fn rounds_of<T>(round: [T], width: Int, count: Int) -> [T?] {
   rounds_of(round, width, count - 1) + blanks<T>(width - round.size) + as_places(round)
 }
 
-pub proof fn items_in_joined<T>(a: [T?], b: [T?]) {
-  claim identical(items_in(a + b), items_in(a) + items_in(b))
-
-  if b.size > 0 { items_in_joined(a, b[..b.size - 1]) }
-}
-
 proof fn rounds_are_apart<T, K: Key>(round: [T], key: pure fn(T) -> K, width: Int, count: Int) {
   spec places = rounds_of(round, width, count)
 

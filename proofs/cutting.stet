@@ -91,21 +91,3 @@ pub proof fn cutting_keeps_items<T, K: Key>(
     keys_fix_order(dealt, waiting, key)
   }
 }
-
-proof fn same_start<T, K: Key>(start: [T], a: [T], b: [T], key: pure fn(T) -> K) {
-  claim keeps_items(start + a, start + b, key) == keeps_items(a, b, key)
-}
-
-// Only one order of the items has these keys, and keeps each key's items in order.
-proof fn keys_fix_order<T, K: Key>(a: [T], b: [T], key: pure fn(T) -> K) {
-  require has_same_keys(a, b, key), keeps_items(a, b, key)
-  decreases a.size
-  claim identical(a, b)
-
-  if a.size > 0 {
-    // Both lists start with the first item of one key.
-    prove identical(with_key(a, key, key(a[0]))[0], a[0])
-    prove identical(with_key(b, key, key(a[0]))[0], b[0])  // The same for `b`.
-    keys_fix_order(a[1..], b[1..], key)
-  }
-}

@@ -124,12 +124,3 @@ proof fn due_kinds_go_first<T, K: Key>(
     last_items_need_room(rest, items, key, kinds, left, rounds, distance)
   }
 }
-
-// A key's items are before a place, in it or after it.
-proof fn count_around<T, K: Key>(places: [T?], key: pure fn(T) -> K, wanted: K, at: Int) {
-  require 0 <= at < places.size
-  claim with_key(items_in(places), key, wanted).size
-    == with_key(items_in(places[..at]), key, wanted).size
-      + Int(places[at] is some(item) and key(item) == wanted)
-      + with_key(items_in(places[at + 1..]), key, wanted).size
-}

@@ -53,11 +53,6 @@ proof fn order_fits_waits<T, K: Key>(
   }
 }
 
-proof fn as_many_with_key<T, K: Key>(a: [T], b: [T], key: pure fn(T) -> K, wanted: K) {
-  require is_permutation(a, b)
-  claim with_key(a, key, wanted).size == with_key(b, key, wanted).size
-}
-
 // A key's first new item is `distance` after its last played one, and so on for the rest.
 pub proof fn last_is_late_after<T, K: Key>(
   played: [K?],

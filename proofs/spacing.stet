@@ -197,7 +197,7 @@ proof fn starts_on_track(past: [Size?], kinds: [Kind], left: [Int], distance: In
   }
 }
 
-pub proof fn each_within_sum(left: [Int]) {
+proof fn each_within_sum(left: [Int]) {
   require every count in left { count >= 0 }
   claim left.sum() >= 0 and every count in left { count <= left.sum() }
 }

@@ -404,15 +404,6 @@ proof fn not_behind(turns: [Size?], kinds: [Kind], number: Int, cut: Int) {
   if cut < turns.size { not_behind(turns, kinds, number, cut + 1) }
 }
 
-proof fn opening_is_same<T>(order: [T], places: [T?], cut: Int) {
-  require order.size == places.size, 0 <= cut <= order.size
-  require every at, item in order { identical(places[at], some(item)) }
-  decreases cut
-  claim identical(items_in(places[..cut]), order[..cut])
-
-  if cut > 0 { opening_is_same(order, places, cut - 1) }
-}
-
 pub proof fn stretches_are_even<T, K: Key>(
   order: [T],
   places: [T?],

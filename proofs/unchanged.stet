@@ -1,10 +1,10 @@
 // Only one solution of each length is the earliest. If the items already meet the distance, it's
 // the items themselves.
 
-import ../counting { items_in_joined }
 import ../rules {
   as_places, indexes_of, is_apart, is_earliest, is_solution, items_in, source_of, with_key,
 }
+import ./list_facts { indexes_are_ranked, items_in_joined, later_has_more_before }
 
 pub proof fn good_order_stays<T, K: Key>(
   places: [T?],
@@ -94,14 +94,6 @@ proof fn source_is_true<T, K: Key>(
   }
 }
 
-pub proof fn indexes_are_ranked<T, K: Key>(items: [T], key: pure fn(T) -> K, wanted: K) {
-  claim every rank, index in indexes_of(items, key, wanted) {
-    with_key(items[..index], key, wanted).size == rank
-  }
-
-  if items.size > 0 { indexes_are_ranked(items[..items.size - 1], key, wanted) }
-}
-
 proof fn given_order_is_earliest<T, K: Key>(items: [T], key: pure fn(T) -> K, distance: Int) {
   spec places = as_places(items)
 
@@ -122,17 +114,5 @@ proof fn given_order_is_earliest<T, K: Key>(items: [T], key: pure fn(T) -> K, di
     source_is_true(places, items, key, distance, at)
     later_has_more_before(items, key, at, source_of(places, at, items, key))
     later_has_more_before(items, key, source_of(other, at, items, key), at)
-  }
-}
-
-pub proof fn later_has_more_before<T, K: Key>(
-  items: [T],
-  key: pure fn(T) -> K,
-  earlier: Int,
-  later: Int,
-) {
-  claim if 0 <= earlier < later <= items.size {
-    with_key(items[..earlier], key, key(items[earlier])).size
-      < with_key(items[..later], key, key(items[earlier])).size
   }
 }
