@@ -21,8 +21,8 @@ import ./kinds {
   Kind, are_in_order, deal, dealing_keeps_items, group, is_grouping, key_of, without_blanks,
 }
 import ./past {
-  has_room_after, is_late, is_past, last_turns, late_is_too_recent, length_after, nothing_limits,
-  room_is_needed, room_up_to_widest, some_turn_is_late, too_recent, widest_after,
+  every_distance_fits, has_room_after, is_late, is_past, last_turns, late_is_too_recent, late_turns,
+  length_after, room_is_needed, room_up_to_widest, some_turn_is_late, widest_after,
 }
 import ./place { Place }
 import ./proofs/permutation { same_items }
@@ -149,7 +149,7 @@ pub fn arrange<T: Copy, K: Key + Copy + Owned>(
 
   kinds = group(items, key)
   check_kinds(items, key, kinds, distance)
-  places = place([], [], items, key, kinds, distance, items.size)
+  places = fill_places([], [], items, key, kinds, distance, items.size)
   order = without_blanks(places)
   order
 }
@@ -242,7 +242,15 @@ pub fn pad<T: Copy, K: Key + Copy>(items: [T], key: pure fn(T) -> K, distance: I
 
   kinds = group(items, key)
   proof possible_has_room(items, key, kinds, max(distance, 1))
-  place([], [], items, key, kinds, distance, padded_length([], [], items, key, kinds, distance))
+  fill_places(
+    [],
+    [],
+    items,
+    key,
+    kinds,
+    distance,
+    padded_length([], [], items, key, kinds, distance),
+  )
 }
 
 // Returns how many blanks `pad` would add. It only counts keys, and builds no order.
@@ -264,7 +272,7 @@ pub fn blanks_needed<T, K: Key + Copy>(items: [T], key: pure fn(T) -> K, distanc
 
 // Puts the items in a list of this length, with blanks in the places that are left over. They
 // follow `past`, which stands for the keys in `played`.
-fn place<T: Copy, K: Key>(
+fn fill_places<T: Copy, K: Key>(
   past: [Size?],
   played: [K?],
   items: [T],

@@ -127,7 +127,7 @@ pub fn arrange_after<T: Copy, K: Key + Copy + Owned>(
   heard = keys_played(played, key)
   past = last_turns(heard, items, key, kinds)
   check_kinds_after(past, heard, items, key, kinds, distance)
-  places = place(past, heard, items, key, kinds, distance, items.size)
+  places = fill_places(past, heard, items, key, kinds, distance, items.size)
   order = without_blanks(places)
   order
 }
@@ -186,7 +186,7 @@ pub fn widest_distance_after<T, K: Key + Copy>(
   kinds = group(items, key)
   heard = keys_played(played, key)
   past = last_turns(heard, items, key, kinds)
-  proof nothing_limits(past, heard, items, key, kinds)
+  proof every_distance_fits(past, heard, items, key, kinds)
   widest_after(past, kinds, items.size)
 }
 
@@ -225,7 +225,7 @@ pub fn pad_after<T: Copy, K: Key + Copy>(
   past = last_turns(heard, items, key, kinds)
   proof same_length_is_needed(keys, heard, items, key, distance)
   length = padded_length(past, heard, items, key, kinds, distance)
-  places = place(past, heard, items, key, kinds, distance, length)
+  places = fill_places(past, heard, items, key, kinds, distance, length)
   proof same_padding_is_best(places, keys, heard, items, key, distance)
   places
 }
@@ -356,7 +356,7 @@ fn arrange_all<T: Copy, K: Key + Copy>(
   kinds = group(items, key)
   past = last_turns(played, items, key, kinds)
   proof fitting_items_have_room(past, played, items, key, kinds, max(distance, 1))
-  places = place(past, played, items, key, kinds, distance, items.size)
+  places = fill_places(past, played, items, key, kinds, distance, items.size)
   order = without_blanks(places)
   order
 }
@@ -408,20 +408,20 @@ fn check_kinds_after<T, K: Key + Owned>(
 
   claim never panics
 
-  limit = widest_after(past, kinds, items.size)
-  proof room_up_to_widest(limit, past, kinds, items.size, distance)
-  widest = limit else return
+  widest_if_any = widest_after(past, kinds, items.size)
+  proof room_up_to_widest(widest_if_any, past, kinds, items.size, distance)
+  widest = widest_if_any else return
   if distance <= widest { return }
   proof room_is_needed(past, played, items, key, kinds, distance, items.size + 1)
 
   var common = List<KeyCount<K>>()
   check_kinds(items, key, kinds, distance) catch e { common = e.keys }
   proof some_turn_is_late(past, kinds, items.size, distance)
-  recent = recent_keys(past, played, items, key, kinds, distance)
+  recent = keys_too_recent(past, played, items, key, kinds, distance)
   fail Refusal { too_common: common, too_recent: recent, distance, widest }
 }
 
-fn recent_keys<T, K: Key + Owned>(
+fn keys_too_recent<T, K: Key + Owned>(
   past: [Size?],
   played: [K?],
   items: [T],
@@ -438,7 +438,7 @@ fn recent_keys<T, K: Key + Owned>(
   claim never panics
 
   proof late_is_too_recent(past, played, items, key, kinds, distance)
-  late = too_recent(past, kinds, items.size, distance)
+  late = late_turns(past, kinds, items.size, distance)
   keys = late.map(((number, back)) => {
     RecentKey { key: key(items[kinds[number][0]]), count: kinds[number].size, back }
   })

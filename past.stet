@@ -91,8 +91,8 @@ pub spec fn are_late_turns(
 }
 
 // The counts, and each wait before `end`, allow the distance `widest`. One of them allows no more.
-pub spec fn is_least_limit(
-  widest: Int?,
+pub spec fn is_widest_so_far(
+  widest_if_any: Int?,
   past: [Size?],
   kinds: [Kind],
   length: Size,
@@ -101,13 +101,13 @@ pub spec fn is_least_limit(
   require 0 <= end <= past.size
 
   alone = peak_of(kinds).widest_in(length)
-  limit = widest else return true
-  limit >= 1
-    and limit <= (alone else limit)
-    and (alone == limit or not waits_fit(past, kinds, limit + 1, length))
+  widest = widest_if_any else return true
+  widest >= 1
+    and widest <= (alone else widest)
+    and (alone == widest or not waits_fit(past, kinds, widest + 1, length))
     and every at in 0..end {
       if past[at] is some(number) {
-        number < kinds.size and kinds[number].size * limit - (past.size - at) < length
+        number < kinds.size and kinds[number].size * widest - (past.size - at) < length
       }
     }
 }
@@ -159,14 +159,14 @@ internal fn widest_after(past: [Size?], kinds: [Kind], length: Size) -> Int? {
 
   proved require has_one_turn_each(past, kinds), are_in(kinds, length), total(kinds) == length
   claim (result is none) == (alone is none and every turn in past { turn is none })
-  claim is_least_limit(result, past, kinds, length, past.size)
+  claim is_widest_so_far(result, past, kinds, length, past.size)
   claim never panics
 
   var widest = peak_of(kinds).widest_in(length)
   for at, turn in past {
     invariant (widest is none)
       == (alone is none and every earlier in 0..at { past[earlier] is none })
-    invariant is_least_limit(widest, past, kinds, length, at)
+    invariant is_widest_so_far(widest, past, kinds, length, at)
 
     number = turn else continue
     own = widest_for(kinds[number].size, past.size - at, length)
@@ -202,7 +202,7 @@ internal fn length_after(past: [Size?], kinds: [Kind], distance: Int) -> i128 {
 
 // Returns each kind that still has to wait, and can't fit in a list of this length after that, with
 // how far back it last played. The most recent come first.
-internal fn too_recent(
+internal fn late_turns(
   past: [Size?],
   kinds: [Kind],
   length: Size,

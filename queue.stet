@@ -38,19 +38,19 @@ pub fn Queue.first(self) -> Size? {
   kind
 }
 
-// Like `first`, but returns none if the lowest score is over the limit.
-pub fn Queue.first_up_to(self, limit: Score) -> Size? {
+// Like `first`, but returns none if the lowest score is over `highest`.
+pub fn Queue.first_up_to(self, highest: Score) -> Size? {
   claim if result is some(best) {
-    best < @kind_count() and @score(best) is some(score) and score <= limit
+    best < @kind_count() and @score(best) is some(score) and score <= highest
   } else {
     every kind in 0..@kind_count() {
-      if @score(kind) is some(score) { score > limit }
+      if @score(kind) is some(score) { score > highest }
     }
   }
 
   proof root_is_lowest_leaf(@nodes)
   (score, kind) = try try @nodes.get(1)
-  if score <= limit { kind } else { none }
+  if score <= highest { kind } else { none }
 }
 
 // Adds a kind, or changes its score.

@@ -148,14 +148,14 @@ internal fn space_out(past: [Size?], kinds: [Kind], distance: Int, length: Size)
   }
 
   // A kind that played in the last `distance` places becomes ready in the loop, as any other does.
-  recent = past.last_items(distance)
-  for at, turn in recent {
+  resting = past.last_items(distance)
+  for at, turn in resting {
     invariant ready.is_for(kinds.size)
     invariant every other in 0..kinds.size {
       ready.holds(
         other,
         kinds[other],
-        if last_is_among(past, other, distance, past.size - recent.size, at) {
+        if last_is_among(past, other, distance, past.size - resting.size, at) {
           0
         } else {
           left[other]
@@ -163,7 +163,7 @@ internal fn space_out(past: [Size?], kinds: [Kind], distance: Int, length: Size)
       )
     }
 
-    prove past[past.size - recent.size + at] == turn
+    prove past[past.size - resting.size + at] == turn
     if turn is some(number) { ready.remove(number) }
   }
 

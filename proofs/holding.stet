@@ -210,13 +210,13 @@ proof fn order_is_what_fits<T, K: Key>(
   }
 
   counts = counts_in(order, items, key, kinds)
-  limits = supplies.map(supply => min(supply.count, room_for(supply.wait, distance, order.size)))
+  quotas = supplies.map(supply => min(supply.count, room_for(supply.wait, distance, order.size)))
   counts_add_up(counts, order, items, key, kinds, 0)
-  prove every number, kind in kinds { counts[number] <= limits[number] } by {
+  prove every number, kind in kinds { counts[number] <= quotas[number] } by {
     key_is_in_room(played, order, key, key_of(kind, items, key), distance)
   }
 
-  sums_are_ordered(counts, limits)
+  sums_are_ordered(counts, quotas)
   if order.size == total_fitting(supplies, distance, order.size) {
     prove every wanted: K {
       with_key(order, key, wanted).size == quota(played, items, key, distance, order.size, wanted)

@@ -88,7 +88,7 @@ pub proof fn room_up_to_widest(
   spec alone = peak_of(kinds).widest_in(length)
 
   require has_one_turn_each(past, kinds), are_in(kinds, length), total(kinds) == length
-  require is_least_limit(widest, past, kinds, length, past.size)
+  require is_widest_so_far(widest, past, kinds, length, past.size)
   require (widest is none) == (alone is none and every turn in past { turn is none })
 
   claim has_room_after(past, kinds, max(distance, 1), length)
@@ -121,7 +121,7 @@ pub proof fn late_is_too_recent<T, K: Key>(
 }
 
 // No distance is too wide just if each key has one new item, and none has played.
-pub proof fn nothing_limits<T, K: Key>(
+pub proof fn every_distance_fits<T, K: Key>(
   past: [Size?],
   played: [K?],
   items: [T],
