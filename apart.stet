@@ -271,10 +271,10 @@ pub fn blanks_needed<T, K: Key + Copy>(items: [T], key: pure fn(T) -> K, distanc
 }
 
 // Puts the items in a list of this length, with blanks in the places that are left over. They
-// follow `past`, which stands for the keys in `played`.
+// follow `past`, which stands for the keys in `played_keys`.
 fn fill_places<T: Copy, K: Key>(
   past: [Size?],
-  played: [K?],
+  played_keys: [K?],
   items: [T],
   key: pure fn(T) -> K,
   kinds: [Kind],
@@ -282,14 +282,14 @@ fn fill_places<T: Copy, K: Key>(
   length: Size,
 ) -> List<T?> {
   from items
-  proved require is_grouping(kinds, items, key), is_past(past, played, items, key, kinds)
+  proved require is_grouping(kinds, items, key), is_past(past, played_keys, items, key, kinds)
   proved require has_room_after(past, kinds, max(distance, 1), length)
   claim result.size == length
   claim keeps_items(items_in(result), items, key) and is_padded_apart(result, key, distance)
-  claim is_clear_of(played, result, key, distance)
-  claim is_earliest_after(played, result, items, key, distance)
-  claim if played.size == 0 { is_earliest(result, items, key, distance) }
-  claim if played.size == 0 and length == items.size and is_apart(items, key, distance) {
+  claim is_clear_of(played_keys, result, key, distance)
+  claim is_earliest_after(played_keys, result, items, key, distance)
+  claim if played_keys.size == 0 { is_earliest(result, items, key, distance) }
+  claim if played_keys.size == 0 and length == items.size and is_apart(items, key, distance) {
     identical(result, as_places(items))
   }
 
@@ -300,26 +300,26 @@ fn fill_places<T: Copy, K: Key>(
   turns = space_out(past, kinds, max(distance, 1), length)
   places = deal(items, kinds, turns)
   proof dealing_keeps_items(places, items, key, kinds, turns)
-  proof earliest_turns_give_earliest(past, played, places, items, key, kinds, turns, distance)
+  proof earliest_turns_give_earliest(past, played_keys, places, items, key, kinds, turns, distance)
   proof good_order_stays(places, items, key, distance)
   places
 }
 
 fn padded_length<T, K: Key>(
   past: [Size?],
-  played: [K?],
+  played_keys: [K?],
   items: [T],
   key: pure fn(T) -> K,
   kinds: [Kind],
   distance: Int,
 ) -> Size fails TooLong {
-  proved require is_grouping(kinds, items, key), is_past(past, played, items, key, kinds)
+  proved require is_grouping(kinds, items, key), is_past(past, played_keys, items, key, kinds)
   claim if succeeds {
     has_room_after(past, kinds, max(distance, 1), result)
-      and needs_length_after(played, items, key, distance, result)
+      and needs_length_after(played_keys, items, key, distance, result)
       and result <= 1 << 48
   } else {
-    needs_length_after(played, items, key, distance, (1 << 48) + 1)
+    needs_length_after(played_keys, items, key, distance, (1 << 48) + 1)
   }
 
   claim if fails TooLong { distance: asked } { asked == distance }
@@ -329,7 +329,7 @@ fn padded_length<T, K: Key>(
 
   proof room_at_one(kinds)
   length = max(length_after(past, kinds, distance), items.size)
-  proof room_is_needed(past, played, items, key, kinds, distance, length)
+  proof room_is_needed(past, played_keys, items, key, kinds, distance, length)
   if length > longest_list { fail TooLong { distance } }
   Size(length)
 }

@@ -54,7 +54,7 @@ spec fn are_too_common<T, K: Key + Owned>(
 // These are all the keys that are too recent and no others, with true numbers, most recent first.
 spec fn are_too_recent<T, K: Key + Owned>(
   keys: [RecentKey<K>],
-  played: [K?],
+  played_keys: [K?],
   items: [T],
   key: pure fn(T) -> K,
   distance: Int,
@@ -62,15 +62,15 @@ spec fn are_too_recent<T, K: Key + Owned>(
   opaque
 
   every each in keys {
-    is_too_recent(played, items, key, distance, each.key)
+    is_too_recent(played_keys, items, key, distance, each.key)
       and each.count == with_key(items, key, each.key).size
-      and each.back == played.size - last_played(played, each.key)
+      and each.back == played_keys.size - last_played(played_keys, each.key)
   }
     and every later in 0..keys.size {
       every earlier in 0..later { keys[earlier].back < keys[later].back }
     }
     and every item in items {
-      if is_too_recent(played, items, key, distance, key(item)) {
+      if is_too_recent(played_keys, items, key, distance, key(item)) {
         any each in keys { each.key == key(item) }
       }
     }
@@ -89,22 +89,22 @@ pub fn arrange_after<T: Copy, K: Key + Copy + Owned>(
   key: pure fn(T) -> K,
   distance: Int,
 ) -> List<T> fails Refusal<K> uses nothing {
-  spec keys = keys_in(played, key)
+  spec played_keys = keys_in(played, key)
 
   from items
   claim if succeeds {
     keeps_items(result, items, key)
       and is_apart(result, key, distance)
-      and is_clear_of(keys, as_places(result), key, distance)
+      and is_clear_of(played_keys, as_places(result), key, distance)
   }
 
   claim if succeeds {
-    is_earliest_after(keys, as_places(result), items, key, distance)
+    is_earliest_after(played_keys, as_places(result), items, key, distance)
   }
 
   // Any order would need a blank.
   claim if fails {
-    needs_length_after(keys, items, key, distance, items.size + 1)
+    needs_length_after(played_keys, items, key, distance, items.size + 1)
   }
 
   claim fails == (widest_distance_after(played, items, key) is some(widest) and distance > widest)
@@ -113,7 +113,7 @@ pub fn arrange_after<T: Copy, K: Key + Copy + Owned>(
     asked == distance
       and common.size + recent.size > 0
       and are_too_common(common, items, key, distance)
-      and are_too_recent(recent, keys, items, key, distance)
+      and are_too_recent(recent, played_keys, items, key, distance)
   }
 
   claim if fails Refusal { too_common: common, .. } {
@@ -124,10 +124,10 @@ pub fn arrange_after<T: Copy, K: Key + Copy + Owned>(
   claim terminates
 
   kinds = group(items, key)
-  heard = keys_played(played, key)
-  past = last_turns(heard, items, key, kinds)
-  check_kinds_after(past, heard, items, key, kinds, distance)
-  places = fill_places(past, heard, items, key, kinds, distance, items.size)
+  all_keys = all_keys_in(played, key)
+  past = last_turns(all_keys, items, key, kinds)
+  check_kinds_after(past, all_keys, items, key, kinds, distance)
+  places = fill_places(past, all_keys, items, key, kinds, distance, items.size)
   order = without_blanks(places)
   order
 }
@@ -139,10 +139,10 @@ pub fn check_after<T, K: Key + Copy + Owned>(
   key: pure fn(T) -> K,
   distance: Int,
 ) fails Refusal<K> uses nothing {
-  spec keys = keys_in(played, key)
+  spec played_keys = keys_in(played, key)
 
   claim if fails {
-    needs_length_after(keys, items, key, distance, items.size + 1)
+    needs_length_after(played_keys, items, key, distance, items.size + 1)
   }
 
   claim fails == (widest_distance_after(played, items, key) is some(widest) and distance > widest)
@@ -151,7 +151,7 @@ pub fn check_after<T, K: Key + Copy + Owned>(
     asked == distance
       and common.size + recent.size > 0
       and are_too_common(common, items, key, distance)
-      and are_too_recent(recent, keys, items, key, distance)
+      and are_too_recent(recent, played_keys, items, key, distance)
   }
 
   claim if fails Refusal { too_common: common, .. } {
@@ -162,9 +162,9 @@ pub fn check_after<T, K: Key + Copy + Owned>(
   claim terminates
 
   kinds = group(items, key)
-  heard = keys_played(played, key)
-  past = last_turns(heard, items, key, kinds)
-  check_kinds_after(past, heard, items, key, kinds, distance)
+  all_keys = all_keys_in(played, key)
+  past = last_turns(all_keys, items, key, kinds)
+  check_kinds_after(past, all_keys, items, key, kinds, distance)
 }
 
 // Like `widest_distance`, for items that follow `played`. It's none if no key repeats among the
@@ -174,19 +174,19 @@ pub fn widest_distance_after<T, K: Key + Copy>(
   items: [T],
   key: pure fn(T) -> K,
 ) -> Int? uses nothing {
-  spec keys = keys_in(played, key)
+  spec played_keys = keys_in(played, key)
 
   claim (result is none) == every item in items {
-    with_key(items, key, key(item)).size == 1 and last_played(keys, key(item)) < 0
+    with_key(items, key, key(item)).size == 1 and last_played(played_keys, key(item)) < 0
   }
 
   claim never panics
   claim terminates
 
   kinds = group(items, key)
-  heard = keys_played(played, key)
-  past = last_turns(heard, items, key, kinds)
-  proof every_distance_fits(past, heard, items, key, kinds)
+  all_keys = all_keys_in(played, key)
+  past = last_turns(all_keys, items, key, kinds)
+  proof every_distance_fits(past, all_keys, items, key, kinds)
   widest_after(past, kinds, items.size)
 }
 
@@ -198,19 +198,19 @@ pub fn pad_after<T: Copy, K: Key + Copy>(
   key: pure fn(T) -> K,
   distance: Int,
 ) -> List<T?> fails TooLong uses nothing {
-  spec keys = keys_in(played, key)
+  spec played_keys = keys_in(played, key)
 
   from items
   claim if succeeds {
-    is_solution_after(keys, result, items, key, distance)
-      and is_earliest_after(keys, result, items, key, distance)
+    is_solution_after(played_keys, result, items, key, distance)
+      and is_earliest_after(played_keys, result, items, key, distance)
   }
 
   claim if succeeds {
-    needs_length_after(keys, items, key, distance, result.size)
+    needs_length_after(played_keys, items, key, distance, result.size)
       and result.size == items.size + blanks_needed_after(played, items, key, distance)
   } else {
-    needs_length_after(keys, items, key, distance, (1 << 48) + 1)
+    needs_length_after(played_keys, items, key, distance, (1 << 48) + 1)
   }
 
   claim if fails TooLong { distance: asked } {
@@ -221,12 +221,12 @@ pub fn pad_after<T: Copy, K: Key + Copy>(
   claim terminates
 
   kinds = group(items, key)
-  heard = keys_within(played, key, distance)
-  past = last_turns(heard, items, key, kinds)
-  proof same_length_is_needed(keys, heard, items, key, distance)
-  length = padded_length(past, heard, items, key, kinds, distance)
-  places = fill_places(past, heard, items, key, kinds, distance, length)
-  proof same_padding_is_best(places, keys, heard, items, key, distance)
+  recent_keys = recent_keys_in(played, key, distance)
+  past = last_turns(recent_keys, items, key, kinds)
+  proof same_length_is_needed(played_keys, recent_keys, items, key, distance)
+  length = padded_length(past, recent_keys, items, key, kinds, distance)
+  places = fill_places(past, recent_keys, items, key, kinds, distance, length)
+  proof same_padding_is_best(places, played_keys, recent_keys, items, key, distance)
   places
 }
 
@@ -237,25 +237,25 @@ pub fn blanks_needed_after<T, K: Key + Copy>(
   key: pure fn(T) -> K,
   distance: Int,
 ) -> Size fails TooLong uses nothing {
-  spec keys = keys_in(played, key)
+  spec played_keys = keys_in(played, key)
 
   claim if succeeds {
-    needs_length_after(keys, items, key, distance, items.size + result)
+    needs_length_after(played_keys, items, key, distance, items.size + result)
       and items.size + result <= 1 << 48
   }
 
   claim if fails TooLong { distance: asked } {
-    asked == distance and needs_length_after(keys, items, key, distance, (1 << 48) + 1)
+    asked == distance and needs_length_after(played_keys, items, key, distance, (1 << 48) + 1)
   }
 
   claim never panics
   claim terminates
 
   kinds = group(items, key)
-  heard = keys_within(played, key, distance)
-  past = last_turns(heard, items, key, kinds)
-  proof same_length_is_needed(keys, heard, items, key, distance)
-  padded_length(past, heard, items, key, kinds, distance) - items.size
+  recent_keys = recent_keys_in(played, key, distance)
+  past = last_turns(recent_keys, items, key, kinds)
+  proof same_length_is_needed(played_keys, recent_keys, items, key, distance)
+  padded_length(past, recent_keys, items, key, kinds, distance) - items.size
 }
 
 // Like `arrange_after`, but meets any distance by holding back as few items as it can. Those are
@@ -268,26 +268,26 @@ pub fn hold_back<T: Copy, K: Key + Copy>(
   key: pure fn(T) -> K,
   distance: Int,
 ) -> Batch<T> uses nothing {
-  spec keys = keys_in(played, key)
+  spec played_keys = keys_in(played, key)
 
   from items
   claim keeps_items(result.order + result.held, items, key)
   claim identical(result.held, left_over(items, key, result.order))
   claim is_apart(result.order, key, distance)
-  claim is_clear_of(keys, as_places(result.order), key, distance)
-  claim is_most_placed(keys, result.order.size, items, key, distance)
-  claim is_earliest_partial(keys, result.order, items, key, distance)
+  claim is_clear_of(played_keys, as_places(result.order), key, distance)
+  claim is_most_placed(played_keys, result.order.size, items, key, distance)
+  claim is_earliest_partial(played_keys, result.order, items, key, distance)
   claim never panics
   claim terminates
 
-  heard = keys_within(played, key, distance)
+  recent_keys = recent_keys_in(played, key, distance)
   kinds = group(items, key)
-  past = last_turns(heard, items, key, kinds)
-  chosen = choose_items(past, heard, items, key, kinds, max(distance, 1))
+  past = last_turns(recent_keys, items, key, kinds)
+  chosen = choose_items(past, recent_keys, items, key, kinds, max(distance, 1))
   (placed, held) = split_items(items, chosen)
-  order = arrange_all(heard, placed, key, distance)
-  proof best_choice_keeps_rules(order, chosen, heard, items, key, distance)
-  proof same_order_is_best(order, keys, heard, items, key, distance)
+  order = arrange_all(recent_keys, placed, key, distance)
+  proof best_choice_keeps_rules(order, chosen, recent_keys, items, key, distance)
+  proof same_order_is_best(order, played_keys, recent_keys, items, key, distance)
   Batch { order, held }
 }
 
@@ -303,7 +303,7 @@ pub fn hold_back_with_limit<T: Copy, K: Key + Copy>(
   distance: Int,
   limit: Int,
 ) -> Batch<T> uses nothing {
-  spec keys = keys_in(played, key)
+  spec played_keys = keys_in(played, key)
 
   from items
 
@@ -320,10 +320,10 @@ pub fn hold_back_with_limit<T: Copy, K: Key + Copy>(
 
   claim keeps_items(result.order + result.held, items, key)
   claim is_apart(result.order, key, distance)
-  claim is_clear_of(keys, as_places(result.order), key, distance)
+  claim is_clear_of(played_keys, as_places(result.order), key, distance)
   claim result.order.size <= max(limit, 0)
   claim if result.order.size < limit {
-    is_most_placed(keys, result.order.size, items, key, distance)
+    is_most_placed(played_keys, result.order.size, items, key, distance)
   }
 
   claim never panics
@@ -341,27 +341,28 @@ pub fn hold_back_with_limit<T: Copy, K: Key + Copy>(
 
 // Arranges items that are known to fit.
 fn arrange_all<T: Copy, K: Key + Copy>(
-  played: [K?],
+  played_keys: [K?],
   items: [T],
   key: pure fn(T) -> K,
   distance: Int,
 ) -> List<T> {
   from items
-  proved require all_fit(played, items, key, max(distance, 1))
+  proved require all_fit(played_keys, items, key, max(distance, 1))
   claim result.size == items.size and keeps_items(result, items, key)
-  claim is_apart(result, key, distance) and is_clear_of(played, as_places(result), key, distance)
-  claim is_earliest_after(played, as_places(result), items, key, distance)
+  claim is_apart(result, key, distance)
+    and is_clear_of(played_keys, as_places(result), key, distance)
+  claim is_earliest_after(played_keys, as_places(result), items, key, distance)
   claim never panics
 
   kinds = group(items, key)
-  past = last_turns(played, items, key, kinds)
-  proof fitting_items_have_room(past, played, items, key, kinds, max(distance, 1))
-  places = fill_places(past, played, items, key, kinds, distance, items.size)
+  past = last_turns(played_keys, items, key, kinds)
+  proof fitting_items_have_room(past, played_keys, items, key, kinds, max(distance, 1))
+  places = fill_places(past, played_keys, items, key, kinds, distance, items.size)
   order = without_blanks(places)
   order
 }
 
-fn keys_played<T, K: Key + Copy>(played: [any Place of T], key: pure fn(T) -> K) -> List<K?> {
+fn all_keys_in<T, K: Key + Copy>(played: [any Place of T], key: pure fn(T) -> K) -> List<K?> {
   claim result == keys_in(played, key)
 
   played.map(place => place.item().map(item => key(item)))
@@ -369,39 +370,39 @@ fn keys_played<T, K: Key + Copy>(played: [any Place of T], key: pure fn(T) -> K)
 
 // Leaves out the places that are `distance` or more back, which are in no new item's way. Only the
 // widest distance depends on those.
-fn keys_within<T, K: Key + Copy>(
+fn recent_keys_in<T, K: Key + Copy>(
   played: [any Place of T],
   key: pure fn(T) -> K,
   distance: Int,
 ) -> List<K?> {
   claim is_recent_part(result, keys_in(played, key), distance)
 
-  keys_played(played.last_items(max(distance, 1) - 1), key)
+  all_keys_in(played.last_items(max(distance, 1) - 1), key)
 }
 
 fn check_kinds_after<T, K: Key + Owned>(
   past: [Size?],
-  played: [K?],
+  played_keys: [K?],
   items: [T],
   key: pure fn(T) -> K,
   kinds: [Kind],
   distance: Int,
 ) fails Refusal<K> {
   proved require is_grouping(kinds, items, key), are_in_order(kinds)
-  proved require is_past(past, played, items, key, kinds)
+  proved require is_past(past, played_keys, items, key, kinds)
   claim fails == (widest_after(past, kinds, items.size) is some(widest) and distance > widest)
   claim if fails Refusal { widest, .. } { widest_after(past, kinds, items.size) == widest }
   claim if fails Refusal { too_common: common, too_recent: recent, distance: asked, .. } {
     asked == distance
       and common.size + recent.size > 0
       and are_too_common(common, items, key, distance)
-      and are_too_recent(recent, played, items, key, distance)
+      and are_too_recent(recent, played_keys, items, key, distance)
       and (common.size > 0)
         == (peak_of(kinds).widest_in(items.size) is some(widest) and distance > widest)
   }
 
   claim if fails {
-    needs_length_after(played, items, key, distance, items.size + 1)
+    needs_length_after(played_keys, items, key, distance, items.size + 1)
   } else {
     has_room_after(past, kinds, max(distance, 1), items.size)
   }
@@ -412,32 +413,32 @@ fn check_kinds_after<T, K: Key + Owned>(
   proof room_up_to_widest(widest_if_any, past, kinds, items.size, distance)
   widest = widest_if_any else return
   if distance <= widest { return }
-  proof room_is_needed(past, played, items, key, kinds, distance, items.size + 1)
+  proof room_is_needed(past, played_keys, items, key, kinds, distance, items.size + 1)
 
   var common = List<KeyCount<K>>()
   check_kinds(items, key, kinds, distance) catch e { common = e.keys }
   proof some_turn_is_late(past, kinds, items.size, distance)
-  recent = keys_too_recent(past, played, items, key, kinds, distance)
+  recent = keys_too_recent(past, played_keys, items, key, kinds, distance)
   fail Refusal { too_common: common, too_recent: recent, distance, widest }
 }
 
 fn keys_too_recent<T, K: Key + Owned>(
   past: [Size?],
-  played: [K?],
+  played_keys: [K?],
   items: [T],
   key: pure fn(T) -> K,
   kinds: [Kind],
   distance: Int,
 ) -> List<RecentKey<K>> {
-  proved require is_grouping(kinds, items, key), is_past(past, played, items, key, kinds)
-  claim are_too_recent(result, played, items, key, distance)
+  proved require is_grouping(kinds, items, key), is_past(past, played_keys, items, key, kinds)
+  claim are_too_recent(result, played_keys, items, key, distance)
   claim if any at in 0..past.size { is_late(past, kinds, items.size, distance, at) } {
     result.size > 0
   }
 
   claim never panics
 
-  proof late_is_too_recent(past, played, items, key, kinds, distance)
+  proof late_is_too_recent(past, played_keys, items, key, kinds, distance)
   late = late_turns(past, kinds, items.size, distance)
   keys = late.map(((number, back)) => {
     RecentKey { key: key(items[kinds[number][0]]), count: kinds[number].size, back }
@@ -447,11 +448,11 @@ fn keys_too_recent<T, K: Key + Owned>(
     keys[at].key == key_of(kinds[each.0], items, key)
       and keys[at].count == with_key(items, key, keys[at].key).size
       and keys[at].back == each.1
-      and keys[at].back == played.size - last_played(played, keys[at].key)
+      and keys[at].back == played_keys.size - last_played(played_keys, keys[at].key)
   }
 
   prove every kind in kinds {
-    if is_too_recent(played, items, key, distance, key_of(kind, items, key)) {
+    if is_too_recent(played_keys, items, key, distance, key_of(kind, items, key)) {
       any at in 0..keys.size { keys[at].key == key_of(kind, items, key) }
     }
   }

@@ -25,15 +25,15 @@ data Supply { count: Size, wait: Int }
 // Says of each item whether a longest order has it.
 internal fn choose_items<T, K: Key>(
   past: [Size?],
-  played: [K?],
+  played_keys: [K?],
   items: [T],
   key: pure fn(T) -> K,
   kinds: [Kind],
   distance: Int,
 ) -> List<Bool> {
   require distance >= 1
-  proved require is_grouping(kinds, items, key), is_past(past, played, items, key, kinds)
-  claim result.size == items.size and is_best_choice(result, played, items, key, distance)
+  proved require is_grouping(kinds, items, key), is_past(past, played_keys, items, key, kinds)
+  claim result.size == items.size and is_best_choice(result, played_keys, items, key, distance)
   claim never panics
 
   supplies = supplies_of(past, kinds, distance)
@@ -41,8 +41,8 @@ internal fn choose_items<T, K: Key>(
   counts = supplies.map(supply => supply.fitting(distance, length))
   proof kinds_are_ranked(items, key, kinds)
   chosen = first_of_each(kinds, counts, items.size)
-  proof supplies_are_true(supplies, past, played, items, key, kinds, distance)
-  proof choice_is_best(chosen, supplies, played, items, key, kinds, distance, length)
+  proof supplies_are_true(supplies, past, played_keys, items, key, kinds, distance)
+  proof choice_is_best(chosen, supplies, played_keys, items, key, kinds, distance, length)
   chosen
 }
 

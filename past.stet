@@ -17,20 +17,22 @@ import ./rules {
 // Each kind that has played has one turn, in the place where its key last did.
 pub spec fn is_past<T, K: Key>(
   past: [Size?],
-  played: [K?],
+  played_keys: [K?],
   items: [T],
   key: pure fn(T) -> K,
   kinds: [Kind],
 ) -> Bool {
   require are_in(kinds, items.size)
 
-  past.size == played.size
+  past.size == played_keys.size
     and has_one_turn_each(past, kinds)
     and every at, turn in past {
-      if turn is some(number) { last_played(played, key_of(kinds[number], items, key)) == at }
+      if turn is some(number) {
+        last_played(played_keys, key_of(kinds[number], items, key)) == at
+      }
     }
     and every number, kind in kinds {
-      at = last_played(played, key_of(kind, items, key))
+      at = last_played(played_keys, key_of(kind, items, key))
       at < 0 or (past[at] is some(taken) and taken == number)
     }
 }
@@ -115,34 +117,34 @@ pub spec fn is_widest_so_far(
 // Returns the *past*, which has a turn for each played place. That's the kind that last played
 // there, or none if no kind did.
 internal fn last_turns<T, K: Key + Copy>(
-  played: [K?],
+  played_keys: [K?],
   items: [T],
   key: pure fn(T) -> K,
   kinds: [Kind],
 ) -> List<Size?> {
   proved require is_grouping(kinds, items, key)
-  claim is_past(result, played, items, key, kinds)
+  claim is_past(result, played_keys, items, key, kinds)
   claim never panics
 
   var last_places = Map<K, Size>()
-  for at, place in played {
+  for at, place in played_keys {
     invariant every wanted: K {
-      (last_places.get(wanted) else -1) == last_played(played[..at], wanted)
+      (last_places.get(wanted) else -1) == last_played(played_keys[..at], wanted)
     }
 
-    if place is some(heard) { last_places[heard] = at }
+    if place is some(its_key) { last_places[its_key] = at }
   }
 
-  var past: List<Size?> = List.filled(played.size, none)
+  var past: List<Size?> = List.filled(played_keys.size, none)
   for number, kind in kinds {
-    invariant past.size == played.size and every at, turn in past {
+    invariant past.size == played_keys.size and every at, turn in past {
       if turn is some(taken) {
-        taken < number and last_played(played, key_of(kinds[taken], items, key)) == at
+        taken < number and last_played(played_keys, key_of(kinds[taken], items, key)) == at
       }
     }
 
     invariant every other in 0..number {
-      at = last_played(played, key_of(kinds[other], items, key))
+      at = last_played(played_keys, key_of(kinds[other], items, key))
       at < 0 or (past[at] is some(taken) and taken == other)
     }
 

@@ -244,8 +244,8 @@ pub spec fn is_uneven_at<T, K: Key>(order: [T], key: pure fn(T) -> K, distance: 
   }
 }
 
-// The words below are about new items that follow what has played. `played` has the key of each
-// played place, oldest first, and none for a blank.
+// The words below are about new items that follow what has played. `played` is the caller's list of
+// places, oldest first, and `played_keys` has the key of each, or none for a blank.
 
 pub spec fn keys_in<T, K: Key>(played: [any Place of T], key: pure fn(T) -> K) -> [K?] {
   claim result.size == played.size and every at, place in played {
@@ -257,47 +257,49 @@ pub spec fn keys_in<T, K: Key>(played: [any Place of T], key: pure fn(T) -> K) -
   before + [if last.item() is some(item) { some(key(item)) } else { none }]
 }
 
-// Where in `played` this key last was, or -1.
-pub spec fn last_played<K: Key>(played: [K?], wanted: K) -> Int {
-  claim -1 <= result < played.size
-  claim if result >= 0 { played[result] is some(heard) and heard == wanted }
-  claim every at, place in played {
-    if place is some(heard) and heard == wanted { at <= result }
+// Where in `played_keys` this key last was, or -1.
+pub spec fn last_played<K: Key>(played_keys: [K?], wanted: K) -> Int {
+  claim -1 <= result < played_keys.size
+  claim if result >= 0 { played_keys[result] is some(its_key) and its_key == wanted }
+  claim every at, place in played_keys {
+    if place is some(its_key) and its_key == wanted { at <= result }
   }
 
-  last = played.last() else return -1
-  if last is some(heard) and heard == wanted { return played.size - 1 }
-  last_played(played[..played.size - 1], wanted)
+  last = played_keys.last() else return -1
+  if last is some(its_key) and its_key == wanted { return played_keys.size - 1 }
+  last_played(played_keys[..played_keys.size - 1], wanted)
 }
 
 // Each new item is at least `distance` from every played one with its key.
 pub spec fn is_clear_of<T, K: Key>(
-  played: [K?],
+  played_keys: [K?],
   places: [T?],
   key: pure fn(T) -> K,
   distance: Int,
 ) -> Bool {
   every later in 0..places.size {
-    every earlier in 0..played.size {
-      if places[later] is some(item) and played[earlier] is some(heard) and heard == key(item) {
-        played.size + later - earlier >= distance
+    every earlier in 0..played_keys.size {
+      if places[later] is some(item)
+          and played_keys[earlier] is some(its_key)
+          and its_key == key(item) {
+        played_keys.size + later - earlier >= distance
       }
     }
   }
 }
 
 pub spec fn is_solution_after<T, K: Key>(
-  played: [K?],
+  played_keys: [K?],
   places: [T?],
   items: [T],
   key: pure fn(T) -> K,
   distance: Int,
 ) -> Bool {
-  is_solution(places, items, key, distance) and is_clear_of(played, places, key, distance)
+  is_solution(places, items, key, distance) and is_clear_of(played_keys, places, key, distance)
 }
 
 pub spec fn is_earliest_after<T, K: Key>(
-  played: [K?],
+  played_keys: [K?],
   places: [T?],
   items: [T],
   key: pure fn(T) -> K,
@@ -308,7 +310,7 @@ pub spec fn is_earliest_after<T, K: Key>(
   every other: List<T?> {
     every at in 0..places.size {
       if other.size == places.size
-          and is_solution_after(played, other, items, key, distance)
+          and is_solution_after(played_keys, other, items, key, distance)
           and identical(other[..at], places[..at]) {
         source_of(places, at, items, key) <= source_of(other, at, items, key)
       }
@@ -317,7 +319,7 @@ pub spec fn is_earliest_after<T, K: Key>(
 }
 
 pub spec fn needs_length_after<T, K: Key>(
-  played: [K?],
+  played_keys: [K?],
   items: [T],
   key: pure fn(T) -> K,
   distance: Int,
@@ -326,7 +328,7 @@ pub spec fn needs_length_after<T, K: Key>(
   every places: List<T?> {
     if is_permutation(items_in(places), items)
         and is_padded_apart(places, key, distance)
-        and is_clear_of(played, places, key, distance) {
+        and is_clear_of(played_keys, places, key, distance) {
       places.size >= length
     }
   }
@@ -334,21 +336,21 @@ pub spec fn needs_length_after<T, K: Key>(
 
 // The key still has to wait, and after that its last new item would be past the last new place.
 pub spec fn is_too_recent<T, K: Key>(
-  played: [K?],
+  played_keys: [K?],
   items: [T],
   key: pure fn(T) -> K,
   distance: Int,
   wanted: K,
 ) -> Bool {
   count = with_key(items, key, wanted).size
-  wait = wait_for(played, wanted, distance)
+  wait = wait_for(played_keys, wanted, distance)
   count > 0 and wait > 0 and wait + (count - 1) * distance >= items.size
 }
 
 // How many new places have to go by before one can have this key.
-pub spec fn wait_for<K: Key>(played: [K?], wanted: K, distance: Int) -> Int {
-  at = last_played(played, wanted)
-  if at < 0 { 0 } else { max(distance - (played.size - at), 0) }
+pub spec fn wait_for<K: Key>(played_keys: [K?], wanted: K, distance: Int) -> Int {
+  at = last_played(played_keys, wanted)
+  if at < 0 { 0 } else { max(distance - (played_keys.size - at), 0) }
 }
 
 // How many earlier items have the same key as this one.
@@ -369,14 +371,14 @@ pub spec fn left_over<T, K: Key>(items: [T], key: pure fn(T) -> K, order: [T]) -
 
 // `order` meets the distance with no blanks, and has no more of any key than `items` has.
 pub spec fn is_partial_order<T, K: Key>(
-  played: [K?],
+  played_keys: [K?],
   order: [T],
   items: [T],
   key: pure fn(T) -> K,
   distance: Int,
 ) -> Bool {
   is_apart(order, key, distance)
-    and is_clear_of(played, as_places(order), key, distance)
+    and is_clear_of(played_keys, as_places(order), key, distance)
     and every wanted: K {
       with_key(order, key, wanted).size <= with_key(items, key, wanted).size
     }
@@ -384,7 +386,7 @@ pub spec fn is_partial_order<T, K: Key>(
 
 // No order of any of the items is longer, whichever of each key it has.
 pub spec fn is_most_placed<T, K: Key>(
-  played: [K?],
+  played_keys: [K?],
   count: Int,
   items: [T],
   key: pure fn(T) -> K,
@@ -393,7 +395,7 @@ pub spec fn is_most_placed<T, K: Key>(
   opaque
 
   every other: List<T> {
-    if is_partial_order(played, other, items, key, distance) { other.size <= count }
+    if is_partial_order(played_keys, other, items, key, distance) { other.size <= count }
   }
 }
 
@@ -408,7 +410,7 @@ pub spec fn has_first_items<T, K: Key>(order: [T], items: [T], key: pure fn(T) -
 
 // No order that's as long starts in the same way, and then has an earlier item.
 pub spec fn is_earliest_partial<T, K: Key>(
-  played: [K?],
+  played_keys: [K?],
   order: [T],
   items: [T],
   key: pure fn(T) -> K,
@@ -419,7 +421,7 @@ pub spec fn is_earliest_partial<T, K: Key>(
   every other: List<T> {
     every at in 0..order.size {
       if other.size == order.size
-          and is_partial_order(played, other, items, key, distance)
+          and is_partial_order(played_keys, other, items, key, distance)
           and has_first_items(other, items, key)
           and identical(other[..at], order[..at]) {
         source_of(as_places(order), at, items, key) <= source_of(as_places(other), at, items, key)

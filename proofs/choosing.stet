@@ -31,7 +31,7 @@ spec fn has_same_counts<T, K: Key>(a: [T], b: [T], key: pure fn(T) -> K) -> Bool
 // long has as many of each key.
 pub spec fn is_best_choice<T, K: Key>(
   chosen: [Bool],
-  played: [K?],
+  played_keys: [K?],
   items: [T],
   key: pure fn(T) -> K,
   distance: Int,
@@ -40,9 +40,9 @@ pub spec fn is_best_choice<T, K: Key>(
 
   placed = marked(items, chosen, true)
   chooses_like(chosen, items, key, placed)
-    and all_fit(played, placed, key, distance)
+    and all_fit(played_keys, placed, key, distance)
     and every other: List<T> {
-      if is_partial_order(played, other, items, key, distance) {
+      if is_partial_order(played_keys, other, items, key, distance) {
         other.size < placed.size
           or (other.size == placed.size and has_same_counts(other, placed, key))
       }
@@ -103,7 +103,7 @@ proof fn marks_cut_key<T, K: Key>(
 proof fn choice_is_best<T, K: Key>(
   chosen: [Bool],
   supplies: [Supply],
-  played: [K?],
+  played_keys: [K?],
   items: [T],
   key: pure fn(T) -> K,
   kinds: [Kind],
@@ -111,7 +111,7 @@ proof fn choice_is_best<T, K: Key>(
   length: Int,
 ) {
   require distance >= 1, length >= 0, is_grouping(kinds, items, key), chosen.size == items.size
-  require are_supplies(supplies, played, items, key, kinds, distance)
+  require are_supplies(supplies, played_keys, items, key, kinds, distance)
   require is_fillable(supplies, distance, length), not is_fillable(supplies, distance, length + 1)
   require every number, kind in kinds {
     every rank, index in kind {
@@ -120,12 +120,12 @@ proof fn choice_is_best<T, K: Key>(
     }
   }
 
-  claim is_best_choice(chosen, played, items, key, distance)
+  claim is_best_choice(chosen, played_keys, items, key, distance)
 
   placed = marked(items, chosen, true)
   prove every index, item in items {
     chosen[index]
-      == (rank_of(items, key, index) < quota(played, items, key, distance, length, key(item)))
+      == (rank_of(items, key, index) < quota(played_keys, items, key, distance, length, key(item)))
   } by {
     index_is_listed(items, key, index)
     kind_is_found(kinds, items, key, key(item))
@@ -133,23 +133,29 @@ proof fn choice_is_best<T, K: Key>(
   }
 
   prove every wanted: K {
-    with_key(placed, key, wanted).size == quota(played, items, key, distance, length, wanted)
+    with_key(placed, key, wanted).size == quota(played_keys, items, key, distance, length, wanted)
   } by {
-    marks_cut_key(chosen, items, key, wanted, quota(played, items, key, distance, length, wanted))
+    marks_cut_key(
+      chosen,
+      items,
+      key,
+      wanted,
+      quota(played_keys, items, key, distance, length, wanted),
+    )
   }
 
   longest_is_full(supplies, distance, length)
-  quotas_fit(placed, supplies, played, items, key, kinds, distance, length)
+  quotas_fit(placed, supplies, played_keys, items, key, kinds, distance, length)
   prove every other: List<T> {
-    if is_partial_order(played, other, items, key, distance) {
+    if is_partial_order(played_keys, other, items, key, distance) {
       other.size < length or (other.size == length and has_same_counts(other, placed, key))
     }
   } by {
     if other.size > length {
-      opening_is_order(played, other, items, key, distance, length + 1)
-      order_is_what_fits(other[..length + 1], supplies, played, items, key, kinds, distance)
+      opening_is_order(played_keys, other, items, key, distance, length + 1)
+      order_is_what_fits(other[..length + 1], supplies, played_keys, items, key, kinds, distance)
     } else {
-      order_is_what_fits(other, supplies, played, items, key, kinds, distance)
+      order_is_what_fits(other, supplies, played_keys, items, key, kinds, distance)
     }
   }
 }
@@ -172,7 +178,7 @@ proof fn unmarked_are_left<T, K: Key>(
 pub proof fn best_choice_keeps_rules<T, K: Key>(
   order: [T],
   chosen: [Bool],
-  played: [K?],
+  played_keys: [K?],
   items: [T],
   key: pure fn(T) -> K,
   distance: Int,
@@ -180,13 +186,14 @@ pub proof fn best_choice_keeps_rules<T, K: Key>(
   spec placed = marked(items, chosen, true)
   spec held = marked(items, chosen, false)
 
-  require is_best_choice(chosen, played, items, key, max(distance, 1)), order.size == placed.size
+  require is_best_choice(chosen, played_keys, items, key, max(distance, 1)),
+    order.size == placed.size
   require keeps_items(order, placed, key)
-  require is_earliest_after(played, as_places(order), placed, key, distance)
+  require is_earliest_after(played_keys, as_places(order), placed, key, distance)
 
   claim keeps_items(order + held, items, key) and identical(held, left_over(items, key, order))
-  claim is_most_placed(played, order.size, items, key, distance)
-  claim is_earliest_partial(played, order, items, key, distance)
+  claim is_most_placed(played_keys, order.size, items, key, distance)
+  claim is_earliest_partial(played_keys, order, items, key, distance)
 
   unmarked_are_left(chosen, items, key, order)
   prove every wanted: K {
@@ -198,7 +205,7 @@ pub proof fn best_choice_keeps_rules<T, K: Key>(
   prove every other: List<T> {
     every at in 0..order.size {
       if other.size == order.size
-          and is_partial_order(played, other, items, key, distance)
+          and is_partial_order(played_keys, other, items, key, distance)
           and has_first_items(other, items, key)
           and identical(other[..at], order[..at]) {
         source_of(as_places(order), at, items, key) <= source_of(as_places(other), at, items, key)
@@ -206,7 +213,7 @@ pub proof fn best_choice_keeps_rules<T, K: Key>(
     }
   } by {
     first_items_are_chosen(other, chosen, items, key)
-    earliest_of_chosen(order, other, played, placed, key, distance, at)
+    earliest_of_chosen(order, other, played_keys, placed, key, distance, at)
     source_keeps_its_rank(order, chosen, items, key, at)
     source_keeps_its_rank(other, chosen, items, key, at)
     marks_add_up(
@@ -241,19 +248,20 @@ proof fn first_items_are_chosen<T, K: Key>(
 proof fn earliest_of_chosen<T, K: Key>(
   order: [T],
   other: [T],
-  played: [K?],
+  played_keys: [K?],
   placed: [T],
   key: pure fn(T) -> K,
   distance: Int,
   at: Int,
 ) {
-  require is_earliest_after(played, as_places(order), placed, key, distance)
+  require is_earliest_after(played_keys, as_places(order), placed, key, distance)
   require 0 <= at < order.size, other.size == order.size, other.size <= 1 << 48
   require keeps_items(other, placed, key), is_apart(other, key, distance)
-  require is_clear_of(played, as_places(other), key, distance), identical(other[..at], order[..at])
+  require is_clear_of(played_keys, as_places(other), key, distance),
+    identical(other[..at], order[..at])
   claim source_of(as_places(order), at, placed, key) <= source_of(as_places(other), at, placed, key)
 
-  prove is_solution_after(played, as_places(other), placed, key, distance)
+  prove is_solution_after(played_keys, as_places(other), placed, key, distance)
   prove identical(as_places(other)[..at], as_places(order)[..at])
 }
 

@@ -5,7 +5,7 @@ part of spacing
 
 pub proof fn earliest_turns_give_earliest<T, K: Key>(
   past: [Size?],
-  played: [K?],
+  played_keys: [K?],
   places: [T?],
   items: [T],
   key: pure fn(T) -> K,
@@ -16,15 +16,15 @@ pub proof fn earliest_turns_give_earliest<T, K: Key>(
   require is_grouping(kinds, items, key),
     is_plan(turns, kinds),
     is_dealt(places, items, kinds, turns)
-  require is_past(past, played, items, key, kinds)
+  require is_past(past, played_keys, items, key, kinds)
   require takes_earliest(past, turns, kinds, max(distance, 1), turns.size)
-  claim is_earliest_after(played, places, items, key, distance)
-  claim if played.size == 0 { is_earliest(places, items, key, distance) }
+  claim is_earliest_after(played_keys, places, items, key, distance)
+  claim if played_keys.size == 0 { is_earliest(places, items, key, distance) }
 
   prove every other: List<T?> {
     every at in 0..places.size {
       if other.size == places.size
-          and is_solution_after(played, other, items, key, distance)
+          and is_solution_after(played_keys, other, items, key, distance)
           and identical(other[..at], places[..at]) {
         source_of(places, at, items, key) <= source_of(other, at, items, key)
       }
@@ -32,7 +32,7 @@ pub proof fn earliest_turns_give_earliest<T, K: Key>(
   } by {
     nothing_earlier_fits(
       past,
-      played,
+      played_keys,
       places,
       other,
       items,
@@ -47,7 +47,7 @@ pub proof fn earliest_turns_give_earliest<T, K: Key>(
 
 proof fn nothing_earlier_fits<T, K: Key>(
   past: [Size?],
-  played: [K?],
+  played_keys: [K?],
   places: [T?],
   other: [T?],
   items: [T],
@@ -61,7 +61,8 @@ proof fn nothing_earlier_fits<T, K: Key>(
     is_plan(turns, kinds),
     is_dealt(places, items, kinds, turns)
   require distance >= 1, 0 <= at < turns.size, other.size == turns.size
-  require is_past(past, played, items, key, kinds), is_clear_of(played, other, key, distance)
+  require is_past(past, played_keys, items, key, kinds),
+    is_clear_of(played_keys, other, key, distance)
   require is_earliest_turn(turns[at], past, kinds, turns[..at], distance, turns.size)
   require is_solution(other, items, key, distance), identical(other[..at], places[..at])
   claim source_of(places, at, items, key) <= source_of(other, at, items, key)

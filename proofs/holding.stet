@@ -47,7 +47,7 @@ spec fn follow_past(
 
 spec fn are_supplies<T, K: Key>(
   supplies: [Supply],
-  played: [K?],
+  played_keys: [K?],
   items: [T],
   key: pure fn(T) -> K,
   kinds: [Kind],
@@ -57,22 +57,22 @@ spec fn are_supplies<T, K: Key>(
 
   supplies.size == kinds.size and every number, kind in kinds {
     supplies[number].count == with_key(items, key, key_of(kind, items, key)).size
-      and supplies[number].wait == wait_for(played, key_of(kind, items, key), distance)
+      and supplies[number].wait == wait_for(played_keys, key_of(kind, items, key), distance)
   }
 }
 
 proof fn supplies_are_true<T, K: Key>(
   supplies: [Supply],
   past: [Size?],
-  played: [K?],
+  played_keys: [K?],
   items: [T],
   key: pure fn(T) -> K,
   kinds: [Kind],
   distance: Int,
 ) {
-  require is_grouping(kinds, items, key), is_past(past, played, items, key, kinds)
+  require is_grouping(kinds, items, key), is_past(past, played_keys, items, key, kinds)
   require follow_past(supplies, past, kinds, distance, past.size)
-  claim are_supplies(supplies, played, items, key, kinds, distance)
+  claim are_supplies(supplies, played_keys, items, key, kinds, distance)
 }
 
 // At the longest length, all that fits is needed, and no more would fit in one more place.
@@ -129,29 +129,29 @@ proof fn counts_add_up<T, K: Key>(
 
 // No order has more of a key than there's room for.
 proof fn key_is_in_room<T, K: Key>(
-  played: [K?],
+  played_keys: [K?],
   order: [T],
   key: pure fn(T) -> K,
   wanted: K,
   distance: Int,
 ) {
   spec count = with_key(order, key, wanted).size
-  spec wait = wait_for(played, wanted, distance)
+  spec wait = wait_for(played_keys, wanted, distance)
 
   require distance >= 1, is_apart(order, key, distance)
-  require is_clear_of(played, as_places(order), key, distance)
+  require is_clear_of(played_keys, as_places(order), key, distance)
 
   claim count <= room_for(wait, distance, order.size)
 
   if count > 0 {
     last_is_late(as_places(order), key, wanted, distance)
-    last_is_late_after(played, as_places(order), key, wanted, distance)
+    last_is_late_after(played_keys, as_places(order), key, wanted, distance)
   }
 }
 
 // How many of a key's items a list of this length has room for.
 spec fn quota<T, K: Key>(
-  played: [K?],
+  played_keys: [K?],
   items: [T],
   key: pure fn(T) -> K,
   distance: Int,
@@ -160,13 +160,13 @@ spec fn quota<T, K: Key>(
 ) -> Int {
   require distance >= 1
 
-  room = room_for(wait_for(played, wanted, distance), distance, length)
+  room = room_for(wait_for(played_keys, wanted, distance), distance, length)
   min(with_key(items, key, wanted).size, room)
 }
 
 spec fn has_quotas<T, K: Key>(
   order: [T],
-  played: [K?],
+  played_keys: [K?],
   items: [T],
   key: pure fn(T) -> K,
   distance: Int,
@@ -175,7 +175,7 @@ spec fn has_quotas<T, K: Key>(
   require distance >= 1
 
   every wanted: K {
-    with_key(order, key, wanted).size == quota(played, items, key, distance, length, wanted)
+    with_key(order, key, wanted).size == quota(played_keys, items, key, distance, length, wanted)
   }
 }
 
@@ -195,31 +195,32 @@ spec fn counts_in<T, K: Key>(order: [T], items: [T], key: pure fn(T) -> K, kinds
 proof fn order_is_what_fits<T, K: Key>(
   order: [T],
   supplies: [Supply],
-  played: [K?],
+  played_keys: [K?],
   items: [T],
   key: pure fn(T) -> K,
   kinds: [Kind],
   distance: Int,
 ) {
   require distance >= 1, is_grouping(kinds, items, key)
-  require are_supplies(supplies, played, items, key, kinds, distance)
-  require is_partial_order(played, order, items, key, distance)
+  require are_supplies(supplies, played_keys, items, key, kinds, distance)
+  require is_partial_order(played_keys, order, items, key, distance)
   claim order.size <= total_fitting(supplies, distance, order.size)
   claim if order.size == total_fitting(supplies, distance, order.size) {
-    has_quotas(order, played, items, key, distance, order.size)
+    has_quotas(order, played_keys, items, key, distance, order.size)
   }
 
   counts = counts_in(order, items, key, kinds)
   quotas = supplies.map(supply => min(supply.count, room_for(supply.wait, distance, order.size)))
   counts_add_up(counts, order, items, key, kinds, 0)
   prove every number, kind in kinds { counts[number] <= quotas[number] } by {
-    key_is_in_room(played, order, key, key_of(kind, items, key), distance)
+    key_is_in_room(played_keys, order, key, key_of(kind, items, key), distance)
   }
 
   sums_are_ordered(counts, quotas)
   if order.size == total_fitting(supplies, distance, order.size) {
     prove every wanted: K {
-      with_key(order, key, wanted).size == quota(played, items, key, distance, order.size, wanted)
+      with_key(order, key, wanted).size
+        == quota(played_keys, items, key, distance, order.size, wanted)
     } by {
       if with_key(items, key, wanted).size > 0 { kind_is_found(kinds, items, key, wanted) }
     }
@@ -237,15 +238,15 @@ proof fn sums_are_ordered(low: [Int], high: [Int]) {
 }
 
 proof fn opening_is_order<T, K: Key>(
-  played: [K?],
+  played_keys: [K?],
   order: [T],
   items: [T],
   key: pure fn(T) -> K,
   distance: Int,
   end: Int,
 ) {
-  require is_partial_order(played, order, items, key, distance), 0 <= end <= order.size
-  claim is_partial_order(played, order[..end], items, key, distance)
+  require is_partial_order(played_keys, order, items, key, distance), 0 <= end <= order.size
+  claim is_partial_order(played_keys, order[..end], items, key, distance)
 
   prove every wanted: K {
     with_key(order[..end], key, wanted).size <= with_key(order, key, wanted).size
@@ -255,7 +256,7 @@ proof fn opening_is_order<T, K: Key>(
 // Each key fits after its wait, and the places after the whole rounds suffice for what has to go
 // there.
 pub spec fn all_fit<T, K: Key>(
-  played: [K?],
+  played_keys: [K?],
   items: [T],
   key: pure fn(T) -> K,
   distance: Int,
@@ -266,14 +267,14 @@ pub spec fn all_fit<T, K: Key>(
 
   count_beyond(items, key, items.size / distance) <= items.size % distance and every wanted: K {
     with_key(items, key, wanted).size
-      <= room_for(wait_for(played, wanted, distance), distance, items.size)
+      <= room_for(wait_for(played_keys, wanted, distance), distance, items.size)
   }
 }
 
 proof fn quotas_fit<T, K: Key>(
   placed: [T],
   supplies: [Supply],
-  played: [K?],
+  played_keys: [K?],
   items: [T],
   key: pure fn(T) -> K,
   kinds: [Kind],
@@ -281,11 +282,11 @@ proof fn quotas_fit<T, K: Key>(
   length: Int,
 ) {
   require distance >= 1, length >= 0, is_grouping(kinds, items, key)
-  require are_supplies(supplies, played, items, key, kinds, distance)
+  require are_supplies(supplies, played_keys, items, key, kinds, distance)
   require is_fillable(supplies, distance, length),
     total_fitting(supplies, distance, length) == length
-  require has_quotas(placed, played, items, key, distance, length)
-  claim placed.size == length and all_fit(played, placed, key, distance)
+  require has_quotas(placed, played_keys, items, key, distance, length)
+  claim placed.size == length and all_fit(played_keys, placed, key, distance)
 
   counts = supplies.map(supply => min(supply.count, room_for(supply.wait, distance, length)))
   counts_add_up(counts, placed, items, key, kinds, length / distance)
@@ -309,18 +310,20 @@ proof fn beyond_whole_rounds(supplies: [Supply], distance: Int, length: Int) {
 
 pub proof fn fitting_items_have_room<T, K: Key>(
   past: [Size?],
-  played: [K?],
+  played_keys: [K?],
   items: [T],
   key: pure fn(T) -> K,
   kinds: [Kind],
   distance: Int,
 ) {
-  require distance >= 1, is_grouping(kinds, items, key), is_past(past, played, items, key, kinds)
-  require all_fit(played, items, key, distance)
+  require distance >= 1,
+    is_grouping(kinds, items, key),
+    is_past(past, played_keys, items, key, kinds)
+  require all_fit(played_keys, items, key, distance)
   claim has_room_after(past, kinds, distance, items.size)
 
   prove every kind in kinds {
-    wait = wait_for(played, key_of(kind, items, key), distance)
+    wait = wait_for(played_keys, key_of(kind, items, key), distance)
     kind.size <= items.size / distance + 1 and wait + (kind.size - 1) * distance < items.size
   }
 

@@ -3,41 +3,43 @@ part of past
 // No order is shorter than the counts and the waits say.
 pub proof fn room_is_needed<T, K: Key>(
   past: [Size?],
-  played: [K?],
+  played_keys: [K?],
   items: [T],
   key: pure fn(T) -> K,
   kinds: [Kind],
   distance: Int,
   length: Int,
 ) {
-  require is_grouping(kinds, items, key), is_past(past, played, items, key, kinds)
+  require is_grouping(kinds, items, key), is_past(past, played_keys, items, key, kinds)
   require not has_room_after(past, kinds, max(distance, 1), length - 1)
-  claim needs_length_after(played, items, key, distance, length)
+  claim needs_length_after(played_keys, items, key, distance, length)
 
   prove every places: List<T?> {
     if is_permutation(items_in(places), items)
         and is_padded_apart(places, key, distance)
-        and is_clear_of(played, places, key, distance) {
+        and is_clear_of(played_keys, places, key, distance) {
       places.size >= length
     }
   } by {
     order_has_room(places, items, key, kinds, max(distance, 1))
-    order_fits_waits(past, played, places, items, key, kinds, max(distance, 1))
+    order_fits_waits(past, played_keys, places, items, key, kinds, max(distance, 1))
   }
 }
 
 proof fn order_fits_waits<T, K: Key>(
   past: [Size?],
-  played: [K?],
+  played_keys: [K?],
   places: [T?],
   items: [T],
   key: pure fn(T) -> K,
   kinds: [Kind],
   distance: Int,
 ) {
-  require is_grouping(kinds, items, key), is_past(past, played, items, key, kinds), distance >= 1
+  require is_grouping(kinds, items, key),
+    is_past(past, played_keys, items, key, kinds),
+    distance >= 1
   require is_permutation(items_in(places), items), is_padded_apart(places, key, distance)
-  require is_clear_of(played, places, key, distance)
+  require is_clear_of(played_keys, places, key, distance)
   claim waits_fit(past, kinds, distance, places.size)
 
   prove every at, turn in past {
@@ -48,31 +50,31 @@ proof fn order_fits_waits<T, K: Key>(
     if turn is some(taken) {
       wanted = key_of(kinds[taken], items, key)
       as_many_with_key(items_in(places), items, key, wanted)
-      last_is_late_after(played, places, key, wanted, distance)
+      last_is_late_after(played_keys, places, key, wanted, distance)
     }
   }
 }
 
 // A key's first new item is `distance` after its last played one, and so on for the rest.
 pub proof fn last_is_late_after<T, K: Key>(
-  played: [K?],
+  played_keys: [K?],
   places: [T?],
   key: pure fn(T) -> K,
   wanted: K,
   distance: Int,
 ) {
   spec count = with_key(items_in(places), key, wanted).size
-  spec at = last_played(played, wanted)
+  spec at = last_played(played_keys, wanted)
 
   require distance >= 1, is_padded_apart(places, key, distance)
-  require is_clear_of(played, places, key, distance)
+  require is_clear_of(played_keys, places, key, distance)
 
   claim if count > 0 and at >= 0 {
-    last_place(places, key, wanted) >= count * distance - (played.size - at)
+    last_place(places, key, wanted) >= count * distance - (played_keys.size - at)
   }
 
   if places.size > 0 {
-    last_is_late_after(played, places[..places.size - 1], key, wanted, distance)
+    last_is_late_after(played_keys, places[..places.size - 1], key, wanted, distance)
     last_is_late(places[..places.size - 1], key, wanted, distance)
   }
 }
@@ -106,31 +108,31 @@ pub proof fn some_turn_is_late(past: [Size?], kinds: [Kind], length: Int, distan
 // A key is too recent just if its last turn is late.
 pub proof fn late_is_too_recent<T, K: Key>(
   past: [Size?],
-  played: [K?],
+  played_keys: [K?],
   items: [T],
   key: pure fn(T) -> K,
   kinds: [Kind],
   distance: Int,
 ) {
-  require is_grouping(kinds, items, key), is_past(past, played, items, key, kinds)
+  require is_grouping(kinds, items, key), is_past(past, played_keys, items, key, kinds)
   claim every kind in kinds {
     wanted = key_of(kind, items, key)
-    is_too_recent(played, items, key, distance, wanted)
-      == is_late(past, kinds, items.size, distance, last_played(played, wanted))
+    is_too_recent(played_keys, items, key, distance, wanted)
+      == is_late(past, kinds, items.size, distance, last_played(played_keys, wanted))
   }
 }
 
 // No distance is too wide just if each key has one new item, and none has played.
 pub proof fn every_distance_fits<T, K: Key>(
   past: [Size?],
-  played: [K?],
+  played_keys: [K?],
   items: [T],
   key: pure fn(T) -> K,
   kinds: [Kind],
 ) {
-  require is_grouping(kinds, items, key), is_past(past, played, items, key, kinds)
+  require is_grouping(kinds, items, key), is_past(past, played_keys, items, key, kinds)
   claim (every turn in past { turn is none })
-    == every item in items { last_played(played, key(item)) < 0 }
+    == every item in items { last_played(played_keys, key(item)) < 0 }
   claim (every kind in kinds { kind.size == 1 })
     == every item in items { with_key(items, key, key(item)).size == 1 }
 }
