@@ -21,8 +21,8 @@ import ./kinds {
   Kind, are_in_order, deal, dealing_keeps_items, group, is_grouping, key_of, without_blanks,
 }
 import ./past {
-  every_distance_fits, has_room_after, is_late, is_past, last_turns, late_is_too_recent, late_turns,
-  length_after, room_is_needed, room_up_to_widest, some_turn_is_late, widest_after,
+  are_last_turns, every_distance_fits, has_room_after, is_late, last_turns, late_is_too_recent,
+  late_turns, length_after, room_is_needed, room_up_to_widest, some_turn_is_late, widest_after,
 }
 import ./place { Place }
 import ./proofs/permutation { same_items }
@@ -271,9 +271,9 @@ pub fn blanks_needed<T, K: Key + Copy>(items: [T], key: pure fn(T) -> K, distanc
 }
 
 // Puts the items in a list of this length, with blanks in the places that are left over. They
-// follow `past`, which stands for the keys in `played_keys`.
+// follow `played_turns`, which stands for the keys in `played_keys`.
 fn fill_places<T: Copy, K: Key>(
-  past: [Size?],
+  played_turns: [Size?],
   played_keys: [K?],
   items: [T],
   key: pure fn(T) -> K,
@@ -282,8 +282,9 @@ fn fill_places<T: Copy, K: Key>(
   length: Size,
 ) -> List<T?> {
   from items
-  proved require is_grouping(kinds, items, key), is_past(past, played_keys, items, key, kinds)
-  proved require has_room_after(past, kinds, max(distance, 1), length)
+  proved require is_grouping(kinds, items, key),
+    are_last_turns(played_turns, played_keys, items, key, kinds)
+  proved require has_room_after(played_turns, kinds, max(distance, 1), length)
   claim result.size == length
   claim keeps_items(items_in(result), items, key) and is_padded_apart(result, key, distance)
   claim is_clear_of(played_keys, result, key, distance)
@@ -297,25 +298,28 @@ fn fill_places<T: Copy, K: Key>(
     every each in result { each is not none }
   }
 
-  turns = space_out(past, kinds, max(distance, 1), length)
+  turns = space_out(played_turns, kinds, max(distance, 1), length)
   places = deal(items, kinds, turns)
   proof dealing_keeps_items(places, items, key, kinds, turns)
-  proof earliest_turns_give_earliest(past, played_keys, places, items, key, kinds, turns, distance)
+  proof earliest_turns_give_earliest(
+    played_turns, played_keys, places, items, key, kinds, turns, distance,
+  )
   proof good_order_stays(places, items, key, distance)
   places
 }
 
 fn padded_length<T, K: Key>(
-  past: [Size?],
+  played_turns: [Size?],
   played_keys: [K?],
   items: [T],
   key: pure fn(T) -> K,
   kinds: [Kind],
   distance: Int,
 ) -> Size fails TooLong {
-  proved require is_grouping(kinds, items, key), is_past(past, played_keys, items, key, kinds)
+  proved require is_grouping(kinds, items, key),
+    are_last_turns(played_turns, played_keys, items, key, kinds)
   claim if succeeds {
-    has_room_after(past, kinds, max(distance, 1), result)
+    has_room_after(played_turns, kinds, max(distance, 1), result)
       and needs_length_after(played_keys, items, key, distance, result)
       and result <= 1 << 48
   } else {
@@ -323,13 +327,13 @@ fn padded_length<T, K: Key>(
   }
 
   claim if fails TooLong { distance: asked } { asked == distance }
-  claim if has_room_after(past, kinds, max(distance, 1), items.size) {
+  claim if has_room_after(played_turns, kinds, max(distance, 1), items.size) {
     succeeds and result == items.size
   }
 
   proof room_at_one(kinds)
-  length = max(length_after(past, kinds, distance), items.size)
-  proof room_is_needed(past, played_keys, items, key, kinds, distance, length)
+  length = max(length_after(played_turns, kinds, distance), items.size)
+  proof room_is_needed(played_turns, played_keys, items, key, kinds, distance, length)
   if length > longest_list { fail TooLong { distance } }
   Size(length)
 }

@@ -125,9 +125,9 @@ pub fn arrange_after<T: Copy, K: Key + Copy + Owned>(
 
   kinds = group(items, key)
   all_keys = all_keys_in(played, key)
-  past = last_turns(all_keys, items, key, kinds)
-  check_kinds_after(past, all_keys, items, key, kinds, distance)
-  places = fill_places(past, all_keys, items, key, kinds, distance, items.size)
+  played_turns = last_turns(all_keys, items, key, kinds)
+  check_kinds_after(played_turns, all_keys, items, key, kinds, distance)
+  places = fill_places(played_turns, all_keys, items, key, kinds, distance, items.size)
   order = without_blanks(places)
   order
 }
@@ -163,8 +163,8 @@ pub fn check_after<T, K: Key + Copy + Owned>(
 
   kinds = group(items, key)
   all_keys = all_keys_in(played, key)
-  past = last_turns(all_keys, items, key, kinds)
-  check_kinds_after(past, all_keys, items, key, kinds, distance)
+  played_turns = last_turns(all_keys, items, key, kinds)
+  check_kinds_after(played_turns, all_keys, items, key, kinds, distance)
 }
 
 // Like `widest_distance`, for items that follow `played`. It's none if no key repeats among the
@@ -185,9 +185,9 @@ pub fn widest_distance_after<T, K: Key + Copy>(
 
   kinds = group(items, key)
   all_keys = all_keys_in(played, key)
-  past = last_turns(all_keys, items, key, kinds)
-  proof every_distance_fits(past, all_keys, items, key, kinds)
-  widest_after(past, kinds, items.size)
+  played_turns = last_turns(all_keys, items, key, kinds)
+  proof every_distance_fits(played_turns, all_keys, items, key, kinds)
+  widest_after(played_turns, kinds, items.size)
 }
 
 // Like `pad`, for items that follow `played`. It returns only the new places, which may start with
@@ -222,10 +222,10 @@ pub fn pad_after<T: Copy, K: Key + Copy>(
 
   kinds = group(items, key)
   recent_keys = recent_keys_in(played, key, distance)
-  past = last_turns(recent_keys, items, key, kinds)
+  played_turns = last_turns(recent_keys, items, key, kinds)
   proof same_length_is_needed(played_keys, recent_keys, items, key, distance)
-  length = padded_length(past, recent_keys, items, key, kinds, distance)
-  places = fill_places(past, recent_keys, items, key, kinds, distance, length)
+  length = padded_length(played_turns, recent_keys, items, key, kinds, distance)
+  places = fill_places(played_turns, recent_keys, items, key, kinds, distance, length)
   proof same_padding_is_best(places, played_keys, recent_keys, items, key, distance)
   places
 }
@@ -253,9 +253,9 @@ pub fn blanks_needed_after<T, K: Key + Copy>(
 
   kinds = group(items, key)
   recent_keys = recent_keys_in(played, key, distance)
-  past = last_turns(recent_keys, items, key, kinds)
+  played_turns = last_turns(recent_keys, items, key, kinds)
   proof same_length_is_needed(played_keys, recent_keys, items, key, distance)
-  padded_length(past, recent_keys, items, key, kinds, distance) - items.size
+  padded_length(played_turns, recent_keys, items, key, kinds, distance) - items.size
 }
 
 // Like `arrange_after`, but meets any distance by holding back as few items as it can. Those are
@@ -282,8 +282,8 @@ pub fn hold_back<T: Copy, K: Key + Copy>(
 
   recent_keys = recent_keys_in(played, key, distance)
   kinds = group(items, key)
-  past = last_turns(recent_keys, items, key, kinds)
-  chosen = choose_items(past, recent_keys, items, key, kinds, max(distance, 1))
+  played_turns = last_turns(recent_keys, items, key, kinds)
+  chosen = choose_items(played_turns, recent_keys, items, key, kinds, max(distance, 1))
   (placed, held) = split_items(items, chosen)
   order = arrange_all(recent_keys, placed, key, distance)
   proof best_choice_keeps_rules(order, chosen, recent_keys, items, key, distance)
@@ -355,9 +355,9 @@ fn arrange_all<T: Copy, K: Key + Copy>(
   claim never panics
 
   kinds = group(items, key)
-  past = last_turns(played_keys, items, key, kinds)
-  proof fitting_items_have_room(past, played_keys, items, key, kinds, max(distance, 1))
-  places = fill_places(past, played_keys, items, key, kinds, distance, items.size)
+  played_turns = last_turns(played_keys, items, key, kinds)
+  proof fitting_items_have_room(played_turns, played_keys, items, key, kinds, max(distance, 1))
+  places = fill_places(played_turns, played_keys, items, key, kinds, distance, items.size)
   order = without_blanks(places)
   order
 }
@@ -381,7 +381,7 @@ fn recent_keys_in<T, K: Key + Copy>(
 }
 
 fn check_kinds_after<T, K: Key + Owned>(
-  past: [Size?],
+  played_turns: [Size?],
   played_keys: [K?],
   items: [T],
   key: pure fn(T) -> K,
@@ -389,9 +389,10 @@ fn check_kinds_after<T, K: Key + Owned>(
   distance: Int,
 ) fails Refusal<K> {
   proved require is_grouping(kinds, items, key), are_in_order(kinds)
-  proved require is_past(past, played_keys, items, key, kinds)
-  claim fails == (widest_after(past, kinds, items.size) is some(widest) and distance > widest)
-  claim if fails Refusal { widest, .. } { widest_after(past, kinds, items.size) == widest }
+  proved require are_last_turns(played_turns, played_keys, items, key, kinds)
+  claim fails
+    == (widest_after(played_turns, kinds, items.size) is some(widest) and distance > widest)
+  claim if fails Refusal { widest, .. } { widest_after(played_turns, kinds, items.size) == widest }
   claim if fails Refusal { too_common: common, too_recent: recent, distance: asked, .. } {
     asked == distance
       and common.size + recent.size > 0
@@ -404,42 +405,45 @@ fn check_kinds_after<T, K: Key + Owned>(
   claim if fails {
     needs_length_after(played_keys, items, key, distance, items.size + 1)
   } else {
-    has_room_after(past, kinds, max(distance, 1), items.size)
+    has_room_after(played_turns, kinds, max(distance, 1), items.size)
   }
 
   claim never panics
 
-  widest_if_any = widest_after(past, kinds, items.size)
-  proof room_up_to_widest(widest_if_any, past, kinds, items.size, distance)
+  widest_if_any = widest_after(played_turns, kinds, items.size)
+  proof room_up_to_widest(widest_if_any, played_turns, kinds, items.size, distance)
   widest = widest_if_any else return
   if distance <= widest { return }
-  proof room_is_needed(past, played_keys, items, key, kinds, distance, items.size + 1)
+  proof room_is_needed(played_turns, played_keys, items, key, kinds, distance, items.size + 1)
 
   var common = List<KeyCount<K>>()
   check_kinds(items, key, kinds, distance) catch e { common = e.keys }
-  proof some_turn_is_late(past, kinds, items.size, distance)
-  recent = keys_too_recent(past, played_keys, items, key, kinds, distance)
+  proof some_turn_is_late(played_turns, kinds, items.size, distance)
+  recent = keys_too_recent(played_turns, played_keys, items, key, kinds, distance)
   fail Refusal { too_common: common, too_recent: recent, distance, widest }
 }
 
 fn keys_too_recent<T, K: Key + Owned>(
-  past: [Size?],
+  played_turns: [Size?],
   played_keys: [K?],
   items: [T],
   key: pure fn(T) -> K,
   kinds: [Kind],
   distance: Int,
 ) -> List<RecentKey<K>> {
-  proved require is_grouping(kinds, items, key), is_past(past, played_keys, items, key, kinds)
+  proved require is_grouping(kinds, items, key),
+    are_last_turns(played_turns, played_keys, items, key, kinds)
   claim are_too_recent(result, played_keys, items, key, distance)
-  claim if any at in 0..past.size { is_late(past, kinds, items.size, distance, at) } {
+  claim if any at in 0..played_turns.size {
+    is_late(played_turns, kinds, items.size, distance, at)
+  } {
     result.size > 0
   }
 
   claim never panics
 
-  proof late_is_too_recent(past, played_keys, items, key, kinds, distance)
-  late = late_turns(past, kinds, items.size, distance)
+  proof late_is_too_recent(played_turns, played_keys, items, key, kinds, distance)
+  late = late_turns(played_turns, kinds, items.size, distance)
   keys = late.map(((number, back)) => {
     RecentKey { key: key(items[kinds[number][0]]), count: kinds[number].size, back }
   })

@@ -11,7 +11,7 @@ import ./kinds {
   Kind, are_in, deal, dealing_keeps_items, group, is_grouping, is_plan, key_of, kind_is_found,
   kind_with, total, turns_of, without_blanks,
 }
-import ./past { has_one_turn_each, has_room_after, is_past, last_is_late_after }
+import ./past { are_last_turns, has_one_turn_each, has_room_after, last_is_late_after }
 import ./proofs/list_facts { index_is_listed, indexes_are_ranked, keys_fix_order, same_start }
 import ./rules {
   as_places, has_first_items, has_same_keys, indexes_of, is_apart, is_clear_of, is_earliest_after,
@@ -24,7 +24,7 @@ data Supply { count: Size, wait: Int }
 
 // Says of each item whether a longest order has it.
 internal fn choose_items<T, K: Key>(
-  past: [Size?],
+  played_turns: [Size?],
   played_keys: [K?],
   items: [T],
   key: pure fn(T) -> K,
@@ -32,16 +32,17 @@ internal fn choose_items<T, K: Key>(
   distance: Int,
 ) -> List<Bool> {
   require distance >= 1
-  proved require is_grouping(kinds, items, key), is_past(past, played_keys, items, key, kinds)
+  proved require is_grouping(kinds, items, key),
+    are_last_turns(played_turns, played_keys, items, key, kinds)
   claim result.size == items.size and is_best_choice(result, played_keys, items, key, distance)
   claim never panics
 
-  supplies = supplies_of(past, kinds, distance)
+  supplies = supplies_of(played_turns, kinds, distance)
   length = longest_length(supplies, distance, items.size)
   counts = supplies.map(supply => supply.fitting(distance, length))
   proof kinds_are_ranked(items, key, kinds)
   chosen = first_of_each(kinds, counts, items.size)
-  proof supplies_are_true(supplies, past, played_keys, items, key, kinds, distance)
+  proof supplies_are_true(supplies, played_turns, played_keys, items, key, kinds, distance)
   proof choice_is_best(chosen, supplies, played_keys, items, key, kinds, distance, length)
   chosen
 }
@@ -128,15 +129,17 @@ fn first_of_each(kinds: [Kind], counts: [Size], item_count: Size) -> List<Bool> 
   chosen
 }
 
-fn supplies_of(past: [Size?], kinds: [Kind], distance: Int) -> List<Supply> {
-  proved require has_one_turn_each(past, kinds), distance >= 1
-  claim follow_past(result, past, kinds, distance, past.size)
+fn supplies_of(played_turns: [Size?], kinds: [Kind], distance: Int) -> List<Supply> {
+  proved require has_one_turn_each(played_turns, kinds), distance >= 1
+  claim follow_turns(result, played_turns, kinds, distance, played_turns.size)
   claim result.sum(supply => supply.count) == total(kinds)
   claim never panics
 
   var supplies = kinds.map(kind => Supply { count: kind.size, wait: 0 })
-  for at, turn in past {
-    if turn is some(number) { supplies[number].wait = max(distance - (past.size - at), 0) }
+  for at, turn in played_turns {
+    if turn is some(number) {
+      supplies[number].wait = max(distance - (played_turns.size - at), 0)
+    }
   }
 
   supplies

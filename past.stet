@@ -15,8 +15,8 @@ import ./rules {
 }
 
 // Each kind that has played has one turn, in the place where its key last did.
-pub spec fn is_past<T, K: Key>(
-  past: [Size?],
+pub spec fn are_last_turns<T, K: Key>(
+  played_turns: [Size?],
   played_keys: [K?],
   items: [T],
   key: pure fn(T) -> K,
@@ -24,70 +24,85 @@ pub spec fn is_past<T, K: Key>(
 ) -> Bool {
   require are_in(kinds, items.size)
 
-  past.size == played_keys.size
-    and has_one_turn_each(past, kinds)
-    and every at, turn in past {
+  played_turns.size == played_keys.size
+    and has_one_turn_each(played_turns, kinds)
+    and every at, turn in played_turns {
       if turn is some(number) {
         last_played(played_keys, key_of(kinds[number], items, key)) == at
       }
     }
     and every number, kind in kinds {
       at = last_played(played_keys, key_of(kind, items, key))
-      at < 0 or (past[at] is some(taken) and taken == number)
+      at < 0 or (played_turns[at] is some(taken) and taken == number)
     }
 }
 
 // Every turn is of one of the kinds, and none has two.
-pub spec fn has_one_turn_each(past: [Size?], kinds: [Kind]) -> Bool {
-  every turn in past {
+pub spec fn has_one_turn_each(played_turns: [Size?], kinds: [Kind]) -> Bool {
+  every turn in played_turns {
     if turn is some(number) { number < kinds.size }
   }
-    and every later in 0..past.size {
-      every earlier in 0..later { past[later] is none or past[later] != past[earlier] }
+    and every later in 0..played_turns.size {
+      every earlier in 0..later {
+        played_turns[later] is none or played_turns[later] != played_turns[earlier]
+      }
     }
 }
 
 // Each kind's own items fit in a list of this length, after its wait.
-pub spec fn waits_fit(past: [Size?], kinds: [Kind], distance: Int, length: Int) -> Bool {
-  every at, turn in past {
+pub spec fn waits_fit(played_turns: [Size?], kinds: [Kind], distance: Int, length: Int) -> Bool {
+  every at, turn in played_turns {
     if turn is some(number) {
-      number < kinds.size and kinds[number].size * distance - (past.size - at) < length
+      number < kinds.size and kinds[number].size * distance - (played_turns.size - at) < length
     }
   }
 }
 
-pub spec fn has_room_after(past: [Size?], kinds: [Kind], distance: Int, length: Int) -> Bool {
-  has_room(kinds, distance, length) and waits_fit(past, kinds, distance, length)
+pub spec fn has_room_after(
+  played_turns: [Size?],
+  kinds: [Kind],
+  distance: Int,
+  length: Int,
+) -> Bool {
+  has_room(kinds, distance, length) and waits_fit(played_turns, kinds, distance, length)
 }
 
 // The kind that last played here is still waiting, and its items don't fit after that.
-pub spec fn is_late(past: [Size?], kinds: [Kind], length: Int, distance: Int, at: Int) -> Bool {
-  0 <= at < past.size
-    and past.size - at < distance
-    and past[at] is some(number)
+pub spec fn is_late(
+  played_turns: [Size?],
+  kinds: [Kind],
+  length: Int,
+  distance: Int,
+  at: Int,
+) -> Bool {
+  0 <= at < played_turns.size
+    and played_turns.size - at < distance
+    and played_turns[at] is some(number)
     and number < kinds.size
-    and kinds[number].size * distance - (past.size - at) >= length
+    and kinds[number].size * distance - (played_turns.size - at) >= length
 }
 
 // These are the late turns from `start` on, as kinds with how far back they are, latest first.
 pub spec fn are_late_turns(
   found: [(Size, Size)],
-  past: [Size?],
+  played_turns: [Size?],
   kinds: [Kind],
   length: Int,
   distance: Int,
   start: Int,
 ) -> Bool {
   every each in found {
-    at = past.size - each.1
-    at >= start and is_late(past, kinds, length, distance, at) and past[at] == each.0
+    at = played_turns.size - each.1
+    at >= start
+      and is_late(played_turns, kinds, length, distance, at)
+      and played_turns[at] == each.0
   }
     and every later in 0..found.size {
       every earlier in 0..later { found[earlier].1 < found[later].1 }
     }
-    and every at in start..past.size {
-      if is_late(past, kinds, length, distance, at) {
-        any each in found { each.1 == past.size - at }
+    and every at in start..played_turns.size {
+      if is_late(played_turns, kinds, length, distance, at) {
+        any each in found { each.1 == played_turns.size - at }
       }
     }
 }
@@ -95,26 +110,26 @@ pub spec fn are_late_turns(
 // The counts, and each wait before `end`, allow the distance `widest`. One of them allows no more.
 pub spec fn is_widest_so_far(
   widest_if_any: Int?,
-  past: [Size?],
+  played_turns: [Size?],
   kinds: [Kind],
   length: Size,
   end: Int,
 ) -> Bool {
-  require 0 <= end <= past.size
+  require 0 <= end <= played_turns.size
 
   alone = peak_of(kinds).widest_in(length)
   widest = widest_if_any else return true
   widest >= 1
     and widest <= (alone else widest)
-    and (alone == widest or not waits_fit(past, kinds, widest + 1, length))
+    and (alone == widest or not waits_fit(played_turns, kinds, widest + 1, length))
     and every at in 0..end {
-      if past[at] is some(number) {
-        number < kinds.size and kinds[number].size * widest - (past.size - at) < length
+      if played_turns[at] is some(number) {
+        number < kinds.size and kinds[number].size * widest - (played_turns.size - at) < length
       }
     }
 }
 
-// Returns the *past*, which has a turn for each played place. That's the kind that last played
+// Returns the played turns, which are one for each played place. That's the kind that last played
 // there, or none if no kind did.
 internal fn last_turns<T, K: Key + Copy>(
   played_keys: [K?],
@@ -123,7 +138,7 @@ internal fn last_turns<T, K: Key + Copy>(
   kinds: [Kind],
 ) -> List<Size?> {
   proved require is_grouping(kinds, items, key)
-  claim is_past(result, played_keys, items, key, kinds)
+  claim are_last_turns(result, played_keys, items, key, kinds)
   claim never panics
 
   var last_places = Map<K, Size>()
@@ -135,9 +150,9 @@ internal fn last_turns<T, K: Key + Copy>(
     if place is some(its_key) { last_places[its_key] = at }
   }
 
-  var past: List<Size?> = List.filled(played_keys.size, none)
+  var played_turns: List<Size?> = List.filled(played_keys.size, none)
   for number, kind in kinds {
-    invariant past.size == played_keys.size and every at, turn in past {
+    invariant played_turns.size == played_keys.size and every at, turn in played_turns {
       if turn is some(taken) {
         taken < number and last_played(played_keys, key_of(kinds[taken], items, key)) == at
       }
@@ -145,33 +160,35 @@ internal fn last_turns<T, K: Key + Copy>(
 
     invariant every other in 0..number {
       at = last_played(played_keys, key_of(kinds[other], items, key))
-      at < 0 or (past[at] is some(taken) and taken == other)
+      at < 0 or (played_turns[at] is some(taken) and taken == other)
     }
 
-    if last_places.get(key(items[kind[0]])) is some(at) { past[at] = number }
+    if last_places.get(key(items[kind[0]])) is some(at) { played_turns[at] = number }
   }
 
-  past
+  played_turns
 }
 
 // Returns the widest distance at which these kinds fit in a list of this length, or none if they
 // fit at any.
-internal fn widest_after(past: [Size?], kinds: [Kind], length: Size) -> Int? {
+internal fn widest_after(played_turns: [Size?], kinds: [Kind], length: Size) -> Int? {
   spec alone = peak_of(kinds).widest_in(length)
 
-  proved require has_one_turn_each(past, kinds), are_in(kinds, length), total(kinds) == length
-  claim (result is none) == (alone is none and every turn in past { turn is none })
-  claim is_widest_so_far(result, past, kinds, length, past.size)
+  proved require has_one_turn_each(played_turns, kinds),
+    are_in(kinds, length),
+    total(kinds) == length
+  claim (result is none) == (alone is none and every turn in played_turns { turn is none })
+  claim is_widest_so_far(result, played_turns, kinds, length, played_turns.size)
   claim never panics
 
   var widest = peak_of(kinds).widest_in(length)
-  for at, turn in past {
+  for at, turn in played_turns {
     invariant (widest is none)
-      == (alone is none and every earlier in 0..at { past[earlier] is none })
-    invariant is_widest_so_far(widest, past, kinds, length, at)
+      == (alone is none and every earlier in 0..at { played_turns[earlier] is none })
+    invariant is_widest_so_far(widest, played_turns, kinds, length, at)
 
     number = turn else continue
-    own = widest_for(kinds[number].size, past.size - at, length)
+    own = widest_for(kinds[number].size, played_turns.size - at, length)
     widest = min(own, widest else own)
   }
 
@@ -179,24 +196,24 @@ internal fn widest_after(past: [Size?], kinds: [Kind], length: Size) -> Int? {
 }
 
 // Returns the length of the shortest list in which these kinds are `distance` apart.
-internal fn length_after(past: [Size?], kinds: [Kind], distance: Int) -> i128 {
+internal fn length_after(played_turns: [Size?], kinds: [Kind], distance: Int) -> i128 {
   spec alone = peak_of(kinds).length_at(distance)
 
-  proved require has_one_turn_each(past, kinds)
-  claim result >= alone and waits_fit(past, kinds, distance, result)
-  claim result == alone or not waits_fit(past, kinds, distance, result - 1)
+  proved require has_one_turn_each(played_turns, kinds)
+  claim result >= alone and waits_fit(played_turns, kinds, distance, result)
+  claim result == alone or not waits_fit(played_turns, kinds, distance, result - 1)
   claim never panics
 
   var length = peak_of(kinds).length_at(distance)
-  for at, turn in past {
+  for at, turn in played_turns {
     invariant length >= alone and every earlier in 0..at {
-      if past[earlier] is some(taken) {
-        kinds[taken].size * distance - (past.size - earlier) < length
+      if played_turns[earlier] is some(taken) {
+        kinds[taken].size * distance - (played_turns.size - earlier) < length
       }
     }
 
     number = turn else continue
-    length = max(length, i128(kinds[number].size) * distance - (past.size - at) + 1)
+    length = max(length, i128(kinds[number].size) * distance - (played_turns.size - at) + 1)
   }
 
   length
@@ -205,19 +222,19 @@ internal fn length_after(past: [Size?], kinds: [Kind], distance: Int) -> i128 {
 // Returns each kind that still has to wait, and can't fit in a list of this length after that, with
 // how far back it last played. The most recent come first.
 internal fn late_turns(
-  past: [Size?],
+  played_turns: [Size?],
   kinds: [Kind],
   length: Size,
   distance: Int,
 ) -> List<(Size, Size)> {
-  proved require has_one_turn_each(past, kinds), are_in(kinds, length)
-  claim are_late_turns(result, past, kinds, length, distance, 0)
+  proved require has_one_turn_each(played_turns, kinds), are_in(kinds, length)
+  claim are_late_turns(result, played_turns, kinds, length, distance, 0)
   claim never panics
 
   var found = List<(Size, Size)>()
-  for at, turn in reverse past {
+  for at, turn in reverse played_turns {
     number = turn else continue
-    back = past.size - at
+    back = played_turns.size - at
     if back < distance and distance > widest_for(kinds[number].size, back, length) {
       found.push((number, back))
     }

@@ -13,7 +13,7 @@ import ./kinds {
   Kind, dealing_keeps_items, dealt_so_far, is_dealt, is_grouping, is_plan, key_of, kind_is_found,
   kind_with, total, turns_of,
 }
-import ./past { has_one_turn_each, has_room_after, is_past }
+import ./past { are_last_turns, has_one_turn_each, has_room_after }
 import ./proofs/list_facts { count_around }
 import ./proofs/pigeonhole { few_fit }
 import ./queue { Queue }
@@ -61,7 +61,7 @@ pub spec fn next_index(kinds: [Kind], turns: [Size?], number: Int) -> Int {
 
 // The kind has an item left and has waited long enough, and it's due if the round is tight.
 pub spec fn may_go(
-  past: [Size?],
+  played_turns: [Size?],
   kinds: [Kind],
   turns: [Size?],
   distance: Int,
@@ -74,7 +74,7 @@ pub spec fn may_go(
   rounds = rounds_in(length - turns.size, distance)
   0 <= number < kinds.size
     and left[number] > 0
-    and free_from(past + turns, number, distance) <= past.size + turns.size
+    and free_from(played_turns + turns, number, distance) <= played_turns.size + turns.size
     and (left[number] >= rounds
       or left.count_of(rounds) != first_round_in(length - turns.size, distance))
 }
@@ -82,7 +82,7 @@ pub spec fn may_go(
 // Of the kinds that may go after these turns, this is the one with the earliest item.
 pub spec fn is_earliest_turn(
   turn: Size?,
-  past: [Size?],
+  played_turns: [Size?],
   kinds: [Kind],
   turns: [Size?],
   distance: Int,
@@ -92,16 +92,20 @@ pub spec fn is_earliest_turn(
 
   require distance >= 1
 
-  (if turn is some(number) { may_go(past, kinds, turns, distance, length, number) } else { true })
+  (if turn is some(number) {
+    may_go(played_turns, kinds, turns, distance, length, number)
+  } else {
+    true
+  })
     and every other in 0..kinds.size {
-      if may_go(past, kinds, turns, distance, length, other) {
+      if may_go(played_turns, kinds, turns, distance, length, other) {
         turn is some(number) and next_index(kinds, turns, number) <= next_index(kinds, turns, other)
       }
     }
 }
 
 pub spec fn takes_earliest(
-  past: [Size?],
+  played_turns: [Size?],
   turns: [Size?],
   kinds: [Kind],
   distance: Int,
@@ -110,22 +114,28 @@ pub spec fn takes_earliest(
   require distance >= 1
 
   every at, turn in turns {
-    is_earliest_turn(turn, past, kinds, turns[..at], distance, length)
+    is_earliest_turn(turn, played_turns, kinds, turns[..at], distance, length)
   }
 }
 
-// Returns the number of the kind for each place, or none for a blank. The places follow `past`, in
-// which a kind has at most one turn. The counts and the waits have to allow the distance in a list
-// of this length.
-internal fn space_out(past: [Size?], kinds: [Kind], distance: Int, length: Size) -> List<Size?> {
+// Returns the number of the kind for each place, or none for a blank. The places follow
+// `played_turns`, in which a kind has at most one turn. The counts and the waits have to allow the
+// distance in a list of this length.
+internal fn space_out(
+  played_turns: [Size?],
+  kinds: [Kind],
+  distance: Int,
+  length: Size,
+) -> List<Size?> {
   require distance >= 1
-  proved require has_room_after(past, kinds, distance, length), has_one_turn_each(past, kinds)
+  proved require has_room_after(played_turns, kinds, distance, length),
+    has_one_turn_each(played_turns, kinds)
   proved require every kind in kinds { kind.size > 0 }
   claim result.size == length
   claim is_plan(result, kinds)
     and is_spaced(result, distance)
-    and is_spaced(past + result, distance)
-  claim takes_earliest(past, result, kinds, distance, length)
+    and is_spaced(played_turns + result, distance)
+  claim takes_earliest(played_turns, result, kinds, distance, length)
   claim if total(kinds) == length {
     every turn in result { turn is not none }
   }
@@ -148,14 +158,14 @@ internal fn space_out(past: [Size?], kinds: [Kind], distance: Int, length: Size)
   }
 
   // A kind that played in the last `distance` places becomes ready in the loop, as any other does.
-  resting = past.last_items(distance)
+  resting = played_turns.last_items(distance)
   for at, turn in resting {
     invariant ready.is_for(kinds.size)
     invariant every other in 0..kinds.size {
       ready.holds(
         other,
         kinds[other],
-        if last_is_among(past, other, distance, past.size - resting.size, at) {
+        if last_is_among(played_turns, other, distance, played_turns.size - resting.size, at) {
           0
         } else {
           left[other]
@@ -163,12 +173,12 @@ internal fn space_out(past: [Size?], kinds: [Kind], distance: Int, length: Size)
       )
     }
 
-    prove past[past.size - resting.size + at] == turn
+    prove played_turns[played_turns.size - resting.size + at] == turn
     if turn is some(number) { ready.remove(number) }
   }
 
   var turns = List<Size?>()
-  proof starts_on_track(past, kinds, left, distance, length)
+  proof starts_on_track(played_turns, kinds, left, distance, length)
   for position in 0..length {
     invariant turns.size == position and left.size == kinds.size and ready.is_for(kinds.size)
     invariant is_tally(kinds_by_left, left)
@@ -178,13 +188,14 @@ internal fn space_out(past: [Size?], kinds: [Kind], distance: Int, length: Size)
     }
 
     invariant every number, kind in kinds { turns_of(turns, number) + left[number] == kind.size }
-    invariant is_spaced(past + turns, distance)
-      and takes_earliest(past, turns, kinds, distance, length)
+    invariant is_spaced(played_turns + turns, distance)
+      and takes_earliest(played_turns, turns, kinds, distance, length)
     invariant every number in 0..kinds.size {
       ready.holds(
         number,
         kinds[number],
-        if free_from(past + turns, number, distance) < max(past.size + position, 1) {
+        if free_from(played_turns + turns, number, distance)
+            < max(played_turns.size + position, 1) {
           left[number]
         } else {
           0
@@ -192,13 +203,13 @@ internal fn space_out(past: [Size?], kinds: [Kind], distance: Int, length: Size)
       )
     }
 
-    invariant is_on_track(left, past + turns, distance, past.size + length)
+    invariant is_on_track(left, played_turns + turns, distance, played_turns.size + length)
     invariant if total(kinds) == length {
       left.sum() == length - position and every turn in turns { turn is not none }
     }
 
-    spec history = past + turns
-    if turn_at(position - distance, past, turns) is some(rested) and left[rested] > 0 {
+    spec history = played_turns + turns
+    if turn_at(position - distance, played_turns, turns) is some(rested) and left[rested] > 0 {
       ready.add(rested, kinds[rested], left[rested])
     }
 
@@ -216,12 +227,12 @@ internal fn space_out(past: [Size?], kinds: [Kind], distance: Int, length: Size)
     prove is_tight == (left.count_of(rounds) == places_in_round)
     turn = if is_tight { ready.by_need.first() } else { ready.by_index.first() }
     prove is_good_turn(turn, left, history, distance, is_tight)
-    proof stays_on_track(turn, left, history, distance, past.size + length)
-    prove is_first_in_line(turn, past, kinds, left, turns, distance, is_tight)
-    proof first_in_line_is_earliest(turn, past, kinds, left, turns, distance, length)
+    proof stays_on_track(turn, left, history, distance, played_turns.size + length)
+    prove is_first_in_line(turn, played_turns, kinds, left, turns, distance, is_tight)
+    proof first_in_line_is_earliest(turn, played_turns, kinds, left, turns, distance, length)
     proof turn_moves_one(history, turn, distance)
     turns.push(turn)
-    prove past + turns == history + [turn]
+    prove played_turns + turns == history + [turn]
 
     number = turn else continue
     ready.remove(number)
@@ -230,15 +241,19 @@ internal fn space_out(past: [Size?], kinds: [Kind], distance: Int, length: Size)
     kinds_by_left[left[number]] += 1
   }
 
-  proof rest_is_spaced(past, turns, distance)
+  proof rest_is_spaced(played_turns, turns, distance)
   turns
 }
 
 // The turn at a position, which is negative for a played place.
-fn turn_at(position: Int, past: [Size?], turns: [Size?]) -> Size? {
+fn turn_at(position: Int, played_turns: [Size?], turns: [Size?]) -> Size? {
   proved require position < turns.size
   claim result
-    == if past.size + position >= 0 { (past + turns)[past.size + position] } else { none }
+    == if played_turns.size + position >= 0 {
+      (played_turns + turns)[played_turns.size + position]
+    } else {
+      none
+    }
 
-  if position >= 0 { turns[position] } else { try past.get(past.size + position) }
+  if position >= 0 { turns[position] } else { try played_turns.get(played_turns.size + position) }
 }

@@ -4,7 +4,7 @@ part of spacing
 // out can't go there in any solution, so the earliest of the rest is the earliest of all.
 
 pub proof fn earliest_turns_give_earliest<T, K: Key>(
-  past: [Size?],
+  played_turns: [Size?],
   played_keys: [K?],
   places: [T?],
   items: [T],
@@ -16,8 +16,8 @@ pub proof fn earliest_turns_give_earliest<T, K: Key>(
   require is_grouping(kinds, items, key),
     is_plan(turns, kinds),
     is_dealt(places, items, kinds, turns)
-  require is_past(past, played_keys, items, key, kinds)
-  require takes_earliest(past, turns, kinds, max(distance, 1), turns.size)
+  require are_last_turns(played_turns, played_keys, items, key, kinds)
+  require takes_earliest(played_turns, turns, kinds, max(distance, 1), turns.size)
   claim is_earliest_after(played_keys, places, items, key, distance)
   claim if played_keys.size == 0 { is_earliest(places, items, key, distance) }
 
@@ -31,7 +31,7 @@ pub proof fn earliest_turns_give_earliest<T, K: Key>(
     }
   } by {
     nothing_earlier_fits(
-      past,
+      played_turns,
       played_keys,
       places,
       other,
@@ -46,7 +46,7 @@ pub proof fn earliest_turns_give_earliest<T, K: Key>(
 }
 
 proof fn nothing_earlier_fits<T, K: Key>(
-  past: [Size?],
+  played_turns: [Size?],
   played_keys: [K?],
   places: [T?],
   other: [T?],
@@ -61,9 +61,9 @@ proof fn nothing_earlier_fits<T, K: Key>(
     is_plan(turns, kinds),
     is_dealt(places, items, kinds, turns)
   require distance >= 1, 0 <= at < turns.size, other.size == turns.size
-  require is_past(past, played_keys, items, key, kinds),
+  require are_last_turns(played_turns, played_keys, items, key, kinds),
     is_clear_of(played_keys, other, key, distance)
-  require is_earliest_turn(turns[at], past, kinds, turns[..at], distance, turns.size)
+  require is_earliest_turn(turns[at], played_turns, kinds, turns[..at], distance, turns.size)
   require is_solution(other, items, key, distance), identical(other[..at], places[..at])
   claim source_of(places, at, items, key) <= source_of(other, at, items, key)
 
@@ -81,7 +81,7 @@ proof fn nothing_earlier_fits<T, K: Key>(
     kind_is_found(kinds, items, key, key(item))
     due_kinds_go_first(other, items, key, kinds, turns[..at], distance, rival)
     prove free_from(turns[..at], rival, distance) <= at
-    prove may_go(past, kinds, turns[..at], distance, turns.size, rival)
+    prove may_go(played_turns, kinds, turns[..at], distance, turns.size, rival)
     prove source_of(other, at, items, key) == next_index(kinds, turns[..at], rival)
     prove turns[at] is some(number)
       and source_of(places, at, items, key) == next_index(kinds, turns[..at], number)

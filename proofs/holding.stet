@@ -23,24 +23,26 @@ spec fn is_fillable(supplies: [Supply], distance: Int, length: Int) -> Bool {
 }
 
 // Each kind has its count, and a wait only if it has a turn before `end`.
-spec fn follow_past(
+spec fn follow_turns(
   supplies: [Supply],
-  past: [Size?],
+  played_turns: [Size?],
   kinds: [Kind],
   distance: Int,
   end: Int,
 ) -> Bool {
-  require 0 <= end <= past.size
+  require 0 <= end <= played_turns.size
 
   supplies.size == kinds.size
     and every number, supply in supplies {
       supply.count == kinds[number].size
         and 0 <= supply.wait < distance
-        and (supply.wait == 0 or any at in 0..end { past[at] is some(taken) and taken == number })
+        and (supply.wait == 0
+          or any at in 0..end { played_turns[at] is some(taken) and taken == number })
     }
     and every at in 0..end {
-      if past[at] is some(number) {
-        number < supplies.size and supplies[number].wait == max(distance - (past.size - at), 0)
+      if played_turns[at] is some(number) {
+        number < supplies.size
+          and supplies[number].wait == max(distance - (played_turns.size - at), 0)
       }
     }
 }
@@ -63,15 +65,16 @@ spec fn are_supplies<T, K: Key>(
 
 proof fn supplies_are_true<T, K: Key>(
   supplies: [Supply],
-  past: [Size?],
+  played_turns: [Size?],
   played_keys: [K?],
   items: [T],
   key: pure fn(T) -> K,
   kinds: [Kind],
   distance: Int,
 ) {
-  require is_grouping(kinds, items, key), is_past(past, played_keys, items, key, kinds)
-  require follow_past(supplies, past, kinds, distance, past.size)
+  require is_grouping(kinds, items, key),
+    are_last_turns(played_turns, played_keys, items, key, kinds)
+  require follow_turns(supplies, played_turns, kinds, distance, played_turns.size)
   claim are_supplies(supplies, played_keys, items, key, kinds, distance)
 }
 
@@ -309,7 +312,7 @@ proof fn beyond_whole_rounds(supplies: [Supply], distance: Int, length: Int) {
 }
 
 pub proof fn fitting_items_have_room<T, K: Key>(
-  past: [Size?],
+  played_turns: [Size?],
   played_keys: [K?],
   items: [T],
   key: pure fn(T) -> K,
@@ -318,9 +321,9 @@ pub proof fn fitting_items_have_room<T, K: Key>(
 ) {
   require distance >= 1,
     is_grouping(kinds, items, key),
-    is_past(past, played_keys, items, key, kinds)
+    are_last_turns(played_turns, played_keys, items, key, kinds)
   require all_fit(played_keys, items, key, distance)
-  claim has_room_after(past, kinds, distance, items.size)
+  claim has_room_after(played_turns, kinds, distance, items.size)
 
   prove every kind in kinds {
     wait = wait_for(played_keys, key_of(kind, items, key), distance)

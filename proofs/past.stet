@@ -2,7 +2,7 @@ part of past
 
 // No order is shorter than the counts and the waits say.
 pub proof fn room_is_needed<T, K: Key>(
-  past: [Size?],
+  played_turns: [Size?],
   played_keys: [K?],
   items: [T],
   key: pure fn(T) -> K,
@@ -10,8 +10,9 @@ pub proof fn room_is_needed<T, K: Key>(
   distance: Int,
   length: Int,
 ) {
-  require is_grouping(kinds, items, key), is_past(past, played_keys, items, key, kinds)
-  require not has_room_after(past, kinds, max(distance, 1), length - 1)
+  require is_grouping(kinds, items, key),
+    are_last_turns(played_turns, played_keys, items, key, kinds)
+  require not has_room_after(played_turns, kinds, max(distance, 1), length - 1)
   claim needs_length_after(played_keys, items, key, distance, length)
 
   prove every places: List<T?> {
@@ -22,12 +23,12 @@ pub proof fn room_is_needed<T, K: Key>(
     }
   } by {
     order_has_room(places, items, key, kinds, max(distance, 1))
-    order_fits_waits(past, played_keys, places, items, key, kinds, max(distance, 1))
+    order_fits_waits(played_turns, played_keys, places, items, key, kinds, max(distance, 1))
   }
 }
 
 proof fn order_fits_waits<T, K: Key>(
-  past: [Size?],
+  played_turns: [Size?],
   played_keys: [K?],
   places: [T?],
   items: [T],
@@ -36,15 +37,15 @@ proof fn order_fits_waits<T, K: Key>(
   distance: Int,
 ) {
   require is_grouping(kinds, items, key),
-    is_past(past, played_keys, items, key, kinds),
+    are_last_turns(played_turns, played_keys, items, key, kinds),
     distance >= 1
   require is_permutation(items_in(places), items), is_padded_apart(places, key, distance)
   require is_clear_of(played_keys, places, key, distance)
-  claim waits_fit(past, kinds, distance, places.size)
+  claim waits_fit(played_turns, kinds, distance, places.size)
 
-  prove every at, turn in past {
+  prove every at, turn in played_turns {
     if turn is some(number) {
-      kinds[number].size * distance - (past.size - at) < places.size
+      kinds[number].size * distance - (played_turns.size - at) < places.size
     }
   } by {
     if turn is some(taken) {
@@ -82,56 +83,61 @@ pub proof fn last_is_late_after<T, K: Key>(
 // There's room at each distance up to the widest, and at none beyond it.
 pub proof fn room_up_to_widest(
   widest: Int?,
-  past: [Size?],
+  played_turns: [Size?],
   kinds: [Kind],
   length: Size,
   distance: Int,
 ) {
   spec alone = peak_of(kinds).widest_in(length)
 
-  require has_one_turn_each(past, kinds), are_in(kinds, length), total(kinds) == length
-  require is_widest_so_far(widest, past, kinds, length, past.size)
-  require (widest is none) == (alone is none and every turn in past { turn is none })
+  require has_one_turn_each(played_turns, kinds), are_in(kinds, length), total(kinds) == length
+  require is_widest_so_far(widest, played_turns, kinds, length, played_turns.size)
+  require (widest is none) == (alone is none and every turn in played_turns { turn is none })
 
-  claim has_room_after(past, kinds, max(distance, 1), length)
+  claim has_room_after(played_turns, kinds, max(distance, 1), length)
     == (distance <= (widest else distance))
 }
 
 // A kind that has waited long enough can only fail to fit by having too many items.
-pub proof fn some_turn_is_late(past: [Size?], kinds: [Kind], length: Int, distance: Int) {
-  require has_one_turn_each(past, kinds), every kind in kinds { kind.size > 0 }, distance >= 1
-  claim if has_room(kinds, distance, length) and not waits_fit(past, kinds, distance, length) {
-    any at in 0..past.size { is_late(past, kinds, length, distance, at) }
+pub proof fn some_turn_is_late(played_turns: [Size?], kinds: [Kind], length: Int, distance: Int) {
+  require has_one_turn_each(played_turns, kinds),
+    every kind in kinds { kind.size > 0 },
+    distance >= 1
+  claim if has_room(kinds, distance, length)
+      and not waits_fit(played_turns, kinds, distance, length) {
+    any at in 0..played_turns.size { is_late(played_turns, kinds, length, distance, at) }
   }
 }
 
 // A key is too recent just if its last turn is late.
 pub proof fn late_is_too_recent<T, K: Key>(
-  past: [Size?],
+  played_turns: [Size?],
   played_keys: [K?],
   items: [T],
   key: pure fn(T) -> K,
   kinds: [Kind],
   distance: Int,
 ) {
-  require is_grouping(kinds, items, key), is_past(past, played_keys, items, key, kinds)
+  require is_grouping(kinds, items, key),
+    are_last_turns(played_turns, played_keys, items, key, kinds)
   claim every kind in kinds {
     wanted = key_of(kind, items, key)
     is_too_recent(played_keys, items, key, distance, wanted)
-      == is_late(past, kinds, items.size, distance, last_played(played_keys, wanted))
+      == is_late(played_turns, kinds, items.size, distance, last_played(played_keys, wanted))
   }
 }
 
 // No distance is too wide just if each key has one new item, and none has played.
 pub proof fn every_distance_fits<T, K: Key>(
-  past: [Size?],
+  played_turns: [Size?],
   played_keys: [K?],
   items: [T],
   key: pure fn(T) -> K,
   kinds: [Kind],
 ) {
-  require is_grouping(kinds, items, key), is_past(past, played_keys, items, key, kinds)
-  claim (every turn in past { turn is none })
+  require is_grouping(kinds, items, key),
+    are_last_turns(played_turns, played_keys, items, key, kinds)
+  claim (every turn in played_turns { turn is none })
     == every item in items { last_played(played_keys, key(item)) < 0 }
   claim (every kind in kinds { kind.size == 1 })
     == every item in items { with_key(items, key, key(item)).size == 1 }

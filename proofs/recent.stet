@@ -39,7 +39,7 @@ pub proof fn same_length_is_needed<T, K: Key>(
       == needs_length_after(recent_keys, items, key, distance, length)
   }
 
-  // The same lists are solutions after either past.
+  // The same lists are solutions after either list of keys.
   prove every places: List<T?> {
     is_clear_of(played_keys, places, key, distance)
       == is_clear_of(recent_keys, places, key, distance)
@@ -64,7 +64,7 @@ pub proof fn same_padding_is_best<T, K: Key>(
 
   old_places_are_clear(places, played_keys, recent_keys, key, distance)
 
-  // It has the same rivals after either past.
+  // It has the same rivals after either list of keys.
   prove every other: List<T?> {
     is_clear_of(played_keys, other, key, distance) == is_clear_of(recent_keys, other, key, distance)
   } by {

@@ -51,14 +51,20 @@ pub proof fn turn_moves_one(turns: [Size?], turn: Size?, distance: Int) {
 }
 
 // The kind's last turn is one of the `count` that start at `from`.
-spec fn last_is_among(past: [Size?], number: Int, distance: Int, from: Int, count: Int) -> Bool {
+spec fn last_is_among(
+  played_turns: [Size?],
+  number: Int,
+  distance: Int,
+  from: Int,
+  count: Int,
+) -> Bool {
   require distance >= 1
 
-  from + distance <= free_from(past, number, distance) < from + count + distance
+  from + distance <= free_from(played_turns, number, distance) < from + count + distance
 }
 
-proof fn rest_is_spaced(past: [Size?], turns: [Size?], distance: Int) {
-  require is_spaced(past + turns, distance)
+proof fn rest_is_spaced(played_turns: [Size?], turns: [Size?], distance: Int) {
+  require is_spaced(played_turns + turns, distance)
   claim is_spaced(turns, distance)
 }
 
@@ -126,7 +132,7 @@ spec fn is_good_turn(
 // No free kind has an earlier item, except in a tight round one that has fewer items left.
 spec fn is_first_in_line(
   turn: Size?,
-  past: [Size?],
+  played_turns: [Size?],
   kinds: [Kind],
   left: [Int],
   turns: [Size?],
@@ -138,7 +144,7 @@ spec fn is_first_in_line(
   number = turn else return true
   number < left.size and every other, count in left {
     if count > 0
-        and free_from(past + turns, other, distance) <= past.size + turns.size
+        and free_from(played_turns + turns, other, distance) <= played_turns.size + turns.size
         and (not is_tight or count == left[number]) {
       next_index(kinds, turns, number) <= next_index(kinds, turns, other)
     }
@@ -147,7 +153,7 @@ spec fn is_first_in_line(
 
 proof fn first_in_line_is_earliest(
   turn: Size?,
-  past: [Size?],
+  played_turns: [Size?],
   kinds: [Kind],
   left: [Int],
   turns: [Size?],
@@ -160,11 +166,11 @@ proof fn first_in_line_is_earliest(
   spec is_tight = left.count_of(rounds) == first_round_in(length - turns.size, distance)
 
   require every number, kind in kinds { turns_of(turns, number) + left[number] == kind.size }
-  require is_good_turn(turn, left, past + turns, distance, is_tight)
-  require is_first_in_line(turn, past, kinds, left, turns, distance, is_tight)
+  require is_good_turn(turn, left, played_turns + turns, distance, is_tight)
+  require is_first_in_line(turn, played_turns, kinds, left, turns, distance, is_tight)
   require if is_tight { turn is some(number) and left[number] == rounds }
 
-  claim is_earliest_turn(turn, past, kinds, turns, distance, length)
+  claim is_earliest_turn(turn, played_turns, kinds, turns, distance, length)
 }
 
 spec fn after_turn(left: [Int], turn: Size?) -> [Int] {
@@ -175,12 +181,19 @@ spec fn after_turn(left: [Int], turn: Size?) -> [Int] {
   }
 }
 
-proof fn starts_on_track(past: [Size?], kinds: [Kind], left: [Int], distance: Int, length: Int) {
+proof fn starts_on_track(
+  played_turns: [Size?],
+  kinds: [Kind],
+  left: [Int],
+  distance: Int,
+  length: Int,
+) {
   require distance >= 1,
     fit_in_lists(kinds),
-    has_room_after(past, kinds, distance, length),
+    has_room_after(played_turns, kinds, distance, length),
     left == kinds.map(kind => kind.size)
-  claim is_on_track(left, past, distance, past.size + length) and left.sum() == total(kinds)
+  claim is_on_track(left, played_turns, distance, played_turns.size + length)
+    and left.sum() == total(kinds)
 
   // Only the commonest kinds can be due, and they have room. Some callers' proofs need these steps.
   if length > 0 {
@@ -192,7 +205,9 @@ proof fn starts_on_track(past: [Size?], kinds: [Kind], left: [Int], distance: In
     prove left.count_of(rounds) == kinds.count(kind => kind.size == rounds)
     prove left.count_of(rounds) <= places by { cases peak.count == rounds }
     prove every number, count in left {
-      if count == rounds { free_from(past, number, distance) < past.size + places }
+      if count == rounds {
+        free_from(played_turns, number, distance) < played_turns.size + places
+      }
     }
   }
 }
