@@ -31,11 +31,11 @@ import ./proofs/recent {
 }
 import ./proofs/unchanged { good_order_stays }
 import ./rules {
-  appears_first, as_places, has_room_for, has_same_keys, has_shortest_runs, has_ties_in_order,
-  indexes_of, is_apart, is_clear_of, is_earliest, is_earliest_after, is_earliest_partial, is_even,
-  is_most_placed, is_padded_apart, is_possible, is_solution_after, is_too_recent, is_uneven_at,
-  items_in, keeps_items, keys_in, last_played, left_over, needs_length, needs_length_after,
-  with_key,
+  are_at_fault, are_too_recent, as_places, has_same_keys, has_shortest_runs, has_ties_in_order,
+  indexes_of, is_apart, is_beyond, is_clear_of, is_earliest, is_earliest_after, is_earliest_partial,
+  is_even, is_most_placed, is_padded_apart, is_possible, is_solution_after, is_too_recent,
+  is_true_refusal, is_true_tally, is_true_too_common, is_uneven_at, items_in, keeps_items, keys_in,
+  last_played, left_over, needs_length, needs_length_after, with_key,
 }
 import ./spacing { earliest_turns_give_earliest, space_out }
 import ./spreading {
@@ -71,40 +71,6 @@ fn too_common_text<K: Shown + Owned>(keys: [KeyCount<K>]) -> Text {
   "Too common: {names.join(", ")}"
 }
 
-// There's at least one key, and each has its true count. The commonest come first, and those that
-// tie are in the order in which they first appear, so none is there twice.
-spec fn is_true_tally<T, K: Key + Owned>(
-  keys: [KeyCount<K>],
-  items: [T],
-  key: pure fn(T) -> K,
-) -> Bool {
-  keys.size > 0
-    and every each in keys { each.count == with_key(items, key, each.key).size }
-    and every later in 0..keys.size {
-      every earlier in 0..later {
-        keys[earlier].count > keys[later].count
-          or (keys[earlier].count == keys[later].count
-            and appears_first(items, key, keys[earlier].key, keys[later].key))
-      }
-    }
-}
-
-// These are all the keys that can't fit, and no others.
-spec fn are_at_fault<T, K: Key + Owned>(
-  keys: [KeyCount<K>],
-  items: [T],
-  key: pure fn(T) -> K,
-  distance: Int,
-) -> Bool {
-  every each in keys {
-    each.count >= 2 and not has_room_for(items, key, distance, each.count)
-  }
-    and every item in items {
-      keys.any(each => each.key == key(item))
-        or has_room_for(items, key, distance, with_key(items, key, key(item)).size)
-    }
-}
-
 // The most items that a List can hold. The claims spell it out, so that they check this number too.
 const longest_list = 1 << 48
 
@@ -127,6 +93,8 @@ pub fn arrange<T: Copy, K: Key + Copy + Owned>(
   key: pure fn(T) -> K,
   distance: Int,
 ) -> List<T> fails TooCommon<K> uses nothing {
+  spec widest = widest_distance(items, key)
+
   claim if succeeds {
     result.size == items.size
       and keeps_items(result, items, key)
@@ -135,15 +103,8 @@ pub fn arrange<T: Copy, K: Key + Copy + Owned>(
 
   claim if succeeds { is_earliest(as_places(result), items, key, distance) }
   claim if is_apart(items, key, distance) { succeeds and identical(result, items) }
-  claim if fails { not is_possible(items, key, distance) }
-  claim fails == (widest_distance(items, key) is some(widest) and distance > widest)
-  claim if fails TooCommon { widest, .. } { widest_distance(items, key) == widest }
-  claim if fails TooCommon { keys, distance: asked, .. } {
-    asked == distance
-      and is_true_tally(keys, items, key)
-      and are_at_fault(keys, items, key, distance)
-  }
-
+  claim fails == is_beyond(distance, widest)
+  claim if fails TooCommon(failure) { is_true_too_common(failure, items, key, distance, widest) }
   claim never panics
   claim terminates
 
@@ -157,15 +118,10 @@ pub fn arrange<T: Copy, K: Key + Copy + Owned>(
 // Fails if no order of the items meets the distance. It only counts keys, and builds no order.
 pub fn check<T, K: Key + Copy + Owned>(items: [T], key: pure fn(T) -> K, distance: Int)
     fails TooCommon<K> uses nothing {
-  claim if fails { not is_possible(items, key, distance) }
-  claim fails == (widest_distance(items, key) is some(widest) and distance > widest)
-  claim if fails TooCommon { widest, .. } { widest_distance(items, key) == widest }
-  claim if fails TooCommon { keys, distance: asked, .. } {
-    asked == distance
-      and is_true_tally(keys, items, key)
-      and are_at_fault(keys, items, key, distance)
-  }
+  spec widest = widest_distance(items, key)
 
+  claim fails == is_beyond(distance, widest)
+  claim if fails TooCommon(failure) { is_true_too_common(failure, items, key, distance, widest) }
   claim never panics
   claim terminates
 
@@ -340,20 +296,15 @@ fn padded_length<T, K: Key>(
 
 fn check_kinds<T, K: Key + Owned>(items: [T], key: pure fn(T) -> K, kinds: [Kind], distance: Int)
     fails TooCommon<K> {
+  spec widest_if_any = peak_of(kinds).widest_in(items.size)
+
   proved require is_grouping(kinds, items, key), are_in_order(kinds)
-  claim fails == (peak_of(kinds).widest_in(items.size) is some(widest) and distance > widest)
-  claim if fails TooCommon { widest, .. } { peak_of(kinds).widest_in(items.size) == widest }
-  claim if fails TooCommon { keys, distance: asked, .. } {
-    asked == distance
-      and is_true_tally(keys, items, key)
-      and are_at_fault(keys, items, key, distance)
+  claim fails == is_beyond(distance, widest_if_any)
+  claim if fails TooCommon(failure) {
+    is_true_too_common(failure, items, key, distance, widest_if_any)
   }
 
-  claim if fails {
-    not is_possible(items, key, distance)
-  } else {
-    has_room(kinds, max(distance, 1), items.size)
-  }
+  claim if succeeds { has_room(kinds, max(distance, 1), items.size) }
 
   widest = peak_of(kinds).widest_in(items.size) else return
   if distance <= widest { return }

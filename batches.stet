@@ -39,43 +39,6 @@ fn too_recent_text<K: Shown + Owned>(keys: [RecentKey<K>]) -> Text {
   "Too recent: {names.join(", ")}"
 }
 
-// If there are any keys, they're those that the items alone are refused for.
-spec fn are_too_common<T, K: Key + Owned>(
-  keys: [KeyCount<K>],
-  items: [T],
-  key: pure fn(T) -> K,
-  distance: Int,
-) -> Bool {
-  opaque
-
-  keys.size == 0 or (is_true_tally(keys, items, key) and are_at_fault(keys, items, key, distance))
-}
-
-// These are all the keys that are too recent and no others, with true numbers, most recent first.
-spec fn are_too_recent<T, K: Key + Owned>(
-  keys: [RecentKey<K>],
-  played_keys: [K?],
-  items: [T],
-  key: pure fn(T) -> K,
-  distance: Int,
-) -> Bool {
-  opaque
-
-  every each in keys {
-    is_too_recent(played_keys, items, key, distance, each.key)
-      and each.count == with_key(items, key, each.key).size
-      and each.back == played_keys.size - last_played(played_keys, each.key)
-  }
-    and every later in 0..keys.size {
-      every earlier in 0..later { keys[earlier].back < keys[later].back }
-    }
-    and every item in items {
-      if is_too_recent(played_keys, items, key, distance, key(item)) {
-        any each in keys { each.key == key(item) }
-      }
-    }
-}
-
 pub data Batch<T> {
   order: List<T>,
   // The items that had no place. They're in their input order, unless a limit cut some off.
@@ -90,6 +53,8 @@ pub fn arrange_after<T: Copy, K: Key + Copy + Owned>(
   distance: Int,
 ) -> List<T> fails Refusal<K> uses nothing {
   spec played_keys = keys_in(played, key)
+  spec widest = widest_distance_after(played, items, key)
+  spec widest_alone = widest_distance(items, key)
 
   from items
   claim if succeeds {
@@ -102,22 +67,9 @@ pub fn arrange_after<T: Copy, K: Key + Copy + Owned>(
     is_earliest_after(played_keys, as_places(result), items, key, distance)
   }
 
-  // Any order would need a blank.
-  claim if fails {
-    needs_length_after(played_keys, items, key, distance, items.size + 1)
-  }
-
-  claim fails == (widest_distance_after(played, items, key) is some(widest) and distance > widest)
-  claim if fails Refusal { widest, .. } { widest_distance_after(played, items, key) == widest }
-  claim if fails Refusal { too_common: common, too_recent: recent, distance: asked, .. } {
-    asked == distance
-      and common.size + recent.size > 0
-      and are_too_common(common, items, key, distance)
-      and are_too_recent(recent, played_keys, items, key, distance)
-  }
-
-  claim if fails Refusal { too_common: common, .. } {
-    (common.size > 0) == (widest_distance(items, key) is some(widest) and distance > widest)
+  claim fails == is_beyond(distance, widest)
+  claim if fails Refusal(refusal) {
+    is_true_refusal(refusal, played_keys, items, key, distance, widest, widest_alone)
   }
 
   claim never panics
@@ -140,22 +92,12 @@ pub fn check_after<T, K: Key + Copy + Owned>(
   distance: Int,
 ) fails Refusal<K> uses nothing {
   spec played_keys = keys_in(played, key)
+  spec widest = widest_distance_after(played, items, key)
+  spec widest_alone = widest_distance(items, key)
 
-  claim if fails {
-    needs_length_after(played_keys, items, key, distance, items.size + 1)
-  }
-
-  claim fails == (widest_distance_after(played, items, key) is some(widest) and distance > widest)
-  claim if fails Refusal { widest, .. } { widest_distance_after(played, items, key) == widest }
-  claim if fails Refusal { too_common: common, too_recent: recent, distance: asked, .. } {
-    asked == distance
-      and common.size + recent.size > 0
-      and are_too_common(common, items, key, distance)
-      and are_too_recent(recent, played_keys, items, key, distance)
-  }
-
-  claim if fails Refusal { too_common: common, .. } {
-    (common.size > 0) == (widest_distance(items, key) is some(widest) and distance > widest)
+  claim fails == is_beyond(distance, widest)
+  claim if fails Refusal(refusal) {
+    is_true_refusal(refusal, played_keys, items, key, distance, widest, widest_alone)
   }
 
   claim never panics
@@ -388,23 +330,17 @@ fn check_kinds_after<T, K: Key + Owned>(
   kinds: [Kind],
   distance: Int,
 ) fails Refusal<K> {
+  spec widest = widest_after(played_turns, kinds, items.size)
+  spec widest_alone = peak_of(kinds).widest_in(items.size)
+
   proved require is_grouping(kinds, items, key), are_in_order(kinds)
   proved require are_last_turns(played_turns, played_keys, items, key, kinds)
-  claim fails
-    == (widest_after(played_turns, kinds, items.size) is some(widest) and distance > widest)
-  claim if fails Refusal { widest, .. } { widest_after(played_turns, kinds, items.size) == widest }
-  claim if fails Refusal { too_common: common, too_recent: recent, distance: asked, .. } {
-    asked == distance
-      and common.size + recent.size > 0
-      and are_too_common(common, items, key, distance)
-      and are_too_recent(recent, played_keys, items, key, distance)
-      and (common.size > 0)
-        == (peak_of(kinds).widest_in(items.size) is some(widest) and distance > widest)
+  claim fails == is_beyond(distance, widest)
+  claim if fails Refusal(refusal) {
+    is_true_refusal(refusal, played_keys, items, key, distance, widest, widest_alone)
   }
 
-  claim if fails {
-    needs_length_after(played_keys, items, key, distance, items.size + 1)
-  } else {
+  claim if succeeds {
     has_room_after(played_turns, kinds, max(distance, 1), items.size)
   }
 

@@ -1,6 +1,8 @@
-// The words in which the package's claims are stated. They speak only of the caller's items and
-// keys, and call none of the package's code, except to see whether a played place is a blank.
+// The words in which the package's claims are stated. They speak only of what a caller passes in
+// and gets back, and call none of the package's code, except to see whether a played place is a
+// blank.
 
+import ./apart { KeyCount, RecentKey, Refusal, TooCommon }
 import ./place { Place }
 
 pub spec fn with_key<T, K: Key>(items: [T], key: pure fn(T) -> K, wanted: K) -> [T] {
@@ -152,6 +154,60 @@ pub spec fn holds_apart<T, K: Key>(
       with_key(items_in(places), key, key(item)).size >= count
     }
   }
+}
+
+// There's at least one key, and each has its true count. The commonest come first, and those that
+// tie are in the order in which they first appear, so none is there twice.
+pub spec fn is_true_tally<T, K: Key + Owned>(
+  keys: [KeyCount<K>],
+  items: [T],
+  key: pure fn(T) -> K,
+) -> Bool {
+  keys.size > 0
+    and every each in keys { each.count == with_key(items, key, each.key).size }
+    and every later in 0..keys.size {
+      every earlier in 0..later {
+        keys[earlier].count > keys[later].count
+          or (keys[earlier].count == keys[later].count
+            and appears_first(items, key, keys[earlier].key, keys[later].key))
+      }
+    }
+}
+
+// These are all the keys that can't fit, and no others.
+pub spec fn are_at_fault<T, K: Key + Owned>(
+  keys: [KeyCount<K>],
+  items: [T],
+  key: pure fn(T) -> K,
+  distance: Int,
+) -> Bool {
+  every each in keys {
+    each.count >= 2 and not has_room_for(items, key, distance, each.count)
+  }
+    and every item in items {
+      keys.any(each => each.key == key(item))
+        or has_room_for(items, key, distance, with_key(items, key, key(item)).size)
+    }
+}
+
+// The distance is wider than the widest that works, which is none if they all do.
+pub spec fn is_beyond(distance: Int, widest_if_any: Int?) -> Bool {
+  widest_if_any is some(widest) and distance > widest
+}
+
+// No order meets the distance, and the failure gives both distances and the keys at fault.
+pub spec fn is_true_too_common<T, K: Key + Owned>(
+  failure: TooCommon<K>,
+  items: [T],
+  key: pure fn(T) -> K,
+  distance: Int,
+  widest: Int?,
+) -> Bool {
+  not is_possible(items, key, distance)
+    and failure.distance == distance
+    and failure.widest == widest
+    and is_true_tally(failure.keys, items, key)
+    and are_at_fault(failure.keys, items, key, distance)
 }
 
 // No way of ordering and padding the items meets the distance in fewer places than `length`.
@@ -351,6 +407,64 @@ pub spec fn is_too_recent<T, K: Key>(
 pub spec fn wait_for<K: Key>(played_keys: [K?], wanted: K, distance: Int) -> Int {
   at = last_played(played_keys, wanted)
   if at < 0 { 0 } else { max(distance - (played_keys.size - at), 0) }
+}
+
+// If there are any keys, they're those that the items alone are refused for.
+pub spec fn are_too_common<T, K: Key + Owned>(
+  keys: [KeyCount<K>],
+  items: [T],
+  key: pure fn(T) -> K,
+  distance: Int,
+) -> Bool {
+  opaque
+
+  keys.size == 0 or (is_true_tally(keys, items, key) and are_at_fault(keys, items, key, distance))
+}
+
+// These are all the keys that are too recent and no others, with true numbers, most recent first.
+pub spec fn are_too_recent<T, K: Key + Owned>(
+  keys: [RecentKey<K>],
+  played_keys: [K?],
+  items: [T],
+  key: pure fn(T) -> K,
+  distance: Int,
+) -> Bool {
+  opaque
+
+  every each in keys {
+    is_too_recent(played_keys, items, key, distance, each.key)
+      and each.count == with_key(items, key, each.key).size
+      and each.back == played_keys.size - last_played(played_keys, each.key)
+  }
+    and every later in 0..keys.size {
+      every earlier in 0..later { keys[earlier].back < keys[later].back }
+    }
+    and every item in items {
+      if is_too_recent(played_keys, items, key, distance, key(item)) {
+        any each in keys { each.key == key(item) }
+      }
+    }
+}
+
+// Any order would need a blank, and the refusal gives both distances and the keys at fault. It has
+// keys that are too common just if the new items would be refused with nothing played.
+// `widest_alone` is their widest distance then.
+pub spec fn is_true_refusal<T, K: Key + Owned>(
+  refusal: Refusal<K>,
+  played_keys: [K?],
+  items: [T],
+  key: pure fn(T) -> K,
+  distance: Int,
+  widest: Int?,
+  widest_alone: Int?,
+) -> Bool {
+  needs_length_after(played_keys, items, key, distance, items.size + 1)
+    and refusal.distance == distance
+    and refusal.widest == widest
+    and refusal.too_common.size + refusal.too_recent.size > 0
+    and (refusal.too_common.size > 0) == is_beyond(distance, widest_alone)
+    and are_too_common(refusal.too_common, items, key, distance)
+    and are_too_recent(refusal.too_recent, played_keys, items, key, distance)
 }
 
 // How many earlier items have the same key as this one.
