@@ -1,4 +1,5 @@
-// Decides which items to hold back, so that the rest make the longest order with no blanks.
+// Decides which items to hold back, so that the rest make the longest order with no blanks. When a
+// limit cuts that order off, it also adds what was cut off to the held items (`hold_too`).
 //
 // A list has room for only so many of a kind's items, whatever the other kinds do. In a longest
 // order, each kind has all that there's room for, or else one more place could be filled. So every
@@ -88,6 +89,9 @@ internal fn hold_too<T: Copy, K: Key + Copy>(
   proof kinds_are_ranked(items, key, kinds)
   taken = turns_taken(kinds, items.size)
   proof taken_turns_are_plan(taken, items, key, kinds)
+
+  // `items` has what was cut off first, since that's each key's true order. But the held list gives
+  // those items the last spots, so their turns move to the end before the items are dealt.
   turns = taken[count..] + taken[..count]
   proof rotated_plan(taken, kinds, count)
   places = deal(items, kinds, turns)
