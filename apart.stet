@@ -31,11 +31,12 @@ import ./proofs/recent {
 }
 import ./proofs/unchanged { good_order_stays }
 import ./rules {
-  are_at_fault, are_too_recent, as_places, has_same_keys, has_shortest_runs, has_ties_in_order,
-  indexes_of, is_apart, is_beyond, is_clear_of, is_earliest, is_earliest_after, is_earliest_partial,
-  is_even, is_most_placed, is_padded_apart, is_possible, is_solution_after, is_too_recent,
-  is_true_refusal, is_true_tally, is_true_too_common, is_uneven_at, items_in, keeps_items, keys_in,
-  last_played, left_over, needs_length, needs_length_after, with_key,
+  are_at_fault, are_too_recent, as_places, cut_point, has_shortest_runs, has_ties_in_order,
+  holds_waiting_keys, indexes_of, is_apart, is_beyond, is_clear_of, is_cut_at_limit, is_earliest,
+  is_earliest_after, is_earliest_partial, is_even, is_most_placed, is_padded_apart, is_possible,
+  is_solution_after, is_too_recent, is_true_refusal, is_true_tally, is_true_too_common,
+  is_unchanged_if_within, is_uneven_at, items_in, keeps_items, keys_in, last_played, left_over,
+  needs_length, needs_length_after, trades_only_if_needed, with_key,
 }
 import ./spacing { earliest_turns_give_earliest, space_out }
 import ./spreading {

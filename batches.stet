@@ -249,15 +249,14 @@ pub fn hold_back_with_limit<T: Copy, K: Key + Copy>(
 
   from items
 
-  // `hold_back` returns whenever this does. But if a claim just calls it, a caller whose key
-  // function divides can't prove anything.
+  // `whole` is the answer with no limit. The `if` excuses nothing, since this function makes that
+  // same call. Keep it, though: if the claim calls `hold_back` directly, the prover gets stuck in a
+  // caller whose key function uses `/` or `%`, as test/never_panics.sh would show.
   claim if hold_back(played, items, key, distance) returns whole {
-    count = min(max(limit, 0), whole.order.size)
-    waiting = whole.held + whole.order[count..]
-    identical(result.order, whole.order[..count])
-      and has_same_keys(result.held, waiting, key)
-      and (if keeps_items(result.order + waiting, items, key) { identical(result.held, waiting) })
-      and (if whole.order.size <= limit { identical(result, whole) })
+    is_cut_at_limit(result, whole, limit)
+      and holds_waiting_keys(result, whole, limit, key)
+      and trades_only_if_needed(result, whole, limit, items, key)
+      and is_unchanged_if_within(result, whole, limit)
   }
 
   claim keeps_items(result.order + result.held, items, key)
@@ -276,8 +275,7 @@ pub fn hold_back_with_limit<T: Copy, K: Key + Copy>(
   proof same_items(batch.order + batch.held, items, key)
   cut = batch.order.split_off(limit.clamp(0, batch.order.size))
   held = hold_too(batch.held, cut, key)
-  spec placed = min(max(limit, 0), uncut.order.size)
-  proof cutting_keeps_items(uncut.order, uncut.held, placed, held, items, key)
+  proof cutting_keeps_items(uncut.order, uncut.held, cut_point(uncut, limit), held, items, key)
   Batch { order: batch.order, held }
 }
 

@@ -2,7 +2,7 @@
 // and gets back, and call none of the package's code, except to see whether a played place is a
 // blank.
 
-import ./apart { KeyCount, RecentKey, Refusal, TooCommon }
+import ./apart { Batch, KeyCount, RecentKey, Refusal, TooCommon }
 import ./place { Place }
 
 pub spec fn with_key<T, K: Key>(items: [T], key: pure fn(T) -> K, wanted: K) -> [T] {
@@ -542,4 +542,48 @@ pub spec fn is_earliest_partial<T, K: Key>(
       }
     }
   }
+}
+
+// The words below compare `batch`, which was cut off at a limit, with `whole`, which is what
+// holding back gives with no limit.
+
+// How many of its places the limit leaves.
+pub spec fn cut_point<T>(whole: Batch<T>, limit: Int) -> Int {
+  min(max(limit, 0), whole.order.size)
+}
+
+// What the distance held back, and then what was cut off, in the order in which it would have
+// played.
+pub spec fn left_waiting<T>(whole: Batch<T>, limit: Int) -> [T] {
+  whole.held + whole.order[cut_point(whole, limit)..]
+}
+
+pub spec fn is_cut_at_limit<T>(batch: Batch<T>, whole: Batch<T>, limit: Int) -> Bool {
+  identical(batch.order, whole.order[..cut_point(whole, limit)])
+}
+
+// The held list has the keys of what's left waiting, in that order.
+pub spec fn holds_waiting_keys<T, K: Key>(
+  batch: Batch<T>,
+  whole: Batch<T>,
+  limit: Int,
+  key: pure fn(T) -> K,
+) -> Bool {
+  has_same_keys(batch.held, left_waiting(whole, limit), key)
+}
+
+// It has the very items in that order too, unless that would put a key's items out of order.
+pub spec fn trades_only_if_needed<T, K: Key>(
+  batch: Batch<T>,
+  whole: Batch<T>,
+  limit: Int,
+  items: [T],
+  key: pure fn(T) -> K,
+) -> Bool {
+  waiting = left_waiting(whole, limit)
+  if keeps_items(batch.order + waiting, items, key) { identical(batch.held, waiting) }
+}
+
+pub spec fn is_unchanged_if_within<T>(batch: Batch<T>, whole: Batch<T>, limit: Int) -> Bool {
+  if whole.order.size <= limit { identical(batch, whole) }
 }
