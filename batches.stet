@@ -6,6 +6,25 @@
 
 part of apart
 
+import ./holding {
+  best_choice_keeps_rules, choose_items, cutting_keeps_items, hold_too, split_items,
+}
+import ./kinds { group, without_blanks }
+import ./past { every_distance_fits, last_turns, widest_after }
+import ./place { Place }
+import ./placing { arrange_all, fill_places, padded_length }
+import ./proofs/permutation { same_items }
+import ./proofs/recent {
+  is_recent_part, same_length_is_needed, same_order_is_best, same_padding_is_best,
+}
+import ./refusing { check_kinds_after }
+import ./rules {
+  as_places, cut_point, holds_waiting_keys, is_apart, is_beyond, is_clear_of, is_cut_at_limit,
+  is_earliest_after, is_earliest_partial, is_most_placed, is_solution_after, is_true_refusal,
+  is_unchanged_if_within, keeps_items, keys_in, last_played, left_over, needs_length_after,
+  trades_only_if_needed, with_key,
+}
+
 // A key with `count` new items, which last played `back` places before the first new one.
 pub data RecentKey<K: Owned> { key: K, count: Size, back: Size }
 
@@ -19,24 +38,6 @@ pub data Refusal<K: Owned> {
   distance: Int,
   // The widest distance that works after what has played.
   widest: Int,
-}
-
-pub Refusal<K: Shown> is Shown {
-  fn text(self) -> Text {
-    var text = distances_text(@distance, @widest)
-    if not @too_common.is_empty() { text.add(". {too_common_text(@too_common)}") }
-    if not @too_recent.is_empty() { text.add(". {too_recent_text(@too_recent)}") }
-    text
-  }
-}
-
-fn too_recent_text<K: Shown + Owned>(keys: [RecentKey<K>]) -> Text {
-  names = keys.map(each => {
-    noun = if each.count == 1 { "item" } else { "items" }
-    "{each.key} ({each.count} {noun}, {each.back} back)"
-  })
-
-  "Too recent: {names.join(", ")}"
 }
 
 pub data Batch<T> {
@@ -279,29 +280,6 @@ pub fn hold_back_with_limit<T: Copy, K: Key + Copy>(
   Batch { order: batch.order, held }
 }
 
-// Arranges items that are known to fit.
-fn arrange_all<T: Copy, K: Key + Copy>(
-  played_keys: [K?],
-  items: [T],
-  key: pure fn(T) -> K,
-  distance: Int,
-) -> List<T> {
-  from items
-  proved require all_fit(played_keys, items, key, max(distance, 1))
-  claim result.size == items.size and keeps_items(result, items, key)
-  claim is_apart(result, key, distance)
-    and is_clear_of(played_keys, as_places(result), key, distance)
-  claim is_earliest_after(played_keys, as_places(result), items, key, distance)
-  claim never panics
-
-  kinds = group(items, key)
-  played_turns = last_turns(played_keys, items, key, kinds)
-  proof fitting_items_have_room(played_turns, played_keys, items, key, kinds, max(distance, 1))
-  places = fill_places(played_turns, played_keys, items, key, kinds, distance, items.size)
-  order = without_blanks(places)
-  order
-}
-
 fn all_keys_in<T, K: Key + Copy>(played: [any Place of T], key: pure fn(T) -> K) -> List<K?> {
   claim result == keys_in(played, key)
 
@@ -318,82 +296,4 @@ fn recent_keys_in<T, K: Key + Copy>(
   claim is_recent_part(result, keys_in(played, key), distance)
 
   all_keys_in(played.last_items(max(distance, 1) - 1), key)
-}
-
-fn check_kinds_after<T, K: Key + Owned>(
-  played_turns: [Size?],
-  played_keys: [K?],
-  items: [T],
-  key: pure fn(T) -> K,
-  kinds: [Kind],
-  distance: Int,
-) fails Refusal<K> {
-  spec widest = widest_after(played_turns, kinds, items.size)
-  spec widest_alone = peak_of(kinds).widest_in(items.size)
-
-  proved require is_grouping(kinds, items, key), are_in_order(kinds)
-  proved require are_last_turns(played_turns, played_keys, items, key, kinds)
-  claim fails == is_beyond(distance, widest)
-  claim if fails Refusal(refusal) {
-    is_true_refusal(refusal, played_keys, items, key, distance, widest, widest_alone)
-  }
-
-  claim if succeeds {
-    has_room_after(played_turns, kinds, max(distance, 1), items.size)
-  }
-
-  claim never panics
-
-  widest_if_any = widest_after(played_turns, kinds, items.size)
-  proof room_up_to_widest(widest_if_any, played_turns, kinds, items.size, distance)
-  widest = widest_if_any else return
-  if distance <= widest { return }
-  proof room_is_needed(played_turns, played_keys, items, key, kinds, distance, items.size + 1)
-
-  var common = List<KeyCount<K>>()
-  check_kinds(items, key, kinds, distance) catch e { common = e.keys }
-  proof some_turn_is_late(played_turns, kinds, items.size, distance)
-  recent = keys_too_recent(played_turns, played_keys, items, key, kinds, distance)
-  fail Refusal { too_common: common, too_recent: recent, distance, widest }
-}
-
-fn keys_too_recent<T, K: Key + Owned>(
-  played_turns: [Size?],
-  played_keys: [K?],
-  items: [T],
-  key: pure fn(T) -> K,
-  kinds: [Kind],
-  distance: Int,
-) -> List<RecentKey<K>> {
-  proved require is_grouping(kinds, items, key),
-    are_last_turns(played_turns, played_keys, items, key, kinds)
-  claim are_too_recent(result, played_keys, items, key, distance)
-  claim if any at in 0..played_turns.size {
-    is_late(played_turns, kinds, items.size, distance, at)
-  } {
-    result.size > 0
-  }
-
-  claim never panics
-
-  proof late_is_too_recent(played_turns, played_keys, items, key, kinds, distance)
-  late = late_turns(played_turns, kinds, items.size, distance)
-  keys = late.map(((number, back)) => {
-    RecentKey { key: key(items[kinds[number][0]]), count: kinds[number].size, back }
-  })
-
-  prove every at, each in late {
-    keys[at].key == key_of(kinds[each.0], items, key)
-      and keys[at].count == with_key(items, key, keys[at].key).size
-      and keys[at].back == each.1
-      and keys[at].back == played_keys.size - last_played(played_keys, keys[at].key)
-  }
-
-  prove every kind in kinds {
-    if is_too_recent(played_keys, items, key, distance, key_of(kind, items, key)) {
-      any at in 0..keys.size { keys[at].key == key_of(kind, items, key) }
-    }
-  }
-
-  keys
 }
