@@ -12,6 +12,7 @@ part batches, messages
 
 import ./counting { peak_of, possible_has_room }
 import ./kinds { deal, dealing_keeps_items, group, without_blanks }
+import ./lineup { Lineup }
 import ./placing { fill_places, padded_length }
 import ./refusing { check_kinds }
 import ./rules {
@@ -63,9 +64,9 @@ pub fn arrange<T: Copy, K: Key + Copy + Owned>(
   claim never panics
   claim terminates
 
-  kinds = group(items, key)
-  check_kinds(items, key, kinds, distance)
-  places = fill_places([], [], items, key, kinds, distance, items.size)
+  lineup = Lineup.with_nothing_played(items, key)
+  check_kinds(items, key, lineup.kinds, distance)
+  places = fill_places(lineup, items, key, distance, items.size)
   order = without_blanks(places)
   order
 }
@@ -151,17 +152,9 @@ pub fn pad<T: Copy, K: Key + Copy>(items: [T], key: pure fn(T) -> K, distance: I
   claim never panics
   claim terminates
 
-  kinds = group(items, key)
-  proof possible_has_room(items, key, kinds, max(distance, 1))
-  fill_places(
-    [],
-    [],
-    items,
-    key,
-    kinds,
-    distance,
-    padded_length([], [], items, key, kinds, distance),
-  )
+  lineup = Lineup.with_nothing_played(items, key)
+  proof possible_has_room(items, key, lineup.kinds, max(distance, 1))
+  fill_places(lineup, items, key, distance, padded_length(lineup, items, key, distance))
 }
 
 // Returns how many blanks `pad` would add. It only counts keys, and builds no order.
@@ -178,5 +171,5 @@ pub fn blanks_needed<T, K: Key + Copy>(items: [T], key: pure fn(T) -> K, distanc
   claim never panics
   claim terminates
 
-  padded_length([], [], items, key, group(items, key), distance) - items.size
+  padded_length(Lineup.with_nothing_played(items, key), items, key, distance) - items.size
 }

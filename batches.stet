@@ -9,14 +9,13 @@ part of apart
 import ./holding {
   best_choice_keeps_rules, choose_items, cutting_keeps_items, hold_too, split_items,
 }
-import ./kinds { group, without_blanks }
-import ./past { every_distance_fits, last_turns, widest_after }
+import ./kinds { without_blanks }
+import ./lineup { Lineup, all_keys_in, recent_keys_in }
+import ./past { every_distance_fits, widest_after }
 import ./place { Place }
 import ./placing { arrange_all, fill_places, padded_length }
 import ./proofs/permutation { same_items }
-import ./proofs/recent {
-  is_recent_part, same_length_is_needed, same_order_is_best, same_padding_is_best,
-}
+import ./proofs/recent { same_length_is_needed, same_order_is_best, same_padding_is_best }
 import ./refusing { check_kinds_after }
 import ./rules {
   as_places, cut_point, holds_waiting_keys, is_apart, is_beyond, is_clear_of, is_cut_at_limit,
@@ -76,11 +75,9 @@ pub fn arrange_after<T: Copy, K: Key + Copy + Owned>(
   claim never panics
   claim terminates
 
-  kinds = group(items, key)
-  all_keys = all_keys_in(played, key)
-  played_turns = last_turns(all_keys, items, key, kinds)
-  check_kinds_after(played_turns, all_keys, items, key, kinds, distance)
-  places = fill_places(played_turns, all_keys, items, key, kinds, distance, items.size)
+  lineup = Lineup.after(all_keys_in(played, key), items, key)
+  check_kinds_after(lineup, items, key, distance)
+  places = fill_places(lineup, items, key, distance, items.size)
   order = without_blanks(places)
   order
 }
@@ -104,10 +101,8 @@ pub fn check_after<T, K: Key + Copy + Owned>(
   claim never panics
   claim terminates
 
-  kinds = group(items, key)
-  all_keys = all_keys_in(played, key)
-  played_turns = last_turns(all_keys, items, key, kinds)
-  check_kinds_after(played_turns, all_keys, items, key, kinds, distance)
+  lineup = Lineup.after(all_keys_in(played, key), items, key)
+  check_kinds_after(lineup, items, key, distance)
 }
 
 // Like `widest_distance`, for items that follow `played`. It's none if no key repeats among the
@@ -126,11 +121,9 @@ pub fn widest_distance_after<T, K: Key + Copy>(
   claim never panics
   claim terminates
 
-  kinds = group(items, key)
-  all_keys = all_keys_in(played, key)
-  played_turns = last_turns(all_keys, items, key, kinds)
-  proof every_distance_fits(played_turns, all_keys, items, key, kinds)
-  widest_after(played_turns, kinds, items.size)
+  lineup = Lineup.after(all_keys_in(played, key), items, key)
+  proof every_distance_fits(lineup, items, key)
+  widest_after(lineup.played_turns, lineup.kinds, items.size)
 }
 
 // Like `pad`, for items that follow `played`. It returns only the new places, which may start with
@@ -163,12 +156,11 @@ pub fn pad_after<T: Copy, K: Key + Copy>(
   claim never panics
   claim terminates
 
-  kinds = group(items, key)
   recent_keys = recent_keys_in(played, key, distance)
-  played_turns = last_turns(recent_keys, items, key, kinds)
+  lineup = Lineup.after(recent_keys, items, key)
   proof same_length_is_needed(played_keys, recent_keys, items, key, distance)
-  length = padded_length(played_turns, recent_keys, items, key, kinds, distance)
-  places = fill_places(played_turns, recent_keys, items, key, kinds, distance, length)
+  length = padded_length(lineup, items, key, distance)
+  places = fill_places(lineup, items, key, distance, length)
   proof same_padding_is_best(places, played_keys, recent_keys, items, key, distance)
   places
 }
@@ -194,11 +186,10 @@ pub fn blanks_needed_after<T, K: Key + Copy>(
   claim never panics
   claim terminates
 
-  kinds = group(items, key)
   recent_keys = recent_keys_in(played, key, distance)
-  played_turns = last_turns(recent_keys, items, key, kinds)
+  lineup = Lineup.after(recent_keys, items, key)
   proof same_length_is_needed(played_keys, recent_keys, items, key, distance)
-  padded_length(played_turns, recent_keys, items, key, kinds, distance) - items.size
+  padded_length(lineup, items, key, distance) - items.size
 }
 
 // Like `arrange_after`, but meets any distance by holding back as few items as it can. Those are
@@ -224,9 +215,8 @@ pub fn hold_back<T: Copy, K: Key + Copy>(
   claim terminates
 
   recent_keys = recent_keys_in(played, key, distance)
-  kinds = group(items, key)
-  played_turns = last_turns(recent_keys, items, key, kinds)
-  chosen = choose_items(played_turns, recent_keys, items, key, kinds, max(distance, 1))
+  lineup = Lineup.after(recent_keys, items, key)
+  chosen = choose_items(lineup, items, key, max(distance, 1))
   (placed, held) = split_items(items, chosen)
   order = arrange_all(recent_keys, placed, key, distance)
   proof best_choice_keeps_rules(order, chosen, recent_keys, items, key, distance)
@@ -278,22 +268,4 @@ pub fn hold_back_with_limit<T: Copy, K: Key + Copy>(
   held = hold_too(batch.held, cut, key)
   proof cutting_keeps_items(uncut.order, uncut.held, cut_point(uncut, limit), held, items, key)
   Batch { order: batch.order, held }
-}
-
-fn all_keys_in<T, K: Key + Copy>(played: [any Place of T], key: pure fn(T) -> K) -> List<K?> {
-  claim result == keys_in(played, key)
-
-  played.map(place => place.item().map(item => key(item)))
-}
-
-// Leaves out the places that are `distance` or more back, which are in no new item's way. Only the
-// widest distance depends on those.
-fn recent_keys_in<T, K: Key + Copy>(
-  played: [any Place of T],
-  key: pure fn(T) -> K,
-  distance: Int,
-) -> List<K?> {
-  claim is_recent_part(result, keys_in(played, key), distance)
-
-  all_keys_in(played.last_items(max(distance, 1) - 1), key)
 }

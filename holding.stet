@@ -12,7 +12,8 @@ import ./kinds {
   Kind, are_in, deal, dealing_keeps_items, group, is_grouping, is_plan, key_of, kind_is_found,
   kind_with, total, turns_of, without_blanks,
 }
-import ./past { are_last_turns, has_one_turn_each, has_room_after, last_is_late_after }
+import ./lineup { Lineup }
+import ./past { has_one_turn_each, has_room_after, last_is_late_after }
 import ./proofs/list_facts { index_is_listed, indexes_are_ranked, keys_fix_order, same_start }
 import ./rules {
   as_places, has_first_items, has_same_keys, indexes_of, is_apart, is_clear_of, is_earliest_after,
@@ -25,26 +26,26 @@ data Supply { count: Size, wait: Int }
 
 // Says of each item whether a longest order has it.
 internal fn choose_items<T, K: Key>(
-  played_turns: [Size?],
-  played_keys: [K?],
+  lineup: Lineup<K>,
   items: [T],
   key: pure fn(T) -> K,
-  kinds: [Kind],
   distance: Int,
 ) -> List<Bool> {
   require distance >= 1
-  proved require is_grouping(kinds, items, key),
-    are_last_turns(played_turns, played_keys, items, key, kinds)
-  claim result.size == items.size and is_best_choice(result, played_keys, items, key, distance)
+  proved require lineup.is_for(items, key)
+  claim result.size == items.size
+    and is_best_choice(result, lineup.played_keys, items, key, distance)
   claim never panics
 
-  supplies = supplies_of(played_turns, kinds, distance)
+  supplies = supplies_of(lineup.played_turns, lineup.kinds, distance)
   length = longest_length(supplies, distance, items.size)
   counts = supplies.map(supply => supply.fitting(distance, length))
-  proof kinds_are_ranked(items, key, kinds)
-  chosen = first_of_each(kinds, counts, items.size)
-  proof supplies_are_true(supplies, played_turns, played_keys, items, key, kinds, distance)
-  proof choice_is_best(chosen, supplies, played_keys, items, key, kinds, distance, length)
+  proof kinds_are_ranked(items, key, lineup.kinds)
+  chosen = first_of_each(lineup.kinds, counts, items.size)
+  proof supplies_are_true(supplies, lineup, items, key, distance)
+  proof choice_is_best(
+    chosen, supplies, lineup.played_keys, items, key, lineup.kinds, distance, length,
+  )
   chosen
 }
 

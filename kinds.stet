@@ -102,6 +102,7 @@ pub fn group<T, K: Key + Copy>(items: [T], key: pure fn(T) -> K) -> List<Kind> {
 
 // Gives each turn the next item of its kind. A turn that's none stays a blank.
 internal fn deal<T: Copy>(items: [T], kinds: [Kind], turns: [Size?]) -> List<T?> {
+  from items
   proved require are_in(kinds, items.size), is_plan(turns, kinds)
   claim is_dealt(result, items, kinds, turns)
   claim never panics

@@ -9,6 +9,7 @@ part proofs/past
 
 import ./counting { has_room, last_is_late, last_place, order_has_room, peak_of }
 import ./kinds { Kind, are_in, is_grouping, key_of, total }
+import ./lineup { Lineup }
 import ./proofs/list_facts { as_many_with_key }
 import ./rules {
   is_clear_of, is_padded_apart, is_too_recent, items_in, last_played, needs_length_after, with_key,

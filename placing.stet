@@ -3,8 +3,9 @@
 import ./apart { TooLong }
 import ./counting { room_at_one }
 import ./holding { all_fit, fitting_items_have_room }
-import ./kinds { Kind, deal, dealing_keeps_items, group, is_grouping, without_blanks }
-import ./past { are_last_turns, has_room_after, last_turns, length_after, room_is_needed }
+import ./kinds { deal, dealing_keeps_items, without_blanks }
+import ./lineup { Lineup }
+import ./past { has_room_after, length_after, room_is_needed }
 import ./proofs/unchanged { good_order_stays }
 import ./rules {
   as_places, is_apart, is_clear_of, is_earliest, is_earliest_after, is_padded_apart, items_in,
@@ -15,27 +16,25 @@ import ./spacing { earliest_turns_give_earliest, space_out }
 // The most items that a List can hold. The claims spell it out, so that they check this number too.
 const longest_list = 1 << 48
 
-// Puts the items in a list of this length, with blanks in the places that are left over. They
-// follow `played_turns`, which stands for the keys in `played_keys`.
+// Puts the items in a list of this length, with blanks in the places that are left over.
 internal fn fill_places<T: Copy, K: Key>(
-  played_turns: [Size?],
-  played_keys: [K?],
+  lineup: Lineup<K>,
   items: [T],
   key: pure fn(T) -> K,
-  kinds: [Kind],
   distance: Int,
   length: Size,
 ) -> List<T?> {
   from items
-  proved require is_grouping(kinds, items, key),
-    are_last_turns(played_turns, played_keys, items, key, kinds)
-  proved require has_room_after(played_turns, kinds, max(distance, 1), length)
+  proved require lineup.is_for(items, key)
+  proved require has_room_after(lineup.played_turns, lineup.kinds, max(distance, 1), length)
   claim result.size == length
   claim keeps_items(items_in(result), items, key) and is_padded_apart(result, key, distance)
-  claim is_clear_of(played_keys, result, key, distance)
-  claim is_earliest_after(played_keys, result, items, key, distance)
-  claim if played_keys.size == 0 { is_earliest(result, items, key, distance) }
-  claim if played_keys.size == 0 and length == items.size and is_apart(items, key, distance) {
+  claim is_clear_of(lineup.played_keys, result, key, distance)
+  claim is_earliest_after(lineup.played_keys, result, items, key, distance)
+  claim if lineup.played_keys.size == 0 { is_earliest(result, items, key, distance) }
+  claim if lineup.played_keys.size == 0
+      and length == items.size
+      and is_apart(items, key, distance) {
     identical(result, as_places(items))
   }
 
@@ -43,42 +42,39 @@ internal fn fill_places<T: Copy, K: Key>(
     every each in result { each is not none }
   }
 
-  turns = space_out(played_turns, kinds, max(distance, 1), length)
-  places = deal(items, kinds, turns)
-  proof dealing_keeps_items(places, items, key, kinds, turns)
+  turns = space_out(lineup.played_turns, lineup.kinds, max(distance, 1), length)
+  places = deal(items, lineup.kinds, turns)
+  proof dealing_keeps_items(places, items, key, lineup.kinds, turns)
   proof earliest_turns_give_earliest(
-    played_turns, played_keys, places, items, key, kinds, turns, distance,
+    lineup.played_turns, lineup.played_keys, places, items, key, lineup.kinds, turns, distance,
   )
   proof good_order_stays(places, items, key, distance)
   places
 }
 
 internal fn padded_length<T, K: Key>(
-  played_turns: [Size?],
-  played_keys: [K?],
+  lineup: Lineup<K>,
   items: [T],
   key: pure fn(T) -> K,
-  kinds: [Kind],
   distance: Int,
 ) -> Size fails TooLong {
-  proved require is_grouping(kinds, items, key),
-    are_last_turns(played_turns, played_keys, items, key, kinds)
+  proved require lineup.is_for(items, key)
   claim if succeeds {
-    has_room_after(played_turns, kinds, max(distance, 1), result)
-      and needs_length_after(played_keys, items, key, distance, result)
+    has_room_after(lineup.played_turns, lineup.kinds, max(distance, 1), result)
+      and needs_length_after(lineup.played_keys, items, key, distance, result)
       and result <= 1 << 48
   } else {
-    needs_length_after(played_keys, items, key, distance, (1 << 48) + 1)
+    needs_length_after(lineup.played_keys, items, key, distance, (1 << 48) + 1)
   }
 
   claim if fails TooLong { distance: asked } { asked == distance }
-  claim if has_room_after(played_turns, kinds, max(distance, 1), items.size) {
+  claim if has_room_after(lineup.played_turns, lineup.kinds, max(distance, 1), items.size) {
     succeeds and result == items.size
   }
 
-  proof room_at_one(kinds)
-  length = max(length_after(played_turns, kinds, distance), items.size)
-  proof room_is_needed(played_turns, played_keys, items, key, kinds, distance, length)
+  proof room_at_one(lineup.kinds)
+  length = max(length_after(lineup.played_turns, lineup.kinds, distance), items.size)
+  proof room_is_needed(lineup, items, key, distance, length)
   if length > longest_list { fail TooLong { distance } }
   Size(length)
 }
@@ -98,10 +94,9 @@ internal fn arrange_all<T: Copy, K: Key + Copy>(
   claim is_earliest_after(played_keys, as_places(result), items, key, distance)
   claim never panics
 
-  kinds = group(items, key)
-  played_turns = last_turns(played_keys, items, key, kinds)
-  proof fitting_items_have_room(played_turns, played_keys, items, key, kinds, max(distance, 1))
-  places = fill_places(played_turns, played_keys, items, key, kinds, distance, items.size)
+  lineup = Lineup.after(played_keys, items, key)
+  proof fitting_items_have_room(lineup, items, key, max(distance, 1))
+  places = fill_places(lineup, items, key, distance, items.size)
   order = without_blanks(places)
   order
 }

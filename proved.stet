@@ -6,8 +6,8 @@ import ./apart {
 }
 import ./proofs/permutation { same_items }
 import ./rules {
-  as_places, is_apart, is_even, is_padded_apart, is_possible, items_in, keeps_items, keys_in,
-  needs_length_after,
+  as_places, is_apart, is_even, is_padded_apart, is_possible, is_solution, is_uneven_at, items_in,
+  keeps_items, keys_in, needs_length_after,
 }
 
 // A spread can always be arranged at the widest distance. That either changes nothing, or makes it
@@ -19,7 +19,10 @@ pub fn spread_then_widen(items: [Int], key: pure fn(Int) -> Int) -> (List<Int>, 
   widest = try widest_distance(items, key)
   order = spread(items, key)
   show_possible(order, items, key, widest)
-  (order, arrange(order, key, widest))
+  widened = arrange(order, key, widest)
+  prove is_solution(as_places(widened), order, key, widest)
+  prove if is_uneven_at(order, key, widest) { not is_even(widened, key) }
+  (order, widened)
 }
 
 // Arranges the items, to show that the distance is possible from any other order of them too.

@@ -5,9 +5,10 @@ import ./counting {
   crowded_has_no_room, has_room, is_crowded, peak_of, possible_has_room, too_common,
 }
 import ./kinds { Kind, are_in_order, is_grouping, key_of }
+import ./lineup { Lineup }
 import ./past {
-  are_last_turns, has_room_after, is_late, late_is_too_recent, late_turns, room_is_needed,
-  room_up_to_widest, some_turn_is_late, widest_after,
+  has_room_after, is_late, late_is_too_recent, late_turns, room_is_needed, room_up_to_widest,
+  some_turn_is_late, widest_after,
 }
 import ./rules {
   are_at_fault, are_too_recent, indexes_of, is_beyond, is_too_recent, is_true_refusal,
@@ -64,76 +65,70 @@ fn keys_at_fault<T, K: Key + Owned>(
 }
 
 internal fn check_kinds_after<T, K: Key + Owned>(
-  played_turns: [Size?],
-  played_keys: [K?],
+  lineup: Lineup<K>,
   items: [T],
   key: pure fn(T) -> K,
-  kinds: [Kind],
   distance: Int,
 ) fails Refusal<K> {
-  spec widest = widest_after(played_turns, kinds, items.size)
-  spec widest_alone = peak_of(kinds).widest_in(items.size)
+  spec widest_now = widest_after(lineup.played_turns, lineup.kinds, items.size)
+  spec widest_alone = peak_of(lineup.kinds).widest_in(items.size)
 
-  proved require is_grouping(kinds, items, key), are_in_order(kinds)
-  proved require are_last_turns(played_turns, played_keys, items, key, kinds)
-  claim fails == is_beyond(distance, widest)
+  proved require lineup.is_for(items, key)
+  claim fails == is_beyond(distance, widest_now)
   claim if fails Refusal(refusal) {
-    is_true_refusal(refusal, played_keys, items, key, distance, widest, widest_alone)
+    is_true_refusal(refusal, lineup.played_keys, items, key, distance, widest_now, widest_alone)
   }
 
   claim if succeeds {
-    has_room_after(played_turns, kinds, max(distance, 1), items.size)
+    has_room_after(lineup.played_turns, lineup.kinds, max(distance, 1), items.size)
   }
 
   claim never panics
 
-  widest_if_any = widest_after(played_turns, kinds, items.size)
-  proof room_up_to_widest(widest_if_any, played_turns, kinds, items.size, distance)
+  widest_if_any = widest_after(lineup.played_turns, lineup.kinds, items.size)
+  proof room_up_to_widest(widest_if_any, lineup.played_turns, lineup.kinds, items.size, distance)
   widest = widest_if_any else return
   if distance <= widest { return }
-  proof room_is_needed(played_turns, played_keys, items, key, kinds, distance, items.size + 1)
+  proof room_is_needed(lineup, items, key, distance, items.size + 1)
 
   var common = List<KeyCount<K>>()
-  check_kinds(items, key, kinds, distance) catch e { common = e.keys }
-  proof some_turn_is_late(played_turns, kinds, items.size, distance)
-  recent = keys_too_recent(played_turns, played_keys, items, key, kinds, distance)
+  check_kinds(items, key, lineup.kinds, distance) catch e { common = e.keys }
+  proof some_turn_is_late(lineup.played_turns, lineup.kinds, items.size, distance)
+  recent = keys_too_recent(lineup, items, key, distance)
   fail Refusal { too_common: common, too_recent: recent, distance, widest }
 }
 
 fn keys_too_recent<T, K: Key + Owned>(
-  played_turns: [Size?],
-  played_keys: [K?],
+  lineup: Lineup<K>,
   items: [T],
   key: pure fn(T) -> K,
-  kinds: [Kind],
   distance: Int,
 ) -> List<RecentKey<K>> {
-  proved require is_grouping(kinds, items, key),
-    are_last_turns(played_turns, played_keys, items, key, kinds)
-  claim are_too_recent(result, played_keys, items, key, distance)
-  claim if any at in 0..played_turns.size {
-    is_late(played_turns, kinds, items.size, distance, at)
+  proved require lineup.is_for(items, key)
+  claim are_too_recent(result, lineup.played_keys, items, key, distance)
+  claim if any at in 0..lineup.played_turns.size {
+    is_late(lineup.played_turns, lineup.kinds, items.size, distance, at)
   } {
     result.size > 0
   }
 
   claim never panics
 
-  proof late_is_too_recent(played_turns, played_keys, items, key, kinds, distance)
-  late = late_turns(played_turns, kinds, items.size, distance)
+  proof late_is_too_recent(lineup, items, key, distance)
+  late = late_turns(lineup.played_turns, lineup.kinds, items.size, distance)
   keys = late.map(((number, back)) => {
-    RecentKey { key: key(items[kinds[number][0]]), count: kinds[number].size, back }
+    RecentKey { key: key(items[lineup.kinds[number][0]]), count: lineup.kinds[number].size, back }
   })
 
   prove every at, each in late {
-    keys[at].key == key_of(kinds[each.0], items, key)
+    keys[at].key == key_of(lineup.kinds[each.0], items, key)
       and keys[at].count == with_key(items, key, keys[at].key).size
       and keys[at].back == each.1
-      and keys[at].back == played_keys.size - last_played(played_keys, keys[at].key)
+      and keys[at].back == lineup.played_keys.size - last_played(lineup.played_keys, keys[at].key)
   }
 
-  prove every kind in kinds {
-    if is_too_recent(played_keys, items, key, distance, key_of(kind, items, key)) {
+  prove every kind in lineup.kinds {
+    if is_too_recent(lineup.played_keys, items, key, distance, key_of(kind, items, key)) {
       any at in 0..keys.size { keys[at].key == key_of(kind, items, key) }
     }
   }

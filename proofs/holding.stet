@@ -65,17 +65,16 @@ spec fn are_supplies<T, K: Key>(
 
 proof fn supplies_are_true<T, K: Key>(
   supplies: [Supply],
-  played_turns: [Size?],
-  played_keys: [K?],
+  lineup: Lineup<K>,
   items: [T],
   key: pure fn(T) -> K,
-  kinds: [Kind],
   distance: Int,
 ) {
-  require is_grouping(kinds, items, key),
-    are_last_turns(played_turns, played_keys, items, key, kinds)
-  require follow_turns(supplies, played_turns, kinds, distance, played_turns.size)
-  claim are_supplies(supplies, played_keys, items, key, kinds, distance)
+  require lineup.is_for(items, key)
+  require follow_turns(
+    supplies, lineup.played_turns, lineup.kinds, distance, lineup.played_turns.size,
+  )
+  claim are_supplies(supplies, lineup.played_keys, items, key, lineup.kinds, distance)
 }
 
 // At the longest length, all that fits is needed, and no more would fit in one more place.
@@ -312,26 +311,29 @@ proof fn beyond_whole_rounds(supplies: [Supply], distance: Int, length: Int) {
 }
 
 pub proof fn fitting_items_have_room<T, K: Key>(
-  played_turns: [Size?],
-  played_keys: [K?],
+  lineup: Lineup<K>,
   items: [T],
   key: pure fn(T) -> K,
-  kinds: [Kind],
   distance: Int,
 ) {
-  require distance >= 1,
-    is_grouping(kinds, items, key),
-    are_last_turns(played_turns, played_keys, items, key, kinds)
-  require all_fit(played_keys, items, key, distance)
-  claim has_room_after(played_turns, kinds, distance, items.size)
+  require distance >= 1, lineup.is_for(items, key)
+  require all_fit(lineup.played_keys, items, key, distance)
+  claim has_room_after(lineup.played_turns, lineup.kinds, distance, items.size)
 
-  prove every kind in kinds {
-    wait = wait_for(played_keys, key_of(kind, items, key), distance)
+  prove every kind in lineup.kinds {
+    wait = wait_for(lineup.played_keys, key_of(kind, items, key), distance)
     kind.size <= items.size / distance + 1 and wait + (kind.size - 1) * distance < items.size
   }
 
-  counts_add_up(kinds.map(kind => Int(kind.size)), items, items, key, kinds, items.size / distance)
-  short_last_round_has_room(kinds, distance, items.size)
+  counts_add_up(
+    lineup.kinds.map(kind => Int(kind.size)),
+    items,
+    items,
+    key,
+    lineup.kinds,
+    items.size / distance,
+  )
+  short_last_round_has_room(lineup.kinds, distance, items.size)
 }
 
 proof fn short_last_round_has_room(kinds: [Kind], distance: Int, length: Int) {

@@ -2,28 +2,33 @@ part of past
 
 // No order is shorter than the counts and the waits say.
 pub proof fn room_is_needed<T, K: Key>(
-  played_turns: [Size?],
-  played_keys: [K?],
+  lineup: Lineup<K>,
   items: [T],
   key: pure fn(T) -> K,
-  kinds: [Kind],
   distance: Int,
   length: Int,
 ) {
-  require is_grouping(kinds, items, key),
-    are_last_turns(played_turns, played_keys, items, key, kinds)
-  require not has_room_after(played_turns, kinds, max(distance, 1), length - 1)
-  claim needs_length_after(played_keys, items, key, distance, length)
+  require lineup.is_for(items, key)
+  require not has_room_after(lineup.played_turns, lineup.kinds, max(distance, 1), length - 1)
+  claim needs_length_after(lineup.played_keys, items, key, distance, length)
 
   prove every places: List<T?> {
     if is_permutation(items_in(places), items)
         and is_padded_apart(places, key, distance)
-        and is_clear_of(played_keys, places, key, distance) {
+        and is_clear_of(lineup.played_keys, places, key, distance) {
       places.size >= length
     }
   } by {
-    order_has_room(places, items, key, kinds, max(distance, 1))
-    order_fits_waits(played_turns, played_keys, places, items, key, kinds, max(distance, 1))
+    order_has_room(places, items, key, lineup.kinds, max(distance, 1))
+    order_fits_waits(
+      lineup.played_turns,
+      lineup.played_keys,
+      places,
+      items,
+      key,
+      lineup.kinds,
+      max(distance, 1),
+    )
   }
 }
 
@@ -111,34 +116,29 @@ pub proof fn some_turn_is_late(played_turns: [Size?], kinds: [Kind], length: Int
 
 // A key is too recent just if its last turn is late.
 pub proof fn late_is_too_recent<T, K: Key>(
-  played_turns: [Size?],
-  played_keys: [K?],
+  lineup: Lineup<K>,
   items: [T],
   key: pure fn(T) -> K,
-  kinds: [Kind],
   distance: Int,
 ) {
-  require is_grouping(kinds, items, key),
-    are_last_turns(played_turns, played_keys, items, key, kinds)
-  claim every kind in kinds {
+  require lineup.is_for(items, key)
+  claim every kind in lineup.kinds {
     wanted = key_of(kind, items, key)
-    is_too_recent(played_keys, items, key, distance, wanted)
-      == is_late(played_turns, kinds, items.size, distance, last_played(played_keys, wanted))
+    is_too_recent(lineup.played_keys, items, key, distance, wanted) == is_late(
+      lineup.played_turns,
+      lineup.kinds,
+      items.size,
+      distance,
+      last_played(lineup.played_keys, wanted),
+    )
   }
 }
 
 // No distance is too wide just if each key has one new item, and none has played.
-pub proof fn every_distance_fits<T, K: Key>(
-  played_turns: [Size?],
-  played_keys: [K?],
-  items: [T],
-  key: pure fn(T) -> K,
-  kinds: [Kind],
-) {
-  require is_grouping(kinds, items, key),
-    are_last_turns(played_turns, played_keys, items, key, kinds)
-  claim (every turn in played_turns { turn is none })
-    == every item in items { last_played(played_keys, key(item)) < 0 }
-  claim (every kind in kinds { kind.size == 1 })
+pub proof fn every_distance_fits<T, K: Key>(lineup: Lineup<K>, items: [T], key: pure fn(T) -> K) {
+  require lineup.is_for(items, key)
+  claim (every turn in lineup.played_turns { turn is none })
+    == every item in items { last_played(lineup.played_keys, key(item)) < 0 }
+  claim (every kind in lineup.kinds { kind.size == 1 })
     == every item in items { with_key(items, key, key(item)).size == 1 }
 }
