@@ -6,6 +6,7 @@
 
 part of apart
 
+import ./distance { at_least_one }
 import ./holding {
   best_choice_keeps_rules, choose_items, cutting_keeps_items, hold_too, split_items,
 }
@@ -216,7 +217,7 @@ pub fn hold_back<T: Copy, K: Key + Copy>(
 
   recent_keys = recent_keys_in(played, key, distance)
   lineup = Lineup.after(recent_keys, items, key)
-  chosen = choose_items(lineup, items, key, max(distance, 1))
+  chosen = choose_items(lineup, items, key, at_least_one(distance))
   (placed, held) = split_items(items, chosen)
   order = arrange_all(recent_keys, placed, key, distance)
   proof best_choice_keeps_rules(order, chosen, recent_keys, items, key, distance)

@@ -8,6 +8,7 @@
 part proofs/choosing, proofs/cutting, proofs/holding
 
 import ./counting { common_kinds_add_up, fit_in_lists, has_room, last_is_late, peak_of }
+import ./distance { PositiveDistance, at_least_one }
 import ./kinds {
   Kind, are_in, deal, dealing_keeps_items, group, is_grouping, is_plan, key_of, kind_is_found,
   kind_with, total, turns_of, without_blanks,
@@ -29,9 +30,8 @@ internal fn choose_items<T, K: Key>(
   lineup: Lineup<K>,
   items: [T],
   key: pure fn(T) -> K,
-  distance: Int,
+  distance: PositiveDistance,
 ) -> List<Bool> {
-  require distance >= 1
   proved require lineup.is_for(items, key)
   claim result.size == items.size
     and is_best_choice(result, lineup.played_keys, items, key, distance)
@@ -134,8 +134,8 @@ fn first_of_each(kinds: [Kind], counts: [Size], item_count: Size) -> List<Bool> 
   chosen
 }
 
-fn supplies_of(played_turns: [Size?], kinds: [Kind], distance: Int) -> List<Supply> {
-  proved require has_one_turn_each(played_turns, kinds), distance >= 1
+fn supplies_of(played_turns: [Size?], kinds: [Kind], distance: PositiveDistance) -> List<Supply> {
+  proved require has_one_turn_each(played_turns, kinds)
   claim follow_turns(result, played_turns, kinds, distance, played_turns.size)
   claim result.sum(supply => supply.count) == total(kinds)
   claim never panics
@@ -151,8 +151,8 @@ fn supplies_of(played_turns: [Size?], kinds: [Kind], distance: Int) -> List<Supp
 }
 
 // Every opening part of an order is an order too, so this can be a binary search.
-fn longest_length(supplies: [Supply], distance: Int, item_count: Size) -> Size {
-  proved require distance >= 1, supplies.sum(supply => supply.count) == item_count <= 1 << 48
+fn longest_length(supplies: [Supply], distance: PositiveDistance, item_count: Size) -> Size {
+  proved require supplies.sum(supply => supply.count) == item_count <= 1 << 48
   proved require every supply in supplies { 0 <= supply.wait < distance }
   claim is_fillable(supplies, distance, result) and not is_fillable(supplies, distance, result + 1)
   claim never panics
@@ -173,8 +173,8 @@ fn longest_length(supplies: [Supply], distance: Int, item_count: Size) -> Size {
 // Cut the places into rounds of `distance`. There have to be enough items for all of the places,
 // and for the whole rounds alone, since an item that only fits after those can't fill a gap in
 // them.
-fn can_fill(supplies: [Supply], distance: Int, length: Size) -> Bool {
-  proved require distance >= 1, supplies.sum(supply => supply.count) <= 1 << 48
+fn can_fill(supplies: [Supply], distance: PositiveDistance, length: Size) -> Bool {
+  proved require supplies.sum(supply => supply.count) <= 1 << 48
   claim result == is_fillable(supplies, distance, length)
   claim never panics
 
@@ -183,8 +183,8 @@ fn can_fill(supplies: [Supply], distance: Int, length: Size) -> Bool {
     and all_fitting(supplies, distance, in_whole_rounds) >= in_whole_rounds
 }
 
-fn all_fitting(supplies: [Supply], distance: Int, length: Size) -> Int {
-  proved require distance >= 1, supplies.sum(supply => supply.count) <= 1 << 48
+fn all_fitting(supplies: [Supply], distance: PositiveDistance, length: Size) -> Int {
+  proved require supplies.sum(supply => supply.count) <= 1 << 48
   claim result == total_fitting(supplies, distance, length)
   claim never panics
 
@@ -193,8 +193,7 @@ fn all_fitting(supplies: [Supply], distance: Int, length: Size) -> Int {
 
 // How many of a kind's items a list of this length has room for. One fits in each whole round, and
 // one in the rest if that reaches past the wait.
-fn Supply.fitting(self, distance: Int, length: Size) -> Size {
-  require distance >= 1
+fn Supply.fitting(self, distance: PositiveDistance, length: Size) -> Size {
   claim result == min(@count, room_for(@wait, distance, length))
 
   min(@count, length / distance + Int(@wait < length % distance))

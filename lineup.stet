@@ -7,8 +7,9 @@
 //   for the places that are less than the distance back.
 // - `played_turns` is the number of the kind that last played in each place, or else none.
 
+import ./distance { at_least_one }
 import ./kinds { Kind, are_in_order, group, is_grouping }
-import ./past { are_last_turns, last_turns }
+import ./past { are_last_turns, has_room_after, last_turns }
 import ./place { Place }
 import ./proofs/recent { is_recent_part }
 import ./rules { keys_in }
@@ -21,6 +22,11 @@ internal spec fn Lineup.is_for<K: Key, T>(self, items: [T], key: pure fn(T) -> K
   is_grouping(@kinds, items, key)
     and are_in_order(@kinds)
     and are_last_turns(@played_turns, @played_keys, items, key, @kinds)
+}
+
+// The counts and the waits allow the distance in a list of this length.
+internal spec fn Lineup.has_room(self, distance: Int, length: Int) -> Bool {
+  has_room_after(@played_turns, @kinds, at_least_one(distance), length)
 }
 
 internal fn Lineup.with_nothing_played<K: Key + Copy, T>(
@@ -64,5 +70,5 @@ internal fn recent_keys_in<T, K: Key + Copy>(
 ) -> List<K?> {
   claim is_recent_part(result, keys_in(played, key), distance)
 
-  all_keys_in(played.last_items(max(distance, 1) - 1), key)
+  all_keys_in(played.last_items(at_least_one(distance) - 1), key)
 }

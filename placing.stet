@@ -2,10 +2,11 @@
 
 import ./apart { TooLong }
 import ./counting { room_at_one }
+import ./distance { at_least_one }
 import ./holding { all_fit, fitting_items_have_room }
 import ./kinds { deal, dealing_keeps_items, without_blanks }
 import ./lineup { Lineup }
-import ./past { has_room_after, length_after, room_is_needed }
+import ./past { length_after, room_is_needed }
 import ./proofs/unchanged { good_order_stays }
 import ./rules {
   as_places, is_apart, is_clear_of, is_earliest, is_earliest_after, is_padded_apart, items_in,
@@ -26,7 +27,7 @@ internal fn fill_places<T: Copy, K: Key>(
 ) -> List<T?> {
   from items
   proved require lineup.is_for(items, key)
-  proved require has_room_after(lineup.played_turns, lineup.kinds, max(distance, 1), length)
+  proved require lineup.has_room(distance, length)
   claim result.size == length
   claim keeps_items(items_in(result), items, key) and is_padded_apart(result, key, distance)
   claim is_clear_of(lineup.played_keys, result, key, distance)
@@ -42,7 +43,7 @@ internal fn fill_places<T: Copy, K: Key>(
     every each in result { each is not none }
   }
 
-  turns = space_out(lineup.played_turns, lineup.kinds, max(distance, 1), length)
+  turns = space_out(lineup.played_turns, lineup.kinds, at_least_one(distance), length)
   places = deal(items, lineup.kinds, turns)
   proof dealing_keeps_items(places, items, key, lineup.kinds, turns)
   proof earliest_turns_give_earliest(
@@ -60,7 +61,7 @@ internal fn padded_length<T, K: Key>(
 ) -> Size fails TooLong {
   proved require lineup.is_for(items, key)
   claim if succeeds {
-    has_room_after(lineup.played_turns, lineup.kinds, max(distance, 1), result)
+    lineup.has_room(distance, result)
       and needs_length_after(lineup.played_keys, items, key, distance, result)
       and result <= 1 << 48
   } else {
@@ -68,9 +69,7 @@ internal fn padded_length<T, K: Key>(
   }
 
   claim if fails TooLong { distance: asked } { asked == distance }
-  claim if has_room_after(lineup.played_turns, lineup.kinds, max(distance, 1), items.size) {
-    succeeds and result == items.size
-  }
+  claim if lineup.has_room(distance, items.size) { succeeds and result == items.size }
 
   proof room_at_one(lineup.kinds)
   length = max(length_after(lineup.played_turns, lineup.kinds, distance), items.size)
@@ -87,7 +86,7 @@ internal fn arrange_all<T: Copy, K: Key + Copy>(
   distance: Int,
 ) -> List<T> {
   from items
-  proved require all_fit(played_keys, items, key, max(distance, 1))
+  proved require all_fit(played_keys, items, key, at_least_one(distance))
   claim result.size == items.size and keeps_items(result, items, key)
   claim is_apart(result, key, distance)
     and is_clear_of(played_keys, as_places(result), key, distance)
@@ -95,7 +94,7 @@ internal fn arrange_all<T: Copy, K: Key + Copy>(
   claim never panics
 
   lineup = Lineup.after(played_keys, items, key)
-  proof fitting_items_have_room(lineup, items, key, max(distance, 1))
+  proof fitting_items_have_room(lineup, items, key, at_least_one(distance))
   places = fill_places(lineup, items, key, distance, items.size)
   order = without_blanks(places)
   order

@@ -4,11 +4,12 @@ import ./apart { KeyCount, RecentKey, Refusal, TooCommon }
 import ./counting {
   crowded_has_no_room, has_room, is_crowded, peak_of, possible_has_room, too_common,
 }
+import ./distance { at_least_one }
 import ./kinds { Kind, are_in_order, is_grouping, key_of }
 import ./lineup { Lineup }
 import ./past {
-  has_room_after, is_late, late_is_too_recent, late_turns, room_is_needed, room_up_to_widest,
-  some_turn_is_late, widest_after,
+  is_late, late_is_too_recent, late_turns, room_is_needed, room_up_to_widest, some_turn_is_late,
+  widest_after,
 }
 import ./rules {
   are_at_fault, are_too_recent, indexes_of, is_beyond, is_too_recent, is_true_refusal,
@@ -29,7 +30,7 @@ internal fn check_kinds<T, K: Key + Owned>(
     is_true_too_common(failure, items, key, distance, widest_if_any)
   }
 
-  claim if succeeds { has_room(kinds, max(distance, 1), items.size) }
+  claim if succeeds { has_room(kinds, at_least_one(distance), items.size) }
 
   widest = peak_of(kinds).widest_in(items.size) else return
   if distance <= widest { return }
@@ -79,10 +80,7 @@ internal fn check_kinds_after<T, K: Key + Owned>(
     is_true_refusal(refusal, lineup.played_keys, items, key, distance, widest_now, widest_alone)
   }
 
-  claim if succeeds {
-    has_room_after(lineup.played_turns, lineup.kinds, max(distance, 1), items.size)
-  }
-
+  claim if succeeds { lineup.has_room(distance, items.size) }
   claim never panics
 
   widest_if_any = widest_after(lineup.played_turns, lineup.kinds, items.size)

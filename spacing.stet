@@ -9,6 +9,7 @@
 part proofs/earliest, proofs/spacing
 
 import ./counting { fit_in_lists, last_items_need_room, peak_of }
+import ./distance { PositiveDistance, at_least_one }
 import ./kinds {
   Kind, dealing_keeps_items, dealt_so_far, is_dealt, is_grouping, is_plan, key_of, kind_is_found,
   kind_with, total, turns_of,
@@ -124,10 +125,9 @@ pub spec fn takes_earliest(
 internal fn space_out(
   played_turns: [Size?],
   kinds: [Kind],
-  distance: Int,
+  distance: PositiveDistance,
   length: Size,
 ) -> List<Size?> {
-  require distance >= 1
   proved require has_room_after(played_turns, kinds, distance, length),
     has_one_turn_each(played_turns, kinds)
   proved require every kind in kinds { kind.size > 0 }

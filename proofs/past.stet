@@ -9,7 +9,7 @@ pub proof fn room_is_needed<T, K: Key>(
   length: Int,
 ) {
   require lineup.is_for(items, key)
-  require not has_room_after(lineup.played_turns, lineup.kinds, max(distance, 1), length - 1)
+  require not lineup.has_room(distance, length - 1)
   claim needs_length_after(lineup.played_keys, items, key, distance, length)
 
   prove every places: List<T?> {
@@ -19,7 +19,7 @@ pub proof fn room_is_needed<T, K: Key>(
       places.size >= length
     }
   } by {
-    order_has_room(places, items, key, lineup.kinds, max(distance, 1))
+    order_has_room(places, items, key, lineup.kinds, at_least_one(distance))
     order_fits_waits(
       lineup.played_turns,
       lineup.played_keys,
@@ -27,7 +27,7 @@ pub proof fn room_is_needed<T, K: Key>(
       items,
       key,
       lineup.kinds,
-      max(distance, 1),
+      at_least_one(distance),
     )
   }
 }
@@ -99,7 +99,7 @@ pub proof fn room_up_to_widest(
   require is_widest_so_far(widest, played_turns, kinds, length, played_turns.size)
   require (widest is none) == (alone is none and every turn in played_turns { turn is none })
 
-  claim has_room_after(played_turns, kinds, max(distance, 1), length)
+  claim has_room_after(played_turns, kinds, at_least_one(distance), length)
     == (distance <= (widest else distance))
 }
 
