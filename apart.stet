@@ -67,9 +67,7 @@ pub fn arrange<T: Copy, K: Key + Copy + Owned>(
 
   lineup = Lineup.with_nothing_played(items, key)
   check_kinds(items, key, lineup.kinds, distance)
-  places = fill_places(lineup, items, key, distance, items.size)
-  order = without_blanks(places)
-  order
+  without_blanks(fill_places(lineup, items, key, distance, items.size))
 }
 
 // Fails if no order of the items meets the distance. It only counts keys, and builds no order.

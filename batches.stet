@@ -78,9 +78,7 @@ pub fn arrange_after<T: Copy, K: Key + Copy + Owned>(
 
   lineup = Lineup.after(all_keys_in(played, key), items, key)
   check_kinds_after(lineup, items, key, distance)
-  places = fill_places(lineup, items, key, distance, items.size)
-  order = without_blanks(places)
-  order
+  without_blanks(fill_places(lineup, items, key, distance, items.size))
 }
 
 // Like `check`, for items that follow `played`.

@@ -95,7 +95,5 @@ internal fn arrange_all<T: Copy, K: Key + Copy>(
 
   lineup = Lineup.after(played_keys, items, key)
   proof fitting_items_have_room(lineup, items, key, at_least_one(distance))
-  places = fill_places(lineup, items, key, distance, items.size)
-  order = without_blanks(places)
-  order
+  without_blanks(fill_places(lineup, items, key, distance, items.size))
 }
