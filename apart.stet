@@ -3,8 +3,8 @@
 // A distance is the difference between two positions. Neighbors are 1 apart, so a distance of 2
 // keeps equal keys from touching, and every order meets a distance of 1 or less.
 //
-// A function with a `proved require` is private or `internal`, in every module. If one were `pub`,
-// even a caller with no claims would have to prove it again, for a key function that may panic.
+// This file has the calls for one list, and batches.stet has those for items that follow what has
+// played. The claims at the top of each call are proved, and rules.stet defines their words.
 
 pub module
 

@@ -14,6 +14,9 @@ import ./place { Place }
 import ./proofs/recent { is_recent_part }
 import ./rules { keys_in }
 
+// The new items' kinds, and the played places that the call has read. If it read only the recent
+// ones, its helpers work as if nothing older had played. proofs/recent.stet shows why they may.
+//
 // The items and the key function are passed beside a Lineup. A record can't hold a closure, and a
 // result may borrow from the items but not from what has played.
 internal data Lineup<K> { kinds: List<Kind>, played_keys: [K?], played_turns: List<Size?> }
