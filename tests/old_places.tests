@@ -33,3 +33,22 @@ test "a call that reports no widest distance reads no place that's the distance 
   expect apart.blanks_needed_after(played, songs, band_if_recent, distance)
     == apart.blanks_needed_after(recent, songs, band_of, distance)
 }
+
+fn answer_after(played: [Song?], songs: [Song], distance: Int) -> Text {
+  "{apart.arrange_after(played, songs, band_of, distance)}" catch e { "{e}" }
+}
+
+test "dropping the old places as README.md advises changes no order and no refusal" (
+  bands: PlayedBands,
+  runs: Runs,
+  drawn: Distance,
+) {
+  played = played_in(bands)
+  songs = songs_in(runs)
+  for distance in [Int(drawn), -5, Int.min_value(), Int.max_value()] {
+    kept = played.last_items(max(distance, 0))
+    expect answer_after(kept, songs, distance) == answer_after(played, songs, distance)
+    expect apart.hold_back(kept, songs, band_of, distance)
+      == apart.hold_back(played, songs, band_of, distance)
+  }
+}

@@ -34,7 +34,7 @@ test "optional items are passed as what has played by wrapping them" {
 }
 
 fn next<T: Key + Copy + Owned>(played: [T], items: [T], distance: Int) -> apart.Batch<T> {
-  recent = played.last_items(distance).map(item => some(item))
+  recent = played.last_items(max(distance, 0)).map(item => some(item))
   apart.hold_back(recent, items, item => item, distance)
 }
 
@@ -44,4 +44,9 @@ test "a generic function wraps what has played, whether or not its items are opt
   // The none that played is an item, and not a blank.
   items: List<Int?> = [none, 2]
   expect next(items[..1], items, 2).order == [2, none]
+}
+
+test "a generic function can drop the old places, even if the distance is negative" {
+  distance = each(1, 0, -5, Int.min_value())
+  expect next([1], [1, 2], distance) == apart.Batch { order: [1, 2], held: [] }
 }
