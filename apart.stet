@@ -11,7 +11,7 @@ pub module
 part batches, messages
 
 import ./counting { peak_of, possible_has_room }
-import ./distance { at_least_one }
+import ./distance { as_positive }
 import ./kinds { deal, dealing_keeps_items, group, without_blanks }
 import ./lineup { Lineup }
 import ./placing { fill_places, padded_length }
@@ -152,7 +152,7 @@ pub fn pad<T: Copy, K: Key + Copy>(items: [T], key: pure fn(T) -> K, distance: I
   claim terminates
 
   lineup = Lineup.with_nothing_played(items, key)
-  proof possible_has_room(items, key, lineup.kinds, at_least_one(distance))
+  proof possible_has_room(items, key, lineup.kinds, as_positive(distance))
   fill_places(lineup, items, key, distance, padded_length(lineup, items, key, distance))
 }
 

@@ -7,4 +7,11 @@
 
 pub type PositiveDistance = Int where it >= 1
 
-pub fn at_least_one(distance: Int) -> PositiveDistance { max(distance, 1) }
+pub fn at_least_one(distance: Int) -> PositiveDistance {
+  claim result == as_positive(distance)
+
+  max(distance, 1)
+}
+
+// The same for claims and lemmas. Their numbers needn't fit in an Int, as those of code must.
+pub spec fn as_positive(distance: Int) -> Int { max(distance, 1) }

@@ -8,7 +8,7 @@
 part proofs/choosing, proofs/cutting, proofs/holding
 
 import ./counting { common_kinds_add_up, fit_in_lists, has_room, last_is_late, peak_of }
-import ./distance { PositiveDistance, at_least_one }
+import ./distance { PositiveDistance, as_positive }
 import ./kinds {
   Kind, are_in, deal, dealing_keeps_items, group, is_grouping, is_plan, key_of, kind_is_found,
   kind_with, total, turns_of, without_blanks,

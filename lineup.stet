@@ -7,7 +7,7 @@
 //   for the places that are less than the distance back.
 // - `played_turns` is the number of the kind that last played in each place, or else none.
 
-import ./distance { at_least_one }
+import ./distance { as_positive, at_least_one }
 import ./kinds { Kind, are_in_order, group, is_grouping }
 import ./past { are_last_turns, has_room_after, last_turns }
 import ./place { Place }
@@ -29,7 +29,7 @@ internal spec fn Lineup.is_for<K: Key, T>(self, items: [T], key: pure fn(T) -> K
 
 // The counts and the waits allow the distance in a list of this length.
 internal spec fn Lineup.has_room(self, distance: Int, length: Int) -> Bool {
-  has_room_after(@played_turns, @kinds, at_least_one(distance), length)
+  has_room_after(@played_turns, @kinds, as_positive(distance), length)
 }
 
 internal fn Lineup.with_nothing_played<K: Key + Copy, T>(

@@ -8,7 +8,7 @@
 part proofs/past
 
 import ./counting { has_room, last_is_late, last_place, order_has_room, peak_of }
-import ./distance { at_least_one }
+import ./distance { as_positive }
 import ./kinds { Kind, are_in, is_grouping, key_of, total }
 import ./lineup { Lineup }
 import ./proofs/list_facts { as_many_with_key }

@@ -2,7 +2,7 @@
 
 import ./apart { TooLong }
 import ./counting { room_at_one }
-import ./distance { at_least_one }
+import ./distance { as_positive, at_least_one }
 import ./holding { all_fit, fitting_items_have_room }
 import ./kinds { deal, dealing_keeps_items, without_blanks }
 import ./lineup { Lineup }
@@ -86,7 +86,7 @@ internal fn arrange_all<T: Copy, K: Key + Copy>(
   distance: Int,
 ) -> List<T> {
   from items
-  proved require all_fit(played_keys, items, key, at_least_one(distance))
+  proved require all_fit(played_keys, items, key, as_positive(distance))
   claim result.size == items.size and keeps_items(result, items, key)
   claim is_apart(result, key, distance)
     and is_clear_of(played_keys, as_places(result), key, distance)
@@ -94,6 +94,6 @@ internal fn arrange_all<T: Copy, K: Key + Copy>(
   claim never panics
 
   lineup = Lineup.after(played_keys, items, key)
-  proof fitting_items_have_room(lineup, items, key, at_least_one(distance))
+  proof fitting_items_have_room(lineup, items, key, as_positive(distance))
   without_blanks(fill_places(lineup, items, key, distance, items.size))
 }

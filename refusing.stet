@@ -4,7 +4,7 @@ import ./apart { KeyCount, RecentKey, Refusal, TooCommon }
 import ./counting {
   crowded_has_no_room, has_room, is_crowded, peak_of, possible_has_room, too_common,
 }
-import ./distance { at_least_one }
+import ./distance { as_positive }
 import ./kinds { Kind, are_in_order, is_grouping, key_of }
 import ./lineup { Lineup }
 import ./past {
@@ -30,7 +30,7 @@ internal fn check_kinds<T, K: Key + Owned>(
     is_true_too_common(failure, items, key, distance, widest_if_any)
   }
 
-  claim if succeeds { has_room(kinds, at_least_one(distance), items.size) }
+  claim if succeeds { has_room(kinds, as_positive(distance), items.size) }
 
   widest = peak_of(kinds).widest_in(items.size) else return
   if distance <= widest { return }

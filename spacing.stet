@@ -9,7 +9,7 @@
 part proofs/earliest, proofs/spacing
 
 import ./counting { fit_in_lists, last_items_need_room, peak_of }
-import ./distance { PositiveDistance, at_least_one }
+import ./distance { PositiveDistance, as_positive }
 import ./kinds {
   Kind, dealing_keeps_items, dealt_so_far, is_dealt, is_grouping, is_plan, key_of, kind_is_found,
   kind_with, total, turns_of,

@@ -186,7 +186,7 @@ pub proof fn best_choice_keeps_rules<T, K: Key>(
   spec placed = marked(items, chosen, true)
   spec held = marked(items, chosen, false)
 
-  require is_best_choice(chosen, played_keys, items, key, at_least_one(distance)),
+  require is_best_choice(chosen, played_keys, items, key, as_positive(distance)),
     order.size == placed.size
   require keeps_items(order, placed, key)
   require is_earliest_after(played_keys, as_places(order), placed, key, distance)

@@ -17,7 +17,7 @@ pub proof fn earliest_turns_give_earliest<T, K: Key>(
     is_plan(turns, kinds),
     is_dealt(places, items, kinds, turns)
   require are_last_turns(played_turns, played_keys, items, key, kinds)
-  require takes_earliest(played_turns, turns, kinds, at_least_one(distance), turns.size)
+  require takes_earliest(played_turns, turns, kinds, as_positive(distance), turns.size)
   claim is_earliest_after(played_keys, places, items, key, distance)
   claim if played_keys.size == 0 { is_earliest(places, items, key, distance) }
 
@@ -39,7 +39,7 @@ pub proof fn earliest_turns_give_earliest<T, K: Key>(
       key,
       kinds,
       turns,
-      at_least_one(distance),
+      as_positive(distance),
       at,
     )
   }

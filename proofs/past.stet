@@ -19,7 +19,7 @@ pub proof fn room_is_needed<T, K: Key>(
       places.size >= length
     }
   } by {
-    order_has_room(places, items, key, lineup.kinds, at_least_one(distance))
+    order_has_room(places, items, key, lineup.kinds, as_positive(distance))
     order_fits_waits(
       lineup.played_turns,
       lineup.played_keys,
@@ -27,7 +27,7 @@ pub proof fn room_is_needed<T, K: Key>(
       items,
       key,
       lineup.kinds,
-      at_least_one(distance),
+      as_positive(distance),
     )
   }
 }
@@ -99,7 +99,7 @@ pub proof fn room_up_to_widest(
   require is_widest_so_far(widest, played_turns, kinds, length, played_turns.size)
   require (widest is none) == (alone is none and every turn in played_turns { turn is none })
 
-  claim has_room_after(played_turns, kinds, at_least_one(distance), length)
+  claim has_room_after(played_turns, kinds, as_positive(distance), length)
     == (distance <= (widest else distance))
 }
 
