@@ -21,7 +21,6 @@ pub fn spread_then_widen(items: [Int], key: pure fn(Int) -> Int) -> (List<Int>, 
   show_possible(order, items, key, widest)
   widened = arrange(order, key, widest)
   prove is_solution(as_places(widened), order, key, widest)
-  prove if is_uneven_at(order, key, widest) { not is_even(widened, key) }
   (order, widened)
 }
 

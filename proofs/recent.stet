@@ -44,6 +44,7 @@ pub proof fn same_length_is_needed<T, K: Key>(
     is_clear_of(played_keys, places, key, distance)
       == is_clear_of(recent_keys, places, key, distance)
   } by {
+    // No old place is in any list's way.
     old_places_are_clear(places, played_keys, recent_keys, key, distance)
   }
 }
@@ -62,13 +63,14 @@ pub proof fn same_padding_is_best<T, K: Key>(
   claim is_clear_of(played_keys, places, key, distance)
   claim is_earliest_after(played_keys, places, items, key, distance)
 
+  // No old place is in the way of this list.
   old_places_are_clear(places, played_keys, recent_keys, key, distance)
 
   // It has the same rivals after either list of keys.
   prove every other: List<T?> {
     is_clear_of(played_keys, other, key, distance) == is_clear_of(recent_keys, other, key, distance)
   } by {
-    old_places_are_clear(other, played_keys, recent_keys, key, distance)
+    old_places_are_clear(other, played_keys, recent_keys, key, distance)  // Likewise.
   }
 }
 
